@@ -1,0 +1,117 @@
+// Stretches of time, and how to read them from options and from the names of backups.
+import time
+import zone
+
+// In seconds since 1970. `end` is the first second that isn't part of it.
+pub data Period { start: Int, end: Int } where start < end
+
+// When something happened, compared with the accident.
+pub type Era = before | during | after
+
+pub fn Period.era_of_second(self, second: Int) -> Era {
+  claim (result == :before) == (second < @start)
+  claim (result == :after) == (second >= @end)
+
+  if second < @start { :before } else if second < @end { :during } else { :after }
+}
+
+// A period that overlaps this one at all counts as during it.
+pub fn Period.era_of(self, other: Period) -> Era {
+  claim (result == :before) == (other.end <= @start)
+  claim (result == :after) == (other.start >= @end)
+
+  if other.end <= @start { :before } else if other.start < @end { :during } else { :after }
+}
+
+// In a shape, # stands for a digit. The longest shapes come first.
+const date_shapes: List<Text> = ["####-##-##", "########"]
+const time_shapes: List<Text> = ["##:##:##", "##-##-##", "######", "##:##", "##-##", "####"]
+const offset_shapes: List<Text> = ["##:##", "####"]
+
+fn starts_with_shape(text: [u8], shape: [u8]) -> Bool {
+  for at, symbol in shape {
+    byte = text.get(at) else return false
+    fits = if symbol == '#' { byte.is_digit() } else { byte == symbol }
+    if not fits { return false }
+  }
+
+  text.get(shape.size) is not some('0'..='9')
+}
+
+// The digits of a shape, two at a time, and the text that follows it.
+type Pairs { values: List<Int>, rest: [u8] }
+
+fn read_pairs(text: [u8], shapes: [Text]) -> Pairs? {
+  for shape in shapes {
+    if not starts_with_shape(text, shape) { continue }
+    digits = text[..shape.size].filter(byte => byte.is_digit()).map(byte => Int(byte - '0'))
+    values = digits.chunks(2).map(pair => pair[0] * 10 + pair[1])
+    return Pairs { values, rest: text[shape.size..] }
+  }
+
+  none
+}
+
+// Reads Z, +01:00 or -0500, and returns the seconds east of UTC and the text that follows.
+fn read_offset(text: [u8]) -> (Int, [u8])? {
+  sign = try text.first()
+  if sign == 'Z' { return (0, text[1..]) }
+  if sign is not '+' | '-' { return none }
+  pairs = try read_pairs(text[1..], offset_shapes)
+  clock = try time.TimeOfDay.of(pairs.values[0], pairs.values[1], 0)
+  seconds = clock.ms_since_midnight() / 1000
+  (if sign == '+' { seconds } else { -seconds }, pairs.rest)
+}
+
+type Reading { period: Period, rest: [u8] }
+
+// Reads what follows the date in 2027-01-05T14:30.
+fn read_time(date: time.Date, text: [u8], local: zone.Zone) -> Reading? {
+  if text.first() is not some('T' | '_' | ' ' | '-') { return none }
+  pairs = try read_pairs(text[1..], time_shapes)
+  second = pairs.values.get(2)
+  clock = try time.TimeOfDay.of(pairs.values[0], pairs.values[1], second else 0)
+  length = if second is none { 60 } else { 1 }
+  if read_offset(pairs.rest) is some((offset, rest)) {
+    start = date.at(clock).seconds() - offset
+    return Reading { period: Period { start, end: start + length }, rest }
+  }
+
+  // When the clocks change, a local time can mean either of two instants, so this covers both.
+  (first, last) = match local.to_moment(zone.LocalTime { date, time: clock }) {
+    :unique(only) => (only, only)
+    :ambiguous(earlier, later) | :skipped(earlier, later) => (earlier, later)
+  }
+
+  Reading {
+    period: Period { start: first.seconds(), end: last.seconds() + length },
+    rest: pairs.rest,
+  }
+}
+
+fn read_period(text: [u8], local: zone.Zone) -> Reading? {
+  pairs = try read_pairs(text, date_shapes)
+  year = pairs.values[0] * 100 + pairs.values[1]
+  date = try time.Date.of(year, pairs.values[2], pairs.values[3])
+  if read_time(date, pairs.rest, local) is some(reading) { return reading }
+  start = local.start_of_day(date).seconds()
+  end = local.start_of_day(try date.plus_days(1)).seconds()
+  if start >= end { return none }  // A zone that crosses the date line skips a day.
+  Reading { period: Period { start, end }, rest: pairs.rest }
+}
+
+// Returns the whole day, minute or second that `text` names.
+pub fn parse(text: Str, local: zone.Zone) -> Period? {
+  reading = try read_period(text, local)
+  if reading.rest.is_empty() { reading.period } else { none }
+}
+
+// Like `parse`, for the first date in a name such as daily-2027-01-04_0200.
+pub fn find_in(name: [u8], local: zone.Zone) -> Period? {
+  for at in 0..name.size {
+    if at > 0 and name[at - 1].is_digit() { continue }
+    if read_period(name[at..], local) is some(reading) { return reading.period }
+  }
+
+  none
+}

@@ -1,0 +1,45 @@
+import zone
+
+fn berlin() -> zone.Zone {
+  zone.parse_posix("CET-1CEST,M3.5.0,M10.5.0/3") else panic("the rule is valid")
+}
+
+// Gives the start in UTC, and the length in seconds.
+fn describe(period: Period?) -> Text {
+  found = period else return "none"
+  "{zone.format("%F %T", Moment.from_seconds(found.start))} +{found.end - found.start}"
+}
+
+test "a time stands for its whole day, minute or second" {
+  expect describe(parse("2027-01-05", berlin())) == "2027-01-04 23:00:00 +86400"
+  expect describe(parse("2027-01-05 14:30", berlin())) == "2027-01-05 13:30:00 +60"
+  expect describe(parse("2027-01-05T14:30:09", berlin())) == "2027-01-05 13:30:09 +1"
+}
+
+test "an offset takes the place of the local zone" {
+  expect describe(parse("20270105T143009Z", berlin())) == "2027-01-05 14:30:09 +1"
+  expect describe(parse("2027-01-05T14:30+05:30", berlin())) == "2027-01-05 09:00:00 +60"
+  expect describe(parse("2027-01-05T14:30-05:00", berlin())) == "2027-01-05 19:30:00 +60"
+}
+
+test "when the clocks change, a period covers all that it could mean" {
+  expect describe(parse("2027-10-31T02:30", berlin())) == "2027-10-31 00:30:00 +3660"
+  expect describe(parse("2027-03-28T02:30", berlin())) == "2027-03-28 00:30:00 +3660"
+  expect describe(parse("2027-10-31", berlin())) == "2027-10-30 22:00:00 +90000"
+}
+
+test "anything else is refused" {
+  text = each("", "Tuesday", "2027-02-30", "2027-01-05T25:00", "2027-01-05T14", "2027-01-051")
+  expect parse(text, berlin()) is none
+}
+
+test "a date is found inside a name" {
+  expect describe(find_in("daily-2027-01-04_0200.old", berlin())) == "2027-01-04 01:00:00 +60"
+  expect describe(find_in("2027-01-04-020005", berlin())) == "2027-01-04 01:00:05 +1"
+  expect describe(find_in("host2-20270104-b", berlin())) == "2027-01-03 23:00:00 +86400"
+  expect find_in(each("latest", "120270104", "daily.0"), berlin()) is none
+}
+
+test "no name causes a panic" (before: Text, after: Text) {
+  _ = find_in("{before}{each("0000-01-01", "2027-01-05T", "9999-12-31T23:59")}{after}", berlin())
+}
