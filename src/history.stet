@@ -1,0 +1,150 @@
+// The history of one path: what each backup and the live folder hold there, and what that means.
+import system
+import ./periods { Era, Period }
+
+pub type Percent = Int where 1 <= it <= 99
+
+// `shrunk_by` is the share of its size that a file has to lose to look damaged.
+pub data Accident { period: Period, shrunk_by: Percent? = none, deleted_files: Bool = false }
+
+pub data Backup { name: Text, taken: Era, is_complete: Bool }
+
+pub type Kind = file | link
+
+// The contents of a symbolic link are its target.
+pub data Contents { kind: Kind, size: Size, digest: [u8; 32] }
+
+// `backdated` means that the contents are new, though the modification time isn't.
+pub type Sign = emptied | zeroed | contains(Text) | shrunk | backdated
+
+// `signs` has those that show in the contents alone. They needn't be the accident's doing.
+pub data Version { contents: Contents, modified: system.FileTime, signs: List<Sign> = [] }
+
+// What a scan found at a path in one tree.
+pub type Found =
+  | version(Version)
+  | nothing
+  | obstacle    // A folder or a special file is there, or what's above it isn't a folder.
+  | unreadable  // A file is there, and couldn't be read.
+  | unlisted    // A folder above it couldn't be read.
+
+// A `doubtful` copy may have been cut short by a backup that didn't finish.
+pub type Health = sound | damaged(Sign) | doubtful
+
+pub data Sighting { version: Version, written: Era, health: Health }
+
+// `absent` is evidence that there was no such file, and `unknown` is evidence of nothing.
+pub type State = present(Sighting) | absent | unreadable | unknown
+
+pub data Entry { taken: Era, state: State }
+
+// There's an entry for each backup, oldest first. `is_blocked` means that the live folder has an
+// obstacle at this path.
+pub data History { entries: List<Entry>, live: State, is_blocked: Bool }
+
+// The earlier versions that a later one is compared with. `good` is the latest sound one from
+// before the accident, and `previous` is the latest of any kind.
+type Earlier { good: Version? = none, previous: Contents? = none }
+
+fn has_shrunk(size: Size, from: Size, percent: Percent) -> Bool {
+  size < from and (from - size) * 100 >= from * percent
+}
+
+// A sign only counts if it's new, since a file that has always been empty isn't damaged.
+fn new_sign(version: Version, written: Era, good: Version?, accident: Accident) -> Sign? {
+  base = good else return version.signs.first()
+  if version.contents == base.contents { return none }
+  if version.signs.first_where(sign => not base.signs.has(sign)) is some(sign) { return sign }
+  if accident.shrunk_by is some(percent)
+      and has_shrunk(version.contents.size, base.contents.size, percent) {
+    return :shrunk
+  }
+
+  if written is :before and version.modified <= base.modified { :backdated } else { none }
+}
+
+// Two backups are unlikely to stop at the same byte, except that a full disk leaves empty files.
+fn may_be_cut_short(contents: Contents, earlier: Earlier) -> Bool {
+  good = earlier.good else return false
+  contents.size < good.contents.size and (contents.size == 0 or earlier.previous != contents)
+}
+
+// Some backups stamp each copy with the time of copying. So a copy is taken to be no newer than its
+// backup, or than a live file with the same contents.
+fn era_written(version: Version, backup: Backup, live: Found, period: Period) -> Era {
+  if backup.taken is :before { return :before }
+  stamped = period.era_of_second(version.modified.seconds)
+  if stamped is :after and live is :version(current) and current.contents == version.contents {
+    return period.era_of_second(current.modified.seconds)
+  }
+
+  stamped
+}
+
+fn judge_copy(
+  version: Version,
+  backup: Backup,
+  live: Found,
+  earlier: Earlier,
+  accident: Accident,
+) -> Sighting {
+  written = era_written(version, backup, live, accident.period)
+  sign = new_sign(version, written, earlier.good, accident)
+  health: Health = if backup.taken is not :before and sign is some(damage) {
+    :damaged(damage)
+  } else if written is :before
+      and not backup.is_complete
+      and may_be_cut_short(version.contents, earlier) {
+    :doubtful
+  } else {
+    :sound
+  }
+
+  Sighting { version, written, health }
+}
+
+fn judge_live(live: Found, good: Version?, accident: Accident) -> State {
+  match live {
+    :version(version) => {
+      written = accident.period.era_of_second(version.modified.seconds)
+      sign = new_sign(version, written, good, accident)
+      health: Health = if sign is some(damage) { :damaged(damage) } else { :sound }
+      :present(Sighting { version, written, health })
+    }
+    :nothing | :obstacle => :absent
+    :unreadable => :unreadable
+    :unlisted => :unknown
+  }
+}
+
+// Whether this shows that there was no such file at some time before the accident.
+pub fn Entry.shows_deletion(self) -> Bool { @taken is :before and @state is :absent }
+
+fn Earlier.add(edit self, entry: Entry) {
+  if entry.shows_deletion() { self = Earlier {} }
+  if entry.state is :present(seen) {
+    @previous = seen.version.contents
+    if seen.written is :before and seen.health is :sound { @good = seen.version }
+  }
+}
+
+// `copies` has what was found in each of the backups.
+pub fn History.of(backups: [Backup], copies: [Found], live: Found, accident: Accident) -> History {
+  require copies.size == backups.size
+
+  var entries = List<Entry>(), earlier = Earlier {}
+  for at, backup in backups {
+    state: State = match copies[at] {
+      :version(version) => :present(judge_copy(version, backup, live, earlier, accident))
+      :nothing | :obstacle => if backup.is_complete { :absent } else { :unknown }
+      :unreadable => :unreadable
+      :unlisted => :unknown
+    }
+
+    entry = Entry { taken: backup.taken, state }
+    earlier.add(entry)
+    entries.push(entry)
+  }
+
+  History { entries, live: judge_live(live, earlier.good, accident), is_blocked: live is :obstacle }
+}

@@ -1,0 +1,30 @@
+// Short ways to write a path's past, for tests of the rules.
+import sha256
+import system
+import ./history { Accident, Backup, Contents, Found, History, Sign, Version }
+import ./periods { Era, Period }
+
+// The accident lasts from second 100 to second 199.
+pub fn accident() -> Accident { Accident { period: Period { start: 100, end: 200 } } }
+
+pub fn file(text: Str, second: Int) -> Found {
+  var signs = List<Sign>()
+  if text.is_empty() { signs.push(:emptied) }
+  if text.contains("OOPS") { signs.push(:contains("OOPS")) }
+  contents = Contents { kind: :file, size: text.size, digest: sha256.sha256(text) }
+  :version(Version { contents, modified: system.FileTime.from_seconds(second), signs })
+}
+
+pub data Held { backup: Backup, found: Found }
+
+pub fn complete(taken: Era, found: Found) -> Held {
+  Held { backup: Backup { name: "", taken, is_complete: true }, found }
+}
+
+pub fn partial(taken: Era, found: Found) -> Held {
+  Held { backup: Backup { name: "", taken, is_complete: false }, found }
+}
+
+pub fn past(held: [Held], live: Found, cause: Accident = accident()) -> History {
+  History.of(held.map(one => one.backup), held.map(one => one.found), live, cause)
+}
