@@ -1,0 +1,121 @@
+// Decides from a path's history whether to restore it, leave it or ask a person.
+import ./history { Accident, Entry, History, Sighting }
+
+// Why a path is left as it is. A person is told about the notable ones.
+pub table Reason     | text: Str                                        | is_notable: Bool = false {
+  unharmed           | "the accident didn't change it"
+  edited_since       | "it's healthy, and was written after the accident"
+  created_since      | "it's new since the accident began"
+  deleted_before     | "it was deleted before the accident"
+  deleted_since      | "it was deleted after the accident"
+  edited_over_damage | "it was damaged and then edited, so it may lack its earlier contents" | true
+  no_good_copy       | "it's damaged or missing, and no backup has a good copy" | true
+  blocked            | "a folder or another kind of file is in the way" | true
+  unreadable         | "it can't be read"                               | true
+}
+
+// Why a person has to choose.
+pub table Question | text: Str {
+  changed_during   | "it changed during the accident, but shows no sign of damage"
+  damaged_outside  | "it looks damaged, but its time is outside the accident"
+  good_since       | "its last good version is from after the accident"
+  later_copy       | "a copy that's later than its last good version may be better"
+  vanished         | "it's missing, and nothing shows whether it was deleted on purpose"
+  deleted_damaged  | "it was deleted after it was damaged"
+}
+
+// `good` is the position of the backup that has the last good version.
+pub type Decision = leave(Reason) | ask(Question, good: Size) | restore(good: Size)
+
+// Returns the position of the first backup since the file's last known deletion before the
+// accident. What earlier ones hold is a file that someone meant to be rid of.
+pub fn first_usable(entries: [Entry]) -> Size {
+  deletion = entries.find_last_where(entry => entry.shows_deletion()) else return 0
+  deletion + 1
+}
+
+// A version that was written during the accident may be damaged in a way that no sign catches.
+fn is_good(entry: Entry) -> Bool {
+  entry.state is :present(seen) and seen.health is :sound and seen.written is not :during
+}
+
+fn last_good(entries: [Entry]) -> Size? {
+  at = try entries.find_last_where(is_good)
+  if at >= first_usable(entries) { at } else { none }
+}
+
+fn holds_file(entry: Entry) -> Bool { entry.state is :present(_) | :unreadable }
+
+fn holds_damage(entry: Entry) -> Bool {
+  entry.state is :present(seen) and seen.health is :damaged(_) and seen.written is not :before
+}
+
+// Restores the last good version, unless there's a reason to think that it isn't the right one.
+fn restore_if_clear(entries: [Entry], good: Size) -> Decision {
+  if entries[good].state is :present(seen) and seen.written is :after {
+    return :ask(:good_since, good)
+  }
+
+  if entries[good + 1..].any(entry => holds_file(entry) and not holds_damage(entry)) {
+    return :ask(:later_copy, good)
+  }
+
+  :restore(good)
+}
+
+fn decide_present(entries: [Entry], live: Sighting) -> Decision {
+  is_sound = live.health is :sound
+  if is_sound and live.written is :before { return :leave(:unharmed) }
+  if is_sound and live.written is :after {
+    was_damaged = last_good(entries) is not none and entries.any(holds_damage)
+    return :leave(if was_damaged { :edited_over_damage } else { :edited_since })
+  }
+
+  good = last_good(entries) else return :leave(match live.written {
+    :before => :unharmed
+    :during if not is_sound => :no_good_copy
+    :during | :after => :created_since
+  })
+
+  if entries[good].state is :present(seen) and seen.version.contents == live.version.contents {
+    return :leave(:unharmed)
+  }
+
+  if is_sound { return :ask(:changed_during, good) }
+  if live.written is not :during { return :ask(:damaged_outside, good) }
+  restore_if_clear(entries, good)
+}
+
+fn decide_missing(entries: [Entry], accident: Accident) -> Decision {
+  last_seen = entries.find_last_where(holds_file) else return :leave(:unharmed)
+  if last_seen < first_usable(entries) { return :leave(:deleted_before) }
+  if entries[last_seen].taken is :after {
+    if holds_damage(entries[last_seen]) and last_good(entries) is some(good) {
+      return :ask(:deleted_damaged, good)
+    }
+
+    return :leave(:deleted_since)
+  }
+
+  good = last_good(entries) else return :leave(:no_good_copy)
+
+  // An incomplete backup that lacks the file doesn't show that it was deleted, but nor does it
+  // show that it was still there for the script to delete.
+  was_there_to_the_last = entries[last_seen + 1..].all(entry => entry.taken is not :before)
+  if accident.deleted_files and was_there_to_the_last {
+    restore_if_clear(entries, good)
+  } else {
+    :ask(:vanished, good)
+  }
+}
+
+pub fn decide(past: History, accident: Accident) -> Decision {
+  match past.live {
+    :present(live) => decide_present(past.entries, live)
+    :absent => {
+      decision = decide_missing(past.entries, accident)
+      if past.is_blocked and decision is not :leave(_) { :leave(:blocked) } else { decision }
+    }
+    :unreadable | :unknown => :leave(:unreadable)
+  }
+}

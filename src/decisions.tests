@@ -1,0 +1,89 @@
+import ./history { Found }
+import ./samples { Held, accident, complete, file, partial, past }
+
+fn decided(held: [Held], live: Found, deleted_files: Bool = false) -> Decision {
+  cause = Accident { ..accident(), deleted_files }
+  decide(past(held, live, cause), cause)
+}
+
+fn sunday() -> Held { complete(:before, file("first", 1)) }
+fn monday() -> Held { complete(:before, file("second", 2)) }
+fn emptied() -> Found { file("", 150) }
+
+test "a damaged file gets its last good version" {
+  expect decided([sunday(), monday(), complete(:after, emptied())], emptied()) == :restore(1)
+  expect decided([monday(), partial(:before, :nothing)], emptied()) == :restore(0)
+
+  // An edit on the morning of the accident is only in a later backup.
+  expect decided([monday(), complete(:during, file("third", 99))], emptied()) == :restore(1)
+}
+
+test "the accident includes its first and last seconds" {
+  expect decided([monday()], file("", each(100, 199))) == :restore(0)
+  expect decided([monday()], file("", each(99, 200))) == :ask(:damaged_outside, 0)
+}
+
+test "healthy work is left" {
+  expect decided([monday()], file("edit", 200)) == :leave(:edited_since)
+  expect decided([monday()], file("edit", 99)) == :leave(:unharmed)
+  expect decided([monday()], file("second", 150)) == :leave(:unharmed)
+  expect decided([complete(:before, :nothing)], file("", 250)) == :leave(:created_since)
+  expect decided([monday(), complete(:after, emptied())], file("typed again", 250))
+    == :leave(:edited_over_damage)
+}
+
+test "a file that was emptied before the accident stays empty" {
+  expect decided([sunday(), complete(:before, file("", 2))], emptied()) == :leave(:unharmed)
+}
+
+test "a person decides where the evidence is mixed" {
+  expect decided([monday()], file("edit", 150)) == :ask(:changed_during, 0)
+  expect decided([monday(), complete(:after, file("edit", 250))], emptied()) == :ask(:good_since, 1)
+
+  later = each(
+    complete(:during, file("edit", 120)),
+    complete(:before, :unreadable),
+    partial(:before, file("sec", 3)),
+    complete(:during, file("", 99)),
+  )
+
+  expect decided([monday(), later], emptied()) == :ask(:later_copy, 0)
+}
+
+test "damage that kept the file's time isn't taken for a good version" {
+  junk = file("junk", 2)
+  expect decided([monday(), complete(:after, junk)], junk) == :ask(:damaged_outside, 0)
+}
+
+test "a file that was deleted before the accident stays deleted" {
+  held = [sunday(), complete(:before, :nothing), partial(:before, :nothing)]
+  expect decided(held, :nothing, each(false, true)) == :leave(:deleted_before)
+  expect decided(held, emptied()) == :leave(:no_good_copy)
+  expect decided([sunday(), complete(:before, :nothing), monday()], emptied()) == :restore(2)
+}
+
+test "absence from an incomplete backup settles nothing" {
+  gap = each(partial(:before, :nothing), complete(:before, :unlisted))
+  expect decided([sunday(), gap], :nothing, each(false, true)) == :ask(:vanished, 0)
+}
+
+test "a missing file is only restored if the script is known to have deleted files" {
+  held = [monday(), complete(each(:during, :after), :nothing)]
+  expect decided(held, :nothing) == :ask(:vanished, 0)
+  expect decided(held, :nothing, deleted_files: true) == :restore(0)
+}
+
+test "a file that outlived the accident was deleted by someone else" {
+  expect decided([monday(), partial(:after, file("second", 2))], :nothing, true)
+    == :leave(:deleted_since)
+
+  expect decided([monday(), complete(:after, emptied())], :nothing, true)
+    == :ask(:deleted_damaged, 0)
+}
+
+test "what can't be restored is pointed out" {
+  expect decided([], emptied()) == :leave(:no_good_copy)
+  expect decided([complete(:before, :unreadable)], :nothing) == :leave(:no_good_copy)
+  expect decided([monday()], :obstacle, true) == :leave(:blocked)
+  expect decided([monday()], each(:unreadable, :unlisted), true) == :leave(:unreadable)
+}
