@@ -1,0 +1,112 @@
+// Finds out what the backups and the live folder hold at every path. It only reads.
+import io
+import system
+import ./history { Found }
+import ./periods { Period }
+import ./versions { Search }
+
+// `unlisted` has the folders in it that couldn't be read.
+type Tree { folder: io.Folder, unlisted: Set<Text> }
+
+// Each path has a stat for each tree, up to the last tree that has the path.
+pub type Survey {
+  trees: List<Tree> = [],
+  stats: Map<Text, List<system.Stat?>> = Map(),
+  pub readonly problems: List<io.Error> = [],
+}
+
+pub fn Survey.new() -> Survey { Survey {} }
+
+// Returns "a" for "a/b", and none for "a".
+pub fn folder_above(path: Str) -> Str? {
+  (folder, name) = path.cut_last('/')
+  if name is none { none } else { folder }
+}
+
+// Lists a tree, and returns whether anything in it was modified during `period`.
+pub fn Survey.add_tree(
+  edit self,
+  take folder: io.Folder,
+  period: Period,
+  is_ignored: fn(Str) -> Bool,
+) -> Bool {
+  var unlisted = Set<Text>(), problems = List<io.Error>()
+  entries = folder.walk(enter: path => not is_ignored(path), on_failure: (path, failure) => {
+    unlisted.add(path)
+    problems.push(failure)
+  })
+
+  var was_modified = false
+  for entry in entries {
+    if is_ignored(entry.name) { continue }
+    if period.era_of_second(entry.stat.modified.seconds) is :during { was_modified = true }
+    edit stats = @stats.get_or_insert(entry.name, [])
+    stats.grow_to(@trees.size, none)
+    stats.push(entry.stat)
+  }
+
+  top = folder.stat() else fail folder.error("", :missing)
+  @problems.append(problems)
+  @trees.push(Tree { folder, unlisted })
+  was_modified or period.era_of_second(top.modified.seconds) is :during
+}
+
+// Returns each path at which some tree has a file or a link, in order.
+pub fn Survey.paths(self) -> List<Text> {
+  var paths = List<Text>()
+  for path, stats in @stats {
+    if stats.any(stat => stat?.kind is some(:file | :link)) { paths.push(path) }
+  }
+
+  paths.sort()
+  paths
+}
+
+fn Survey.stat(self, path: Str, tree: Size) -> system.Stat? {
+  stats = try @stats.get(path)
+  try stats.get(tree)
+}
+
+// Says why a tree's listing lacks the path, going by the nearest name above it that's listed.
+fn Survey.explain_absence(self, path: Str, tree: Size) -> Found {
+  var below = path
+  while folder_above(below) is some(above) {
+    if @trees[tree].unlisted.has(above) { return :unlisted }
+    if @stat(above, tree) is some(stat) {
+      return if stat.kind is :folder { :nothing } else { :obstacle }
+    }
+
+    below = above
+  }
+
+  :nothing
+}
+
+// `found` has an item for each tree, in the order that they were added.
+pub data Findings { found: List<Found> = [], problems: List<io.Error> = [] }
+
+pub fn Survey.examine(self, path: Str, search: Search) -> Findings {
+  var findings = Findings {}
+  for at, tree in @trees {
+    stat = @stat(path, at) else {
+      findings.found.push(@explain_absence(path, at))
+      continue
+    }
+
+    // Backups often share an unchanged file by a hard link, and it's only read once.
+    if at > 0 and @stat(path, at - 1) == stat {
+      findings.found.push(findings.found[at - 1])
+      continue
+    }
+
+    version = versions.read(tree.folder, path, stat, search) catch failure {
+      findings.found.push(:unreadable)
+      findings.problems.push(failure)
+      continue
+    }
+
+    findings.found.push(if version is some(one) { :version(one) } else { :obstacle })
+  }
+
+  findings
+}

@@ -1,0 +1,59 @@
+import file_details
+import system { FakeDisk }
+
+with Fs, Disk, FileInfo, FileControl = FakeDisk.new()
+
+fn period() -> Period { Period { start: 100, end: 200 } }
+
+fn add(edit survey: Survey, name: Str) -> Bool {
+  survey.add_tree(io.Folder.open_to_read("./{name}"), period(), path => path == "ignored")
+}
+
+fn survey_of(names: [Text]) -> Survey {
+  var survey = Survey.new()
+  for name in names { _ = add(edit survey, name) }
+  survey
+}
+
+fn sizes(survey: Survey, path: Str) -> List<Int?> {
+  survey.examine(path, Search {}).found.map(found => {
+    if found is :version(version) { version.contents.size } else { none }
+  })
+}
+
+test "each tree's version of each path is found" {
+  for (path, text) in [("a/z", "1"), ("a/d/x", "22"), ("b/ignored/x", ""), ("c/z", "333")] {
+    Fs.files[path] = copy text.bytes
+  }
+
+  survey = survey_of(["a", "b", "c"])
+  expect survey.paths() == ["d/x", "z"]
+  expect sizes(survey, "z") == [1, none, 3]
+  expect survey.examine("d/x", Search {}).found[1..] == [:nothing, :nothing]
+}
+
+test "what can't be read isn't taken to be absent" {
+  for path in ["a/d/e/x", "b/d/e/x", "c/d/e/x"] { Fs.files[path] = [1] }
+  file_details.chmod("b/d", 0)
+  file_details.chmod("c/d/e/x", 0)
+  survey = survey_of(["a", "b", "c"])
+  findings = survey.examine("d/e/x", Search {})
+  expect findings.found[1..] == [:unlisted, :unreadable]
+  expect survey.problems.size == 1 and findings.problems.size == 1
+}
+
+test "a folder in a file's place, or a file in a folder's, is an obstacle" {
+  for path in ["a/d/x", "b/d"] { Fs.files[path] = [1] }
+  survey = survey_of(["a", "b"])
+  expect survey.examine("d", Search {}).found[0] == :obstacle
+  expect survey.examine("d/x", Search {}).found[1] == :obstacle
+}
+
+test "a file or a folder that was modified during the accident is noticed" {
+  Fs.files["a/d/x"] = [1]
+  var survey = Survey.new()
+  expect not add(edit survey, "a")
+  during = system.FileTime.from_seconds(150)
+  file_details.set_metadata(io.Folder.open_to_edit("a"), each("", "d", "d/x"), modified: during)
+  expect add(edit survey, "a")
+}
