@@ -1,0 +1,39 @@
+// A plan is the evidence about every path. Decisions aren't saved but worked out from it, so a plan
+// can't hold one that breaks the rules.
+import bytes { Bytes }
+import io
+import ./decisions { Decision }
+import ./history { Accident, Backup, Found, History }
+
+// What the backups hold, from the one at position `since` until the next change.
+pub data Change { since: Size, found: Found }
+
+pub data Item { path: Text, changes: List<Change>, live: Found }
+
+// `live_folder` is the real path of the folder that the plan was made for.
+pub data Plan { live_folder: Text, accident: Accident, backups: List<Backup>, items: List<Item> }
+
+pub Plan is Bytes { is_saved = true }
+
+pub fn Item.of(path: Str, copies: [Found], live: Found) -> Item {
+  var changes = List<Change>()
+  for at, found in copies {
+    if found != (changes.last()?.found else :nothing) { changes.push(Change { since: at, found }) }
+  }
+
+  Item { path, changes, live }
+}
+
+pub fn Item.copy_in(self, backup: Size) -> Found {
+  @changes.last_where(change => change.since <= backup)?.found else :nothing
+}
+
+pub fn Plan.history(self, item: Item) -> History {
+  copies = List.filled_by(@backups.size, at => item.copy_in(at))
+  History.of(@backups, copies, item.live, @accident)
+}
+
+pub fn Plan.decision(self, item: Item) -> Decision { decisions.decide(@history(item), @accident) }
+
+// The file is private because it names files that others may not be allowed to see.
+pub fn Plan.save_new(self, path: Path) { io.save_new_private(path, bytes.encode(self)) }

@@ -1,0 +1,75 @@
+// Describes a plan for a person.
+import unicode
+import ./decisions { Question, Reason }
+import ./history { Backup, Sign, State }
+import ./plans { Plan }
+
+// Lines up the rows in columns, indented. Control characters in names are replaced.
+fn columns(rows: [List<Text>]) -> Text {
+  unicode.format_table(rows, []).lines().map(line => "  {line}\n").join("")
+}
+
+fn section(title: Str, rows: [List<Text>]) -> Text {
+  if rows.is_empty() { "" } else { "\n{title} ({rows.size})\n{columns(rows)}" }
+}
+
+fn sign_text(sign: Sign) -> Text {
+  match sign {
+    :emptied => "emptied"
+    :zeroed => "zeroed"
+    :contains(marker) => "contains {marker}"
+    :shrunk => "shrunk"
+    :backdated => "changed under an old time"
+  }
+}
+
+fn condition(state: State) -> Text {
+  match state {
+    :present(seen) => match seen.health {
+      :sound => "looks healthy"
+      :damaged(sign) => sign_text(sign)
+      :doubtful => "may be cut short"
+    }
+    :absent => "missing"
+    :unreadable => "unreadable"
+    :unknown => "unknown"
+  }
+}
+
+fn backup_row(backup: Backup) -> List<Text> {
+  completeness = if backup.is_complete { "complete" } else { "may be incomplete" }
+  [backup.name, "{backup.taken.name} the accident", completeness]
+}
+
+pub fn summary(plan: Plan) -> Text {
+  var restored = List<List<Text>>()
+  var asked = Map<Question, List<List<Text>>>(), left = Map<Reason, List<List<Text>>>()
+  for item in plan.items {
+    now = condition(plan.history(item).live)
+    match plan.decision(item) {
+      :restore(good) => restored.push([item.path, now, "from {plan.backups[good].name}"])
+      :ask(question, good) => {
+        asked.get_or_insert(question, [])
+          .push([item.path, now, "good in {plan.backups[good].name}"])
+      }
+      :leave(reason) => left.get_or_insert(reason, []).push([item.path, now])
+    }
+  }
+
+  var text = "Backups\n{columns(plan.backups.map(backup_row))}{section("Restore", restored)}"
+  for question in Question.all {
+    if asked.get(question) is some(rows) { text += section("Choose: {question.text}", rows) }
+  }
+
+  var counts = List<List<Text>>()
+  for reason in Reason.all {
+    rows = left.get(reason) else continue
+    if reason.is_notable {
+      text += section("Leave, but check: {reason.text}", rows)
+    } else {
+      counts.push(["{rows.size}", reason.text])
+    }
+  }
+
+  if counts.is_empty() { text } else { "{text}\nLeave\n{columns(counts)}" }
+}
