@@ -9,12 +9,15 @@ import ./backups { Completeness }
 import ./history { Accident, Percent }
 import ./periods { Period }
 import ./planning
+import ./plans
 import ./report
 import ./versions { Marker, Search }
 
 // Restores a damaged folder from dated backups, and keeps the work done since.
 type Command =
   | plan(plan: cli.File, live: cli.File, backups: cli.File, PlanOptions)  // decide what to restore
+  // print the plan, or the history of each file at or below PATH
+  | show(plan: cli.File, path: Text?)
 
 data PlanOptions {
   from: Text,              // when the accident began, as 2027-01-05 or 2027-01-05T14:30
@@ -72,9 +75,23 @@ fn plan(plan_file: Path, live: Path, backups_root: Path, options: PlanOptions) -
   if planned.problems.is_empty() { 0 } else { 1 }
 }
 
+fn show(plan_file: Path, path: Text?) -> u8 {
+  saved = plans.load(plan_file)
+  if path is some(wanted) {
+    local = zone.local(system.time_zone())
+    selected = saved.select(wanted)
+    io.with_stdout(add => for at in selected { add(report.history(saved, saved.items[at], local)) })
+  } else {
+    io.with_stdout(add => add(report.summary(saved)))
+  }
+
+  0
+}
+
 fn run(command: Command) -> u8 {
   match command {
     :plan(file, live, root, options) => plan(file.path(), live.path(), root.path(), options)
+    :show(file, path) => show(file.path(), path)
   }
 }
 

@@ -123,3 +123,26 @@ test "a plan that can't be trusted isn't made" with scenarios {
     expect read_file("plan") is none
   })
 }
+
+test "a saved plan shows its summary, and any path's history" with scenarios {
+  expected = """
+    d/lost
+      2027-01-02  missing
+      2027-01-03  looks healthy  12 bytes  2027-01-03 10:00:00  eecd341a
+      2027-01-04  unknown
+      2027-01-06  missing
+      live        missing
+      Choose: it's missing, and nothing shows whether it was deleted on purpose (good in 2027-01-03)
+    """
+
+  with_week(() => {
+    expect plan_week() == run_command("show plan")
+    for path in ["d/lost", "d", "./d/"] {
+      expect run_command("show plan {path}") == CommandResult { stdout: "{expected}\n" }
+    }
+
+    expect run_command("show plan .").stdout.count("\n  live ") == 7
+    expect run_command("show plan d/l") == refusal(`the plan has nothing at d/l`)
+    expect run_command("show live/edited") == refusal(`"live/edited" isn't a plan, or is damaged`)
+  })
+}

@@ -1,6 +1,7 @@
 // A plan is the evidence about every path. Decisions aren't saved but worked out from it, so a plan
 // can't hold one that breaks the rules.
 import bytes { Bytes }
+import error
 import io
 import ./decisions { Decision }
 import ./history { Accident, Backup, Found, History }
@@ -37,3 +38,20 @@ pub fn Plan.decision(self, item: Item) -> Decision { decisions.decide(@history(i
 
 // The file is private because it names files that others may not be allowed to see.
 pub fn Plan.save_new(self, path: Path) { io.save_new_private(path, bytes.encode(self)) }
+
+pub fn load(path: Path) -> Plan {
+  bytes.try_decode<Plan>(io.read(path)) else fail error.other("{path} isn't a plan, or is damaged")
+}
+
+// Returns the positions of the items at or below `path`, which is "." for all of them.
+pub fn Plan.select(self, path: Str) -> List<Size> {
+  name = path.trim_prefix("./").trim_suffix("/")
+  folder = if path is "." | "./" { "" } else { "{name}/" }
+  var selected = List<Size>()
+  for at, item in @items {
+    if item.path == name or item.path.starts_with(folder) { selected.push(at) }
+  }
+
+  if selected.is_empty() { fail error.other("the plan has nothing at {path}") }
+  selected
+}

@@ -1,8 +1,11 @@
 // Describes a plan for a person.
+import codec
+import printf
 import unicode
+import zone
 import ./decisions { Question, Reason }
 import ./history { Backup, Sign, State }
-import ./plans { Plan }
+import ./plans { Item, Plan }
 
 // Lines up the rows in columns, indented. Control characters in names are replaced.
 fn columns(rows: [List<Text>]) -> Text {
@@ -72,4 +75,34 @@ pub fn summary(plan: Plan) -> Text {
   }
 
   if counts.is_empty() { text } else { "{text}\nLeave\n{columns(counts)}" }
+}
+
+fn history_row(place: Str, state: State, local: zone.Zone) -> List<Text> {
+  :present(seen) = state else return [place, condition(state)]
+  contents = seen.version.contents
+  [
+    place,
+    condition(state),
+    if contents.kind is :link { "link" } else { contents.size.with_noun("byte", "bytes") },
+    local.format("%F %T", seen.version.modified.moment()),
+    codec.hex(contents.digest[..4]),
+  ]
+}
+
+// Has a line for each backup and one for the live folder, and then the decision.
+pub fn history(plan: Plan, item: Item, local: zone.Zone) -> Text {
+  past = plan.history(item)
+  var rows = List<List<Text>>()
+  for at, entry in past.entries {
+    rows.push(history_row(plan.backups[at].name, entry.state, local))
+  }
+
+  rows.push(history_row("live", past.live, local))
+  verdict = match plan.decision(item) {
+    :restore(good) => "Restore from {plan.backups[good].name}"
+    :ask(question, good) => "Choose: {question.text} (good in {plan.backups[good].name})"
+    :leave(reason) => "Leave: {reason.text}"
+  }
+
+  "{printf.replace_control_chars(item.path)}\n{columns(rows)}{columns([[verdict]])}"
 }
