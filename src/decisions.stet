@@ -2,7 +2,7 @@
 import ./history { Accident, Entry, History, Sighting }
 
 // Why a path is left as it is. A person is told about the notable ones.
-pub table Reason     | text: Str                                        | is_notable: Bool = false {
+pub table Reason     | text: Literal                                    | is_notable: Bool = false {
   unharmed           | "the accident didn't change it"
   edited_since       | "it's healthy, and was written after the accident"
   created_since      | "it's new since the accident began"
@@ -29,7 +29,7 @@ pub type Decision = leave(Reason) | ask(Question, good: Size) | restore(good: Si
 
 // Returns the position of the first backup since the file's last known deletion before the
 // accident. What earlier ones hold is a file that someone meant to be rid of.
-pub fn first_usable(entries: [Entry]) -> Size {
+fn first_usable(entries: [Entry]) -> Size {
   deletion = entries.find_last_where(entry => entry.shows_deletion()) else return 0
   deletion + 1
 }
@@ -117,5 +117,22 @@ pub fn decide(past: History, accident: Accident) -> Decision {
       if past.is_blocked and decision is not :leave(_) { :leave(:blocked) } else { decision }
     }
     :unreadable | :unknown => :leave(:unreadable)
+  }
+}
+
+// A person's answer: keep what's in the live folder, or use the copy in the backup at a position.
+pub type Choice = keep | use(Size)
+
+pub fn is_usable(entries: [Entry], backup: Size) -> Bool {
+  first_usable(entries) <= backup < entries.size and entries[backup].state is :present(_)
+}
+
+// Returns the position of the backup to copy from, or none to do nothing. Every restore is decided
+// here, and no choice overrules a decision to leave a file.
+pub fn source(past: History, accident: Accident, choice: Choice?) -> Size? {
+  match (decide(past, accident), choice) {
+    (:leave(_), _) | (:ask(_, _), none) | (_, some(:keep)) => none
+    (:restore(good), none) => good
+    (_, some(:use(backup))) => if is_usable(past.entries, backup) { backup } else { none }
   }
 }

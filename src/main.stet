@@ -6,6 +6,7 @@ import io
 import system
 import zone
 import ./backups { Completeness }
+import ./choosing { Answer }
 import ./history { Accident, Percent }
 import ./periods { Period }
 import ./planning
@@ -18,6 +19,8 @@ type Command =
   | plan(plan: cli.File, live: cli.File, backups: cli.File, PlanOptions)  // decide what to restore
   // print the plan, or the history of each file at or below PATH
   | show(plan: cli.File, path: Text?)
+  // settle a file, or the open questions in a folder
+  | choose(plan: cli.File, path: Text, ChooseOptions)
 
 data PlanOptions {
   from: Text,              // when the accident began, as 2027-01-05 or 2027-01-05T14:30
@@ -31,7 +34,15 @@ data PlanOptions {
   incomplete: List<Text>,  // exceptions to --complete
 }
 
+data ChooseOptions {
+  keep: Bool,     // leave it as it is in the live folder
+  good: Bool,     // restore its last good version
+  backup: Text?,  // restore the copy in this backup
+  all: Bool,      // in a folder, change earlier choices and automatic restores too
+}
+
 Command is cli.Cli
+ChooseOptions is cli.Cli { backup as "--backup NAME" }
 
 PlanOptions is cli.Cli {
   from as "--from TIME"
@@ -88,10 +99,24 @@ fn show(plan_file: Path, path: Text?) -> u8 {
   0
 }
 
+fn choose(plan_file: Path, path: Str, options: ChooseOptions) -> u8 {
+  answer: Answer = match (options.keep, options.good, options.backup) {
+    (true, false, none) => :keep
+    (false, true, none) => :good
+    (false, false, some(name)) => :backup(name)
+    else => fail error.other("give one of --keep, --good and --backup")
+  }
+
+  progress = choosing.record(plan_file, path, answer, options.all)
+  Console.print("{progress.chosen} chosen, {progress.waiting} waiting for a choice")
+  0
+}
+
 fn run(command: Command) -> u8 {
   match command {
     :plan(file, live, root, options) => plan(file.path(), live.path(), root.path(), options)
     :show(file, path) => show(file.path(), path)
+    :choose(file, path, options) => choose(file.path(), path, options)
   }
 }
 

@@ -1,7 +1,9 @@
 // These tests run the real main on a simulated machine. The accident is on Tuesday afternoon.
 import file_details
 import time
-import server/scenarios { CommandResult, main_host, read_file, run_command, write_file }
+import server/scenarios {
+  CommandResult, check_concurrent, main_host, read_file, run_command, write_file,
+}
 
 const sunday = "2027-01-03T10:00:00Z"
 const monday = "2027-01-04T10:00:00Z"
@@ -144,5 +146,49 @@ test "a saved plan shows its summary, and any path's history" with scenarios {
     expect run_command("show plan .").stdout.count("\n  live ") == 7
     expect run_command("show plan d/l") == refusal(`the plan has nothing at d/l`)
     expect run_command("show live/edited") == refusal(`"live/edited" isn't a plan, or is damaged`)
+  })
+}
+
+fn verdict(path: Str) -> Text {
+  (run_command("show plan {path}").stdout.lines().last() else "").trim()
+}
+
+test "a choice for a folder only answers its open questions, unless it's for all" with scenarios {
+  with_week(() => {
+    _ = plan_week()
+    expect run_command("choose plan d --good").stdout == "1 chosen, 1 waiting for a choice\n"
+    expect run_command("choose plan . --keep").stdout == "1 chosen, 0 waiting for a choice\n"
+    expect verdict("d/lost") == "Restore from 2027-01-03"
+    expect verdict("emptied") == "Restore from 2027-01-04"
+    expect run_command("show plan").stdout.contains("Leave, as chosen (1)\n  mixed")
+
+    expect run_command("choose plan . --keep --all").stdout == "4 chosen, 0 waiting for a choice\n"
+    expect verdict("emptied") == "Leave, as chosen"
+    expect run_command("choose plan emptied --backup 2027-01-03").exit_code == 0
+    expect verdict("emptied") == "Restore from 2027-01-03"
+  })
+}
+
+test "no choice rolls back later work or brings back a deleted file" with scenarios {
+  with_week(() => {
+    _ = plan_week()
+    before = run_command("show plan")
+    expect run_command("choose plan edited --good") == refusal(
+      `"edited" has to be left as it is: it's healthy, and was written after the accident`
+    )
+    expect run_command("choose plan ancient --backup 2027-01-02")
+      == refusal(`"ancient" has to be left as it is: it was deleted before the accident`)
+    expect run_command("choose plan . --all --backup 2027-01-04")
+      == refusal(`"2027-01-04" has no copy of d/lost that can be restored`)
+    expect run_command("choose plan mixed --keep --good")
+      == refusal("give one of --keep, --good and --backup")
+    expect run_command("show plan") == before
+  })
+}
+
+test "two people can choose at once" with scenarios {
+  with_week(() => {
+    _ = plan_week()
+    check_concurrent("choose plan d --good", "choose plan mixed --keep", reads: ["show plan"])
   })
 }

@@ -3,13 +3,13 @@
 import bytes { Bytes }
 import error
 import io
-import ./decisions { Decision }
+import ./decisions { Choice, Decision }
 import ./history { Accident, Backup, Found, History }
 
 // What the backups hold, from the one at position `since` until the next change.
 pub data Change { since: Size, found: Found }
 
-pub data Item { path: Text, changes: List<Change>, live: Found }
+pub data Item { path: Text, changes: List<Change>, live: Found, choice: Choice? = none }
 
 // `live_folder` is the real path of the folder that the plan was made for.
 pub data Plan { live_folder: Text, accident: Accident, backups: List<Backup>, items: List<Item> }
@@ -36,12 +36,22 @@ pub fn Plan.history(self, item: Item) -> History {
 
 pub fn Plan.decision(self, item: Item) -> Decision { decisions.decide(@history(item), @accident) }
 
+pub fn Plan.source(self, item: Item) -> Size? {
+  decisions.source(@history(item), @accident, item.choice)
+}
+
+pub fn Plan.waiting_count(self) -> Size {
+  @items.count(item => item.choice is none and @decision(item) is :ask(_, _))
+}
+
 // The file is private because it names files that others may not be allowed to see.
 pub fn Plan.save_new(self, path: Path) { io.save_new_private(path, bytes.encode(self)) }
 
-pub fn load(path: Path) -> Plan {
-  bytes.try_decode<Plan>(io.read(path)) else fail error.other("{path} isn't a plan, or is damaged")
+pub fn decode(saved: [u8], path: Path) -> Plan {
+  bytes.try_decode<Plan>(saved) else fail error.other("{path} isn't a plan, or is damaged")
 }
+
+pub fn load(path: Path) -> Plan { decode(io.read(path), path) }
 
 // Returns the positions of the items at or below `path`, which is "." for all of them.
 pub fn Plan.select(self, path: Str) -> List<Size> {

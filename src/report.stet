@@ -44,22 +44,33 @@ fn backup_row(backup: Backup) -> List<Text> {
   [backup.name, "{backup.taken.name} the accident", completeness]
 }
 
+// What applying the plan does to a file, once any choice is taken into account.
+type Action = restore(backup: Text) | keep | ask(Question, good: Text) | leave(Reason)
+
+fn action(plan: Plan, item: Item) -> Action {
+  if plan.source(item) is some(at) { return :restore(plan.backups[at].name) }
+  match plan.decision(item) {
+    :leave(reason) => :leave(reason)
+    :ask(question, good) if item.choice is none => :ask(question, plan.backups[good].name)
+    :ask(_, _) | :restore(_) => :keep
+  }
+}
+
 pub fn summary(plan: Plan) -> Text {
-  var restored = List<List<Text>>()
+  var restored = List<List<Text>>(), kept = List<List<Text>>()
   var asked = Map<Question, List<List<Text>>>(), left = Map<Reason, List<List<Text>>>()
   for item in plan.items {
-    now = condition(plan.history(item).live)
-    match plan.decision(item) {
-      :restore(good) => restored.push([item.path, now, "from {plan.backups[good].name}"])
-      :ask(question, good) => {
-        asked.get_or_insert(question, [])
-          .push([item.path, now, "good in {plan.backups[good].name}"])
-      }
-      :leave(reason) => left.get_or_insert(reason, []).push([item.path, now])
+    row: List<Text> = [item.path, condition(plan.history(item).live)]
+    match action(plan, item) {
+      :restore(backup) => restored.push(row + ["from {backup}"])
+      :keep => kept.push(row)
+      :ask(question, good) => asked.get_or_insert(question, []).push(row + ["good in {good}"])
+      :leave(reason) => left.get_or_insert(reason, []).push(row)
     }
   }
 
-  var text = "Backups\n{columns(plan.backups.map(backup_row))}{section("Restore", restored)}"
+  var text = "Backups\n{columns(plan.backups.map(backup_row))}"
+  text += section("Restore", restored) + section("Leave, as chosen", kept)
   for question in Question.all {
     if asked.get(question) is some(rows) { text += section("Choose: {question.text}", rows) }
   }
@@ -98,9 +109,10 @@ pub fn history(plan: Plan, item: Item, local: zone.Zone) -> Text {
   }
 
   rows.push(history_row("live", past.live, local))
-  verdict = match plan.decision(item) {
-    :restore(good) => "Restore from {plan.backups[good].name}"
-    :ask(question, good) => "Choose: {question.text} (good in {plan.backups[good].name})"
+  verdict = match action(plan, item) {
+    :restore(backup) => "Restore from {backup}"
+    :keep => "Leave, as chosen"
+    :ask(question, good) => "Choose: {question.text} (good in {good})"
     :leave(reason) => "Leave: {reason.text}"
   }
 

@@ -1,0 +1,64 @@
+// Records a person's choices in a plan.
+import bytes
+import error
+import io
+import ./decisions { Choice }
+import ./plans { Item, Plan }
+
+pub type Answer = keep | good | backup(Text)
+
+fn choice_for(plan: Plan, item: Item, answer: Answer) -> Choice {
+  good = match plan.decision(item) {
+    :leave(reason) => fail error.other("{item.path} has to be left as it is: {reason.text}")
+    :ask(_, at) | :restore(at) => at
+  }
+
+  match answer {
+    :keep => :keep
+    :good => :use(good)
+    :backup(name) => {
+      at = plan.backups.find_where(backup => backup.name == name)
+        else fail error.other("the plan has no backup named {name}")
+      if not decisions.is_usable(plan.history(item).entries, at) {
+        fail error.other("{name} has no copy of {item.path} that can be restored")
+      }
+
+      :use(at)
+    }
+  }
+}
+
+// Returns the number of files that were chosen for. For a folder, those are the ones that are
+// waiting for a choice, or with `everything` all that may be restored.
+fn choose(edit plan: Plan, path: Str, answer: Answer, everything: Bool) -> Size {
+  selected = plan.select(path)
+  is_one_file = selected is [only] and plan.items[only].path == path.trim_prefix("./")
+  targets = selected.filter(at => {
+    is_one_file or match plan.decision(plan.items[at]) {
+      :leave(_) => false
+      :ask(_, _) => everything or plan.items[at].choice is none
+      :restore(_) => everything
+    }
+  })
+
+  for at in targets {
+    plan.items[at].choice = choice_for(plan, plan.items[at], answer)
+  }
+
+  targets.size
+}
+
+pub data Progress { chosen: Size = 0, waiting: Size = 0 }
+
+// Several people may do this at once. If it fails for one file, no choice is saved.
+pub fn record(plan_file: Path, path: Str, answer: Answer, everything: Bool) -> Progress {
+  var progress = Progress {}
+  io.update_private(plan_file, contents => {
+    var plan = plans.decode(contents else fail io.error(plan_file, :missing), plan_file)
+    progress.chosen = choose(edit plan, path, answer, everything)
+    progress.waiting = plan.waiting_count()
+    bytes.encode(plan)
+  })
+
+  progress
+}
