@@ -1,0 +1,79 @@
+// Prepares a copy of a backup's file, link or folder in a private workspace, so that one rename can
+// put it into the live folder whole.
+import error
+import file_details
+import io
+import system
+import unix { FileControl }
+import ./history { Contents, Version }
+import ./versions { Search }
+
+// A draft's name in the workspace. There's only one at a time.
+pub const name = "draft"
+
+pub data Places { backup: read io.Folder, live: read io.Folder, workspace: read io.Folder }
+
+fn copy_permissions(from: any file_details.Opened, to: any file_details.Opened) {
+  if not file_details.copy_permissions(from, to) {
+    fail error.other("this user can't give it the group that it has in the backup")
+  }
+}
+
+// Someone may have changed who can use the file since the backup, so its live permissions win.
+fn copy_file(places: Places, path: Str, modified: system.FileTime) -> Contents {
+  original = places.backup.open(path)
+  is_replacement = places.live.stat(path)?.kind == :file
+  draft = if is_replacement {
+    places.workspace.create_new(name, replacing: path, replacing_in: places.live)
+  } else {
+    places.workspace.create_new(name, replacing: none, mode: 0o600)
+  }
+
+  copied = versions.read_file(original, Search {}, piece => draft.add(piece))
+  if not is_replacement { copy_permissions(original, draft) }
+  file_details.set_metadata(draft, modified: modified)
+  draft.sync()
+  copied.contents
+}
+
+fn copy_link(places: Places, path: Str, modified: system.FileTime) -> Contents {
+  original =
+    file_details.metadata_in(places.backup, path) else fail places.backup.error(path, :missing)
+  target = file_details.link_target_in(places.backup, path)
+  if FileControl.any_link_in(target, places.workspace.handle, name) is :failed(reason) {
+    fail places.workspace.error(name, reason)
+  }
+
+  // Only root can give a link away, and its owner has no bearing on who can follow it.
+  file_details.set_metadata(
+    places.workspace,
+    name,
+    user: original.user,
+    group: original.group,
+  ) catch io.Error { reason: :denied, .. } {}
+  file_details.set_metadata(places.workspace, name, modified: modified)
+  versions.link_contents(target)
+}
+
+// Fails unless the backup still holds the contents that the plan was made from.
+pub fn prepare_version(places: Places, path: Str, wanted: Version) {
+  places.workspace.remove(name, durable: false)
+  copied = match wanted.contents.kind {
+    :file => copy_file(places, path, wanted.modified)
+    :link => copy_link(places, path, wanted.modified)
+  }
+
+  if copied != wanted.contents {
+    fail error.other("its copy in the backup has changed since the plan")
+  }
+}
+
+// The draft is empty. Its owner can always write to it, even if the backup has been made read-only.
+pub fn prepare_folder(places: Places, path: Str) {
+  original = places.backup.subfolder(path)
+  places.workspace.remove(name, durable: false)
+  places.workspace.make_folders(name, mode: 0o700, durable: false)
+  draft = places.workspace.subfolder(name)
+  copy_permissions(original, draft)
+  file_details.set_metadata(draft, mode: file_details.metadata_of(original).mode | 0o700)
+}
