@@ -5,6 +5,7 @@ import error
 import io
 import system
 import zone
+import ./applying
 import ./backups { Completeness }
 import ./choosing { Answer }
 import ./history { Accident, Percent }
@@ -21,6 +22,7 @@ type Command =
   | show(plan: cli.File, path: Text?)
   // settle a file, or the open questions in a folder
   | choose(plan: cli.File, path: Text, ChooseOptions)
+  | apply(plan: cli.File, live: cli.File, backups: cli.File)  // copy the chosen versions back
 
 data PlanOptions {
   from: Text,              // when the accident began, as 2027-01-05 or 2027-01-05T14:30
@@ -112,11 +114,22 @@ fn choose(plan_file: Path, path: Str, options: ChooseOptions) -> u8 {
   0
 }
 
+fn apply(plan_file: Path, live: Path, backups_root: Path) -> u8 {
+  saved = plans.load(plan_file)
+  tally = applying.apply(saved, live, backups_root)
+  counts =
+    "{tally.restored} restored, {tally.restored_earlier} restored earlier, {tally.failed} failed"
+  Console.print("{counts}, {saved.waiting_count()} waiting for a choice")
+  Console.print("displaced files are in {saved.live_folder}/{saved.workspace}/files")
+  if tally.failed == 0 { 0 } else { 1 }
+}
+
 fn run(command: Command) -> u8 {
   match command {
     :plan(file, live, root, options) => plan(file.path(), live.path(), root.path(), options)
     :show(file, path) => show(file.path(), path)
     :choose(file, path, options) => choose(file.path(), path, options)
+    :apply(file, live, root) => apply(file.path(), live.path(), root.path())
   }
 }
 

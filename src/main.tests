@@ -2,7 +2,7 @@
 import file_details
 import time
 import server/scenarios {
-  CommandResult, check_concurrent, main_host, read_file, run_command, write_file,
+  CommandResult, check_concurrent, main_host, read_file, remove_file, run_command, write_file,
 }
 
 const sunday = "2027-01-03T10:00:00Z"
@@ -190,5 +190,76 @@ test "two people can choose at once" with scenarios {
   with_week(() => {
     _ = plan_week()
     check_concurrent("choose plan d --good", "choose plan mixed --keep", reads: ["show plan"])
+  })
+}
+
+const apply_plan = "apply plan live backups"
+
+fn set_aside(path: Str) -> Text? {
+  workspace = main_host().run_function(() => plans.load("plan").workspace)
+  read_file("live/{workspace}/files/{path}")
+}
+
+test "applying restores what's clear, and later what's chosen" with scenarios {
+  with_week(() => {
+    _ = plan_week()
+    first = run_command(apply_plan)
+    expect first.exit_code == 0
+      and first.stdout.lines()[..3] == [
+        "restored dropped from 2027-01-04",
+        "restored emptied from 2027-01-04",
+        "2 restored, 0 restored earlier, 0 failed, 2 waiting for a choice",
+      ]
+    expect read_file("live/emptied") == "second emptied" and set_aside("emptied") == ""
+    expect read_file("live/dropped") == "first dropped"
+    expect read_file("live/mixed") == "who wrote this?" and read_file("live/d/lost") is none
+
+    _ = run_command("choose plan . --good")
+    expect run_command(apply_plan).stdout.contains("2 restored, 2 restored earlier, 0 failed")
+    expect read_file("live/mixed") == "first mixed" and set_aside("mixed") == "who wrote this?"
+    expect read_file("live/d/lost") == "first d/lost"
+    expect read_file("live/edited") == "Thursday's work" and read_file("live/ancient") is none
+
+    // A new plan has nothing to restore, and doesn't see the files that were set aside.
+    again = run_command(make_plan.replace("plan live", "again live") + " --complete *-03").stdout
+    expect not again.contains("Restore") and not again.contains("Choose")
+    expect not run_command("show again .").stdout.contains("set-aside")
+  })
+}
+
+test "work that's done after the plan is kept" with scenarios {
+  with_week(() => {
+    _ = plan_week()
+    put("live/emptied", "typed again", thursday)
+    put("live/dropped", "made again", thursday)
+    applied = run_command(apply_plan)
+    expect applied.exit_code == 1 and applied.stderr.count("it has changed since the plan") == 2
+    expect read_file("live/emptied") == "typed again" and read_file("live/dropped") == "made again"
+  })
+}
+
+test "applying again doesn't undo what was done to a restored file" with scenarios {
+  with_week(() => {
+    _ = plan_week()
+    _ = run_command(apply_plan)
+    remove_file("live/dropped")
+    remove_file("live/emptied")
+    expect run_command(apply_plan).exit_code == 0
+    expect read_file("live/dropped") is none and read_file("live/emptied") is none
+
+    _ = run_command("choose plan emptied --backup 2027-01-03")
+    expect run_command(apply_plan).stderr.contains("it has already been restored from")
+  })
+}
+
+test "a changed backup or the wrong folder is refused" with scenarios {
+  with_week(() => {
+    _ = plan_week()
+    expect run_command("apply plan backups live")
+      == refusal("the plan was made for another folder, /here/live")
+
+    put("backups/2027-01-04/emptied", "second emptieX", monday)
+    expect run_command(apply_plan).exit_code == 1
+    expect read_file("live/emptied") == "" and read_file("live/dropped") == "first dropped"
   })
 }

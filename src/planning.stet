@@ -1,4 +1,5 @@
 // Makes a plan from the live folder and its backups. It only reads.
+import codec
 import cores
 import error
 import io
@@ -6,6 +7,7 @@ import zone
 import ./backups { Completeness }
 import ./history { Accident, Backup }
 import ./plans { Item, Plan }
+import ./restoring { workspace_prefix }
 import ./survey { Survey }
 import ./versions { Search }
 
@@ -19,6 +21,14 @@ fn path_below(live: Path, backups_root: Path) -> Text? {
   }
 
   io.real_path(backups_root).strip_prefix("{io.real_path(live).trim_suffix("/")}/")
+}
+
+fn is_ignored(path: Str, nested_backups: Text?) -> Bool {
+  path.starts_with(workspace_prefix) or nested_backups == path
+}
+
+fn new_workspace_name(local: zone.Zone) -> Text {
+  "{workspace_prefix}{local.format("%F", Clock.now())}-{codec.hex(Random.bytes(6))}"
 }
 
 pub fn make_plan(
@@ -41,8 +51,11 @@ pub fn make_plan(
       fail error.other("the live folder is part of the backup {backup.name}")
     }
 
-    ran_into_accident =
-      trees.add_tree(root.subfolder(backup.name), accident.period, path => nested_backups == path)
+    ran_into_accident = trees.add_tree(
+      root.subfolder(backup.name),
+      accident.period,
+      path => is_ignored(path, nested_backups),
+    )
 
     // A name only says when the backup began, and it may have been running when the accident did.
     named = accident.period.era_of(backup.taken)
@@ -53,7 +66,7 @@ pub fn make_plan(
     })
   }
 
-  _ = trees.add_tree(live_folder, accident.period, path => nested_backups == path)
+  _ = trees.add_tree(live_folder, accident.period, path => is_ignored(path, nested_backups))
   examined = cores.map(trees.paths(), path => {
     findings = trees.examine(path, search)
     (Item.of(path, findings.found[..dated.size], findings.found[dated.size]), findings.problems)
@@ -66,7 +79,13 @@ pub fn make_plan(
   }
 
   Planned {
-    plan: Plan { live_folder: io.real_path(live), accident, backups: described, items },
+    plan: Plan {
+      live_folder: io.real_path(live),
+      workspace: new_workspace_name(local),
+      accident,
+      backups: described,
+      items,
+    },
     problems,
   }
 }

@@ -11,8 +11,15 @@ pub data Change { since: Size, found: Found }
 
 pub data Item { path: Text, changes: List<Change>, live: Found, choice: Choice? = none }
 
-// `live_folder` is the real path of the folder that the plan was made for.
-pub data Plan { live_folder: Text, accident: Accident, backups: List<Backup>, items: List<Item> }
+// `live_folder` is the real path of the folder that the plan was made for, and `workspace` is the
+// name of the folder in it where displaced files go.
+pub data Plan {
+  live_folder: Text,
+  workspace: Text,
+  accident: Accident,
+  backups: List<Backup>,
+  items: List<Item>,
+}
 
 pub Plan is Bytes { is_saved = true }
 

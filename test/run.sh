@@ -54,5 +54,21 @@ expect_text out 'Restore (5)'
 expect_text out '1  it was deleted before the accident'
 expect_text out 'it was damaged and then edited'
 
+# A file that a program is writing to is left until it's closed.
+exec 3>> live/busy.log
+expect_exit 1 "$PROGRAM" apply week.plan live backups
+expect_text err 'a program has it open for writing'
+exec 3>&-
+expect_exit 0 "$PROGRAM" apply week.plan live backups
+expect_text out '1 restored, 4 restored earlier, 0 failed'
+
+for name in budget.csv busy.log "$odd_name"; do cmp "backups/2020-03-02/$name" "live/$name"; done
+diff -r --no-dereference backups/2020-03-02/private live/private
+test "$(cat live/notes.txt)" = "Thursday's notes"
+test ! -e live/old.txt
+test "$(stat -c %a live/budget.csv live/private live/private/deep/key live/.set-aside-* | xargs)" = "640 750 600 700"
+test "$(date -r live/budget.csv +%F)" = 2020-03-02
+test "$(date -r live/.set-aside-*/files/budget.csv +%F)" = 2020-03-03
+
 expect_exit 0 "$PROGRAM" --help
 expect_text out usage

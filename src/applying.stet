@@ -1,0 +1,62 @@
+// Carries out a plan. It's safe to do so again, after more choices or after a crash.
+import error
+import io
+import printf
+import ./plans { Item, Plan }
+import ./restoring { Site }
+
+pub data Tally { restored: Size = 0, restored_earlier: Size = 0, failed: Size = 0 }
+
+type Outcome = left | restored(backup: Text) | restored_earlier
+
+fn apply_item(site: Site, backups_root: io.Folder, plan: Plan, item: Item) -> Outcome {
+  if plan.decision(item) is :leave(_) { return :left }
+
+  // This comes first, since the choice may have been changed after a run was cut short.
+  site.recover(item.path)
+  at = plan.source(item) else return :left
+  backup = plan.backups[at].name
+  if site.restored_from(item.path) is some(earlier) {
+    if earlier != backup {
+      fail error.other("it has already been restored from {earlier}")
+    }
+
+    return :restored_earlier
+  }
+
+  :version(wanted) =
+    item.copy_in(at) else panic("a file is only restored from a backup that has it")
+  site.restore(backups_root, backup, item.path, item.live, wanted)
+  :restored(backup)
+}
+
+pub fn apply(plan: Plan, live: Path, backups_root: Path) -> Tally {
+  root = io.Folder.open_to_read(backups_root)
+  live_folder = io.Folder.open_to_edit(live)
+  if io.real_path(live) != plan.live_folder {
+    fail error.other("the plan was made for another folder, {plan.live_folder}")
+  }
+
+  _lock = live_folder.lock()
+  site = Site.open(live_folder, plan.workspace)
+  var tally = Tally {}
+  for item in plan.items {
+    outcome = apply_item(site, root, plan, item) catch e {
+      Log.line("restore-live: can't restore {item.path}: {e}")
+      tally.failed += 1
+      continue
+    }
+
+    match outcome {
+      :left => {}
+      :restored(backup) => {
+        Console.print(printf.replace_control_chars("restored {item.path} from {backup}"))
+        tally.restored += 1
+      }
+      :restored_earlier => tally.restored_earlier += 1
+    }
+  }
+
+  site.discard_draft()
+  tally
+}

@@ -1,0 +1,121 @@
+// Restores one path in a folder that people are still using.
+//
+// Nothing in the live folder is ever overwritten or removed. The old file is moved aside and the
+// draft is moved in, each by a rename that fails if its new name is taken. That works on network
+// disks too, which can't swap two files. If a run ends between the two, `recover` undoes the first.
+import codec
+import error
+import io
+import sha256
+import ./drafts { Places }
+import ./history { Found, Version }
+import ./survey { folder_above }
+import ./versions { Search }
+
+// Each plan has a private workspace at the top of the live folder, whose name begins with this.
+pub const workspace_prefix = ".set-aside-"
+
+// In the workspace, files/ has what was displaced, and done/ a receipt for each restored path.
+pub type Site { live: io.Folder, workspace: io.Folder }
+
+pub fn Site.open(take live: io.Folder, workspace_name: Str) -> Site {
+  live.make_folders(workspace_name, mode: 0o700)
+  workspace = live.subfolder(workspace_name)
+  workspace.make_folders("files")
+  workspace.make_folders("done")
+  Site { live, workspace }
+}
+
+fn aside(path: Str) -> Text { "files/{path}" }
+fn receipt(path: Str) -> Text { "done/{codec.hex(sha256.sha256(path))}" }
+
+// Returns the name of the backup that this plan has restored the path from, if it has.
+pub fn Site.restored_from(self, path: Str) -> Text? {
+  @workspace.read_text(receipt(path)) catch io.Error { reason: :missing, .. } { none }
+}
+
+fn look(folder: io.Folder, path: Str) -> Found {
+  stat = folder.stat(path) else return :nothing
+  :version(versions.read(folder, path, stat, Search {}) else return :obstacle)
+}
+
+fn is_same(found: Found, planned: Found) -> Bool {
+  match (found, planned) {
+    (:version(now), :version(then)) =>
+      now.contents == then.contents and now.modified == then.modified
+    (:nothing, :nothing) => true
+    else => false
+  }
+}
+
+fn check_untouched(folder: io.Folder, path: Str, planned: Found) {
+  if folder.is_open_for_writing(path) == true {
+    fail error.other("a program has it open for writing")
+  }
+
+  if not is_same(look(folder, path), planned) { fail error.other("it has changed since the plan") }
+}
+
+// Puts back a file that was set aside and never replaced.
+pub fn Site.recover(self, path: Str) {
+  displaced = @workspace.stat(aside(path)) else return
+  if @restored_from(path) is not none { return }
+  current = @live.stat(path) else return @workspace.rename_new(aside(path), path, into: @live)
+
+  // A crash in the middle of a rename can leave the file with both names.
+  if current.is_same_file(displaced) {
+    @live.sync(folder_above(path) else "")
+    @workspace.remove(aside(path))
+  }
+}
+
+fn Site.make_folders_above(self, places: Places, path: Str) {
+  for at, byte in path.bytes {
+    if byte != '/' or @live.exists(path[..at]) { continue }
+    drafts.prepare_folder(places, path[..at])
+    @workspace.rename_new(drafts.name, path[..at], into: @live)
+  }
+}
+
+fn Site.replace(self, backup: io.Folder, path: Str, planned: Found, wanted: Version) {
+  places = Places { backup, live: @live, workspace: @workspace }
+  check_untouched(@live, path, planned)
+  @make_folders_above(places, path)
+  drafts.prepare_version(places, path, wanted)
+  if planned is :version(_) {
+    if folder_above(path) is some(folder) { @workspace.make_folders(aside(folder)) }
+    @live.rename_new(path, aside(path), into: @workspace)
+
+    // Someone may have saved the file since the first check. Here, nobody else can open it.
+    check_untouched(@workspace, aside(path), planned)
+  }
+
+  @workspace.rename_new(drafts.name, path, into: @live)
+}
+
+// `planned` is what the live folder held when the plan was made. If it holds anything else, this
+// fails and leaves it. The receipt keeps a later run from undoing what people do next.
+pub fn Site.restore(
+  self,
+  backups_root: io.Folder,
+  backup: Str,
+  path: Str,
+  planned: Found,
+  wanted: Version,
+) {
+  if look(@live, path) is :version(now) and now.contents == wanted.contents {
+    @live.sync(folder_above(path) else "")  // The run that put it there may have been killed.
+  } else {
+    @replace(backups_root.subfolder(backup), path, planned, wanted) catch failure {
+      @recover(path) catch e {
+        Log.line("{path} may still be set aside, so apply the plan again: {e}")
+      }
+
+      fail failure
+    }
+  }
+
+  @workspace.save(receipt(path), backup)
+}
+
+pub fn Site.discard_draft(self) { @workspace.remove(drafts.name) }
