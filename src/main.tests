@@ -1,8 +1,10 @@
 // These tests run the real main on a simulated machine. The accident is on Tuesday afternoon.
 import file_details
+import sim
 import time
 import server/scenarios {
-  CommandResult, check_concurrent, main_host, read_file, remove_file, run_command, write_file,
+  CommandResult, check_concurrent, main_host, power_loss, read_file, remove_file, run_command,
+  write_file,
 }
 
 const sunday = "2027-01-03T10:00:00Z"
@@ -262,4 +264,78 @@ test "a changed backup or the wrong folder is refused" with scenarios {
     expect run_command(apply_plan).exit_code == 1
     expect read_file("live/emptied") == "" and read_file("live/dropped") == "first dropped"
   })
+}
+
+// One file to replace, and one to bring back along with its folder.
+fn with_small_plan(scene: fn()) {
+  scenarios.run(main, autostart: false, () => {
+    put("backups/2027-01-04/d/a", "good a", monday)
+    put("backups/2027-01-04/e/b", "good b", monday)
+    put("live/d/a", "OOPS", during)
+    expect run_command("{make_plan} --missing --contains OOPS").exit_code == 0
+    main_host().run_function(() => io.sync_tree("."))
+    scene()
+  })
+}
+
+fn expect_restored() {
+  expect read_file("live/d/a") == "good a" and set_aside("d/a") == "OOPS"
+  expect read_file("live/e/b") == "good b"
+}
+
+test "whatever fails, nothing is lost, and applying again finishes the work" with scenarios {
+  with_small_plan(() => {
+    first = simulate(() => run_command(apply_plan))
+    if each(false, true) { power_loss() }
+    if first.exit_code == 0 { expect_restored() }
+    expect read_file("live/d/a") == "OOPS" or set_aside("d/a") == "OOPS"
+    expect read_file("live/d/a") is none | some("OOPS" | "good a")
+    expect read_file("live/e/b") is none | some("good b")
+
+    expect run_command(apply_plan).exit_code == 0
+    power_loss()
+    expect_restored()
+  })
+}
+
+test "after a crash, a change of mind puts the old file back" with scenarios {
+  with_small_plan(() => {
+    _ = simulate(() => run_command(apply_plan))
+    was_restored = read_file("live/d/a") == "good a"
+    _ = run_command("choose plan d/a --keep")
+    expect run_command(apply_plan).exit_code == 0
+    expect read_file("live/d/a") == if was_restored { "good a" } else { "OOPS" }
+  })
+}
+
+const max_operations = 250
+
+test "a file that's saved at any moment of a restore keeps that work" with scenarios {
+  set_time_limit(120s)
+  with_small_plan(() => {
+    operation = each(1..=max_operations)
+    (path, by_rename) = each(("live/d/a", false), ("live/d/a", true), ("live/e/b", false))
+    (_, saved) = sim.pause_at_file_operation(
+      operation,
+      1m,
+      () => run_command(apply_plan),
+      _ => {
+        main_host().edit_disk(disk => {
+          if by_rename { _ = disk.files.swap_remove(path) }
+          disk.write_file(path, "new work")
+        })
+      },
+    )
+
+    if operation == max_operations { expect saved is none }  // So no operation was left out.
+    if saved is none { return }
+    expect read_file(path) == "new work"
+    _ = run_command(apply_plan)
+    expect read_file(path) == "new work"
+  })
+}
+
+test "two runs at once restore each file once" with scenarios {
+  set_time_limit(120s)
+  with_small_plan(() => check_concurrent(apply_plan, apply_plan))
 }

@@ -40,6 +40,7 @@ pub fn make_plan(
   local: zone.Zone,
 ) -> Planned {
   live_folder = io.Folder.open_to_read(live)
+  _lock = live_folder.lock(shared: true)  // While a plan is applied, files are briefly missing.
   root = io.Folder.open_to_read(backups_root)
   dated = backups.list(root, local)
   completeness.check_matches(dated)
