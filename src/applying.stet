@@ -2,16 +2,21 @@
 import error
 import io
 import printf
+import sockets
+import unix
 import ./plans { Item, Plan }
 import ./restoring { Site }
 
-pub data Tally { restored: Size = 0, restored_earlier: Size = 0, failed: Size = 0 }
+pub data Tally {
+  restored: Size = 0,
+  restored_earlier: Size = 0,
+  failed: Size = 0,
+  stopped_by: unix.SignalKind? = none,
+}
 
 type Outcome = left | restored(backup: Text) | restored_earlier
 
 fn apply_item(site: Site, backups_root: io.Folder, plan: Plan, item: Item) -> Outcome {
-  if plan.decision(item) is :leave(_) { return :left }
-
   // This comes first, since the choice may have been changed after a run was cut short.
   site.recover(item.path)
   at = plan.source(item) else return :left
@@ -30,17 +35,12 @@ fn apply_item(site: Site, backups_root: io.Folder, plan: Plan, item: Item) -> Ou
   :restored(backup)
 }
 
-pub fn apply(plan: Plan, live: Path, backups_root: Path) -> Tally {
-  root = io.Folder.open_to_read(backups_root)
-  live_folder = io.Folder.open_to_edit(live)
-  if io.real_path(live) != plan.live_folder {
-    fail error.other("the plan was made for another folder, {plan.live_folder}")
-  }
-
-  _lock = live_folder.lock()
-  site = Site.open(live_folder, plan.workspace)
+fn apply_items(site: Site, root: io.Folder, plan: Plan, signals: sockets.SignalQueue) -> Tally {
   var tally = Tally {}
   for item in plan.items {
+    if plan.decision(item) is :leave(_) { continue }
+    tally.stopped_by = signals.next(wait: 0s)
+    if tally.stopped_by is not none { break }
     outcome = apply_item(site, root, plan, item) catch e {
       Log.line("restore-live: can't restore {item.path}: {e}")
       tally.failed += 1
@@ -57,6 +57,22 @@ pub fn apply(plan: Plan, live: Path, backups_root: Path) -> Tally {
     }
   }
 
+  tally
+}
+
+pub fn apply(plan: Plan, live: Path, backups_root: Path) -> Tally {
+  root = io.Folder.open_to_read(backups_root)
+  live_folder = io.Folder.open_to_edit(live)
+  if io.real_path(live) != plan.live_folder {
+    fail error.other("the plan was made for another folder, {plan.live_folder}")
+  }
+
+  _lock = live_folder.lock()
+  site = Site.open(live_folder, plan.workspace)
+
+  // A signal is only acted on between files, so that it never leaves one missing.
+  tally =
+    sockets.receive_signals([:int, :term, :hup], signals => apply_items(site, root, plan, signals))
   site.discard_draft()
   tally
 }

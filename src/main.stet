@@ -3,6 +3,7 @@
 import cli
 import error
 import io
+import sockets { Signals }
 import system
 import zone
 import ./applying
@@ -121,6 +122,11 @@ fn apply(plan_file: Path, live: Path, backups_root: Path) -> u8 {
     "{tally.restored} restored, {tally.restored_earlier} restored earlier, {tally.failed} failed"
   Console.print("{counts}, {saved.waiting_count()} waiting for a choice")
   Console.print("displaced files are in {saved.live_folder}/{saved.workspace}/files")
+  if tally.stopped_by is some(signal) {
+    Signals.exit_with_signal(signal)
+    return io.report(1, "restore-live: stopped early, so apply the plan again to finish")
+  }
+
   if tally.failed == 0 { 0 } else { 1 }
 }
 

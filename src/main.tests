@@ -4,7 +4,7 @@ import sim
 import time
 import server/scenarios {
   CommandResult, check_concurrent, main_host, power_loss, read_file, remove_file, run_command,
-  write_file,
+  start_command, write_file,
 }
 
 const sunday = "2027-01-03T10:00:00Z"
@@ -338,4 +338,20 @@ test "a file that's saved at any moment of a restore keeps that work" with scena
 test "two runs at once restore each file once" with scenarios {
   set_time_limit(120s)
   with_small_plan(() => check_concurrent(apply_plan, apply_plan))
+}
+
+test "Ctrl-C never leaves a file missing" with scenarios {
+  set_time_limit(120s)
+  with_small_plan(() => {
+    process = start_command(apply_plan)
+    (code, _) = sim.pause_at_file_operation(
+      each(1..=max_operations),
+      1m,
+      () => process.wait_for_exit(1m),
+      _ => process.signal(:int),
+    )
+
+    expect read_file("live/d/a") is some("OOPS" | "good a")
+    if code == 0 { expect_restored() } else { expect code == 130 }
+  })
 }
