@@ -64,7 +64,7 @@ fn restore_if_clear(entries: [Entry], good: Size) -> Decision {
 }
 
 fn decide_present(entries: [Entry], live: Sighting) -> Decision {
-  is_sound = live.health is :sound
+  is_sound = live.health is not :damaged(_)
   if is_sound and live.written is :before { return :leave(:unharmed) }
   if is_sound and live.written is :after {
     was_damaged = last_good(entries) is not none and entries.any(holds_damage)
@@ -110,6 +110,30 @@ fn decide_missing(entries: [Entry], accident: Accident) -> Decision {
 }
 
 pub fn decide(past: History, accident: Accident) -> Decision {
+  // A restore is of a healthy version from before the accident, and every later copy is damaged.
+  claim if result is :restore(good) {
+    good < past.entries.size
+      and past.entries[good].state is :present(seen)
+      and seen.health is :sound
+      and seen.written is :before
+      and every later in good + 1..past.entries.size {
+        match past.entries[later].state {
+          :present(other) => other.health is :damaged(_)
+          :unreadable => false
+          :absent | :unknown => true
+        }
+      }
+  }
+
+  // A file that's there is only replaced unasked if it shows a sign of damage.
+  claim if result is :restore(_) {
+    match past.live {
+      :present(live) => live.health is :damaged(_)
+      :absent => accident.deleted_files
+      :unreadable | :unknown => false
+    }
+  }
+
   match past.live {
     :present(live) => decide_present(past.entries, live)
     :absent => {

@@ -128,12 +128,75 @@ fn Earlier.add(edit self, entry: Entry) {
   }
 }
 
+// Says that `entry` reports just what was found in `backup`.
+pub spec fn Entry.reports(self, backup: Backup, found: Found) -> Bool {
+  @taken == backup.taken and match @state {
+    :present(seen) => found is :version(version)
+      and version == seen.version
+      and (backup.taken is not :before or seen.health is not :damaged(_))
+    :absent => found is :nothing | :obstacle and backup.is_complete
+    :unreadable => found is :unreadable
+    :unknown => found is :unlisted or (found is :nothing | :obstacle and not backup.is_complete)
+  }
+}
+
+// Says that `version` shows no sign of damage, whichever of the copies it's compared with.
+pub spec fn Version.looks_healthy(self, copies: [Found], accident: Accident) -> Bool {
+  @signs.is_empty() and every found in copies {
+    if found is :version(other) and accident.shrunk_by is some(percent) {
+      @contents.size >= other.contents.size
+        or @contents.size * 100 > other.contents.size * (100 - percent)
+    }
+  }
+}
+
+// Says that the last backup is complete, is from before the accident, and has a copy with no signs.
+pub spec fn ends_with_clean_copy(backups: [Backup], copies: [Found]) -> Bool {
+  backups.last() is some(Backup { taken: :before, is_complete: true, .. })
+    and copies.last() is some(:version(good))
+    and good.signs.is_empty()
+}
+
 // `copies` has what was found in each of the backups.
 pub fn History.of(backups: [Backup], copies: [Found], live: Found, accident: Accident) -> History {
   require copies.size == backups.size
+  claim result.entries.size == backups.size
+  claim every at in 0..backups.size { result.entries[at].reports(backups[at], copies[at]) }
+  claim if live is :version(version) {
+    result.live is :present(seen)
+      and seen.version == version
+      and seen.written == accident.period.era_of_second(version.modified.seconds)
+      and if seen.written is :after and version.looks_healthy(copies, accident) {
+        seen.health is :sound
+      }
+  }
+
+  // The plainest case of damage is noticed.
+  claim if ends_with_clean_copy(backups, copies) {
+    result.entries.last()
+        is some(Entry { state: :present(Sighting { health: :sound, written: :before, .. }), .. })
+      and if live is :version(now)
+          and copies.last() is some(:version(good))
+          and now.contents != good.contents
+          and not now.signs.is_empty() {
+            result.live is :present(Sighting { health: :damaged(_), .. })
+          }
+  }
 
   var entries = List<Entry>(), earlier = Earlier {}
   for at, backup in backups {
+    invariant entries.size == at
+    invariant every done in 0..at { entries[done].reports(backups[done], copies[done]) }
+    invariant if earlier.good is some(good) {
+      any done in 0..at { copies[done] == :version(good) }
+    }
+
+    invariant if at > 0 and ends_with_clean_copy(backups[..at], copies[..at]) {
+      earlier.good is some(good)
+        and copies[at - 1] == :version(good)
+        and entries[at - 1].state is :present(Sighting { health: :sound, written: :before, .. })
+    }
+
     state: State = match copies[at] {
       :version(version) => :present(judge_copy(version, backup, live, earlier, accident))
       :nothing | :obstacle => if backup.is_complete { :absent } else { :unknown }

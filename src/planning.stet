@@ -39,6 +39,8 @@ pub fn make_plan(
   completeness: Completeness,
   local: zone.Zone,
 ) -> Planned {
+  claim never uses files except [files.read, io.Folder.lock]
+
   live_folder = io.Folder.open_to_read(live)
   _lock = live_folder.lock(shared: true)  // While a plan is applied, files are briefly missing.
   root = io.Folder.open_to_read(backups_root)

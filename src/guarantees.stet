@@ -1,0 +1,73 @@
+// What's proved about the whole way from a scan's findings to the backup that's copied from. These
+// are worded in terms of the findings, so they don't rely on how the history reads them.
+import ./decisions { Choice, decide, source }
+import ./history { Accident, Backup, Found, History, Version, ends_with_clean_copy }
+
+// `copies` has what each backup holds at a path, oldest first.
+pub data Evidence { backups: List<Backup>, copies: List<Found>, live: Found, accident: Accident }
+  where copies.size == backups.size
+
+fn Evidence.history(self) -> History { History.of(@backups, @copies, @live, @accident) }
+
+// A complete backup from before the accident has no file at the path.
+spec fn Evidence.lacks_before(self, at: Int) -> Bool {
+  0 <= at < @backups.size
+    and @backups[at].is_complete
+    and @backups[at].taken is :before
+    and @copies[at] is :nothing | :obstacle
+}
+
+// Whatever anyone chooses.
+pub proof fn healthy_later_work_is_kept(evidence: Evidence, live: Version, choice: Choice?) {
+  require evidence.live == :version(live) and live.modified.seconds >= evidence.accident.period.end
+  require live.looks_healthy(evidence.copies, evidence.accident)
+  claim source(evidence.history(), evidence.accident, choice) is none
+}
+
+// However damaged it looks.
+pub proof fn only_the_accidents_writes_are_replaced_unasked(evidence: Evidence, live: Version) {
+  require evidence.live == :version(live)
+  claim if source(evidence.history(), evidence.accident, none) is not none {
+    evidence.accident.period.start <= live.modified.seconds < evidence.accident.period.end
+  }
+}
+
+pub proof fn nothing_returns_from_before_a_deletion(
+  evidence: Evidence,
+  deletion: Size,
+  choice: Choice?,
+) {
+  require evidence.lacks_before(deletion)
+  claim if source(evidence.history(), evidence.accident, choice) is some(at) {
+    deletion < at < evidence.copies.size and evidence.copies[at] is :version(_)
+  }
+}
+
+pub proof fn only_a_complete_backup_shows_a_deletion(evidence: Evidence) {
+  claim if decide(evidence.history(), evidence.accident) is :leave(:deleted_before) {
+    any at in 0..evidence.backups.size {
+      evidence.lacks_before(at)
+        and every later in at..evidence.copies.size { evidence.copies[later] is not :version(_) }
+    }
+  }
+}
+
+pub proof fn the_last_good_version_is_restored(evidence: Evidence) {
+  claim if source(evidence.history(), evidence.accident, none) is some(at) {
+    at < evidence.copies.size
+      and evidence.copies[at] is :version(_)
+      and every later in at + 1..evidence.copies.size {
+        if evidence.backups[later].taken is :before { evidence.copies[later] is not :version(_) }
+      }
+  }
+}
+
+// The others would all hold of a program that restored nothing.
+pub proof fn plain_damage_is_repaired(evidence: Evidence, good: Version, live: Version) {
+  require ends_with_clean_copy(evidence.backups, evidence.copies)
+  require evidence.copies.last() == :version(good)
+  require evidence.live == :version(live) and not live.signs.is_empty()
+  require live.contents != good.contents
+  require evidence.accident.period.start <= live.modified.seconds < evidence.accident.period.end
+  claim source(evidence.history(), evidence.accident, none) == evidence.backups.size - 1
+}
