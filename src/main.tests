@@ -355,3 +355,81 @@ test "Ctrl-C never leaves a file missing" with scenarios {
     if code == 0 { expect_restored() } else { expect code == 130 }
   })
 }
+
+type Name = a | b | c
+type Event = edit_file(Name) | delete(Name) | back_up(omitting: Name?)
+type Events = List<Event> where it.size <= 8
+
+data Written { text: Text, time: Text }
+
+// What really happened, which the program has to work out from the folders. `last_copy` has the
+// latest good contents that a backup took, unless a complete one then saw that the file was gone.
+type Truth {
+  minute: Int = 0,
+  files: Map<Name, Written> = Map(),
+  last_copy: Map<Name, Text> = Map(),
+  seen_deleted: Set<Name> = Set(),
+}
+
+fn Truth.play(edit self, day: Str, events: [Event]) {
+  for event in events {
+    @minute += 1
+    now = "{day}T10:{@minute.zero_pad(2)}:00Z"
+    match event {
+      :edit_file(name) => @files[name] = Written { text: "written at {now}", time: now }
+      :delete(name) => _ = @files.swap_remove(name)
+      :back_up(omitted) => {
+        folder = "backups/{now}{if omitted is none { "" } else { ".partial" }}"
+        put("{folder}/filler", "text", sunday)
+        for name in Name.all {
+          if name == omitted { continue }
+          if @files.get(name) is some(file) {
+            put("{folder}/{name.name}", file.text, file.time)
+            if file.time < during { @last_copy[name] = file.text }
+            _ = @seen_deleted.swap_remove(name)
+          } else if omitted is none and now < during {
+            _ = @last_copy.swap_remove(name)
+            @seen_deleted.add(name)
+          }
+        }
+      }
+    }
+  }
+}
+
+test "any week ends as its true story says it should" (
+  before: Events,
+  emptied: Set<Name>,
+  after: Events,
+) with scenarios {
+  scenarios.run(main, autostart: false, () => {
+    var truth = Truth {}
+    truth.play("2027-01-04", [:edit_file(:a), :edit_file(:b), :back_up(none)])
+    truth.play("2027-01-04", before)
+    for name in emptied {
+      if truth.files.has(name) { truth.files[name] = Written { text: "", time: during } }
+    }
+
+    truth.play("2027-01-07", after)
+    put("live/filler", "text", sunday)
+    for name, file in truth.files { put("live/{name.name}", file.text, file.time) }
+
+    expect run_command("{make_plan} --complete *Z").exit_code == 0
+    expect run_command(apply_plan).exit_code == 0
+    for name in Name.all {
+      text = truth.files.get(name)?.text
+      expected = if text == "" { truth.last_copy.get(name) else text } else { text }
+      expect read_file("live/{name.name}") == expected
+    }
+
+    // Saying yes to every question harms no later work, and brings back nothing known as deleted.
+    expect run_command("choose plan . --good --all").exit_code == 0
+    expect run_command(apply_plan).exit_code == 0
+    for name in Name.all {
+      text = truth.files.get(name)?.text
+      if text != "" and (text is not none or truth.seen_deleted.has(name)) {
+        expect read_file("live/{name.name}") == text
+      }
+    }
+  })
+}

@@ -1,0 +1,25 @@
+#!/bin/sh
+# Runs the built program, $PROGRAM, on 20,000 files in 6 backups, and on a file of 256 MB.
+set -eu
+export TZ=UTC
+
+for folder in $(seq 40); do
+  mkdir -p "live/$folder"
+  seq "${folder}000" "${folder}499" | (cd "live/$folder" && split -l 1)
+done
+yes "a line of a large file" | head -c 268435456 > live/large
+find live -exec touch -d 2020-03-01T09:00 {} +
+
+mkdir backups
+cp -a live backups/2020-03-01
+for day in 2 3 4 5 6; do cp -al backups/2020-03-01 "backups/2020-03-0$day"; done
+
+truncate -s 0 live/1/* live/large
+truncate -s 268435456 live/large
+touch -d 2020-03-10T14:10 live/1/* live/large
+
+"$PROGRAM" plan large.plan live backups --from 2020-03-10 --emptied --zeroed > out
+grep -qF 'Restore (501)' out
+"$PROGRAM" apply large.plan live backups > out
+grep -qF '501 restored, 0 restored earlier, 0 failed' out
+diff -r -x '.set-aside-*' backups/2020-03-01 live
