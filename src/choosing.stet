@@ -50,7 +50,7 @@ fn choose(edit plan: Plan, path: Str, answer: Answer, everything: Bool) -> Size 
 
 pub data Progress { chosen: Size = 0, waiting: Size = 0 }
 
-// Several people may do this at once. If it fails for one file, no choice is saved.
+// Several runs may do this at once. If it fails for one file, no choice is saved.
 pub fn record(plan_file: Path, path: Str, answer: Answer, everything: Bool) -> Progress {
   var progress = Progress {}
   io.update_private(plan_file, contents => {

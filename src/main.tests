@@ -188,7 +188,7 @@ test "no choice rolls back later work or brings back a deleted file" with scenar
   })
 }
 
-test "two people can choose at once" with scenarios {
+test "two choices at once are both kept" with scenarios {
   with_week(() => {
     _ = plan_week()
     check_concurrent("choose plan d --good", "choose plan mixed --keep", reads: ["show plan"])
