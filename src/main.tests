@@ -301,9 +301,12 @@ test "whatever fails, nothing is lost, and applying again finishes the work" wit
 test "after a crash, a change of mind puts the old file back" with scenarios {
   with_small_plan(() => {
     _ = simulate(() => run_command(apply_plan))
-    was_restored = read_file("live/d/a") == "good a"
     _ = run_command("choose plan d/a --keep")
+
+    // The simulation may cut the power after that command, and undo a rename that wasn't synced.
+    was_restored = read_file("live/d/a") == "good a"
     expect run_command(apply_plan).exit_code == 0
+    power_loss()
     expect read_file("live/d/a") == if was_restored { "good a" } else { "OOPS" }
   })
 }

@@ -62,11 +62,11 @@ pub fn Site.recover(self, path: Str) {
   if @restored_from(path) is not none { return }
   current = @live.stat(path) else return @workspace.rename_new(aside(path), path, into: @live)
 
+  // Whatever has the name now may not have reached the disk, and a power cut would leave a gap.
+  @live.sync(folder_above(path) else "")
+
   // A crash in the middle of a rename can leave the file with both names.
-  if current.is_same_file(displaced) {
-    @live.sync(folder_above(path) else "")
-    @workspace.remove(aside(path))
-  }
+  if current.is_same_file(displaced) { @workspace.remove(aside(path)) }
 }
 
 fn Site.make_folders_above(self, places: Places, path: Str) {
