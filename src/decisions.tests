@@ -68,9 +68,35 @@ test "absence from an incomplete backup settles nothing" {
 }
 
 test "a missing file is only restored if the script is known to have deleted files" {
-  held = [monday(), complete(each(:during, :after), :nothing)]
+  held = [monday(), complete(:after, :nothing)]
   expect decided(held, :nothing) == :ask(:vanished, 0)
   expect decided(held, :nothing, deleted_files: true) == :restore(0)
+}
+
+fn gap_during() -> Held {
+  each(complete(:during, :nothing), partial(:during, :nothing), complete(:during, :unlisted))
+}
+
+test "a person decides if a backup during the accident lacks a missing file" {
+  gap = gap_during()
+  expect decided([monday(), gap], :nothing, each(false, true)) == :ask(:vanished, 0)
+  expect decided([monday(), gap, complete(:after, :nothing)], :nothing, true) == :ask(:vanished, 0)
+  expect decided([monday(), complete(:during, emptied()), gap], :nothing, true)
+    == :ask(:vanished, 0)
+}
+
+test "a missing file is restored if the last backup during the accident has a copy" {
+  expect decided([monday(), complete(:during, emptied())], :nothing, true) == :restore(0)
+  expect decided([monday(), gap_during(), complete(:during, file("second", 2))], :nothing, true)
+    == :restore(2)
+}
+
+test "a doubt about a missing file's version is still the question that's asked" {
+  gap = gap_during()
+  expect decided([monday(), complete(:during, file("edit", 120)), gap], :nothing, true)
+    == :ask(:later_copy, 0)
+  expect decided([monday(), complete(:during, file("edit", 250)), gap], :nothing, true)
+    == :ask(:good_since, 1)
 }
 
 test "a file that outlived the accident was deleted by someone else" {
