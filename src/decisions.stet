@@ -134,6 +134,20 @@ pub fn decide(past: History, accident: Accident) -> Decision {
     }
   }
 
+  // If the script deleted files, a good copy that only backups after the accident lack is restored.
+  claim every last in 0..past.entries.size {
+    if accident.deleted_files
+        and past.live is :absent
+        and not past.is_blocked
+        and past.entries[last].taken is not :after
+        and past.entries[last].state is :present(Sighting { health: :sound, written: :before, .. })
+        and every later in last + 1..past.entries.size {
+          past.entries[later] is Entry { taken: :after, state: :absent | :unknown }
+        } {
+      result == :restore(last)
+    }
+  }
+
   match past.live {
     :present(live) => decide_present(past.entries, live)
     :absent => {

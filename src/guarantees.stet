@@ -71,3 +71,27 @@ pub proof fn plain_damage_is_repaired(evidence: Evidence, good: Version, live: V
   require evidence.accident.period.start <= live.modified.seconds < evidence.accident.period.end
   claim source(evidence.history(), evidence.accident, none) == evidence.backups.size - 1
 }
+
+// A backup that isn't known to be from after the accident may have been made before it. If no copy
+// is found from that one on, someone may have deleted the file, whatever the script did later.
+pub proof fn a_file_that_may_have_gone_before_a_backup_stays_gone_unasked(
+  evidence: Evidence,
+  backup: Size,
+) {
+  require evidence.live is not :version(_)
+  require backup < evidence.backups.size and evidence.backups[backup].taken is not :after
+  require every at in backup..evidence.copies.size { evidence.copies[at] is not :version(_) }
+  claim source(evidence.history(), evidence.accident, none) is none
+}
+
+// That would also hold if --missing restored nothing.
+pub proof fn a_file_that_only_later_backups_lack_is_restored(evidence: Evidence, last: Size) {
+  require evidence.accident.deleted_files and evidence.live is :nothing
+  require last < evidence.backups.size and evidence.copies[last] is :version(_)
+  require evidence.backups[last] is Backup { taken: :before, is_complete: true, .. }
+  require every later in last + 1..evidence.backups.size {
+    evidence.backups[later].taken is :after and evidence.copies[later] is :nothing
+  }
+
+  claim source(evidence.history(), evidence.accident, none) == last
+}

@@ -133,7 +133,10 @@ pub spec fn Entry.reports(self, backup: Backup, found: Found) -> Bool {
   @taken == backup.taken and match @state {
     :present(seen) => found is :version(version)
       and version == seen.version
-      and (backup.taken is not :before or seen.health is not :damaged(_))
+      and if backup.taken is :before {
+        seen.written is :before
+          and (seen.health is :sound or (seen.health is :doubtful and not backup.is_complete))
+      }
     :absent => found is :nothing | :obstacle and backup.is_complete
     :unreadable => found is :unreadable
     :unknown => found is :unlisted or (found is :nothing | :obstacle and not backup.is_complete)
@@ -162,6 +165,7 @@ pub fn History.of(backups: [Backup], copies: [Found], live: Found, accident: Acc
   require copies.size == backups.size
   claim result.entries.size == backups.size
   claim every at in 0..backups.size { result.entries[at].reports(backups[at], copies[at]) }
+  claim if live is :nothing { result.live is :absent and not result.is_blocked }
   claim if live is :version(version) {
     result.live is :present(seen)
       and seen.version == version

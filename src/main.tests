@@ -548,3 +548,49 @@ test "any week ends as its true story says it should" (
     }
   })
 }
+
+// `ran_late` means that something in the backup has a time within the accident.
+data Nightly { is_named_with_time: Bool, is_complete: Bool, ran_late: Bool }
+
+// Backups are made at 02:00 from Sunday to Wednesday, though some nights may have none. Someone
+// deletes a file at noon on Sunday, Monday and Tuesday, and then the script deletes one.
+test "--missing restores just the files that the last backup made before the accident had" (
+  nights: [Nightly?; 4],
+  is_whole_day: Bool,
+) with scenarios {
+  deletions = [
+    ("sunday", "2027-01-03T12:00"),
+    ("monday", "2027-01-04T12:00"),
+    ("tuesday", "2027-01-05T12:00"),
+    ("script", during),
+  ]
+
+  scenarios.run(main, autostart: false, () => {
+    var command: Text = plan_missing, last_made_before = "2027-01-02T02:00"
+    for (name, _) in deletions {
+      put("backups/2027-01-02/{name}", name, "2027-01-01T10:00:00Z")
+    }
+
+    for at, night in nights {
+      backup = night else continue
+      day = "2027-01-0{at + 3}"
+      made = "{day}T02:00"
+      folder = if backup.is_named_with_time { made } else { day }
+      put("backups/{folder}/filler", "text", if backup.ran_late { during } else { sunday })
+      for (name, deleted) in deletions {
+        if made < deleted { put("backups/{folder}/{name}", name, "2027-01-01T10:00:00Z") }
+      }
+
+      if backup.is_complete { command += " --complete {folder}" }
+      if made < during { last_made_before = made }
+    }
+
+    put("live/filler", "text", sunday)
+    period = if is_whole_day { "2027-01-05" } else { "2027-01-05T14:00 --to 2027-01-05T14:30" }
+    expect run_command("{command} --from {period}").exit_code == 0
+    expect run_command(apply_plan).exit_code == 0
+    for (name, deleted) in deletions {
+      expect read_file("live/{name}") == if last_made_before < deleted { name } else { none }
+    }
+  })
+}
