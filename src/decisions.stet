@@ -101,11 +101,18 @@ fn decide_missing(entries: [Entry], accident: Accident) -> Decision {
 
   // An incomplete backup that lacks the file doesn't show that it was deleted, but nor does it
   // show that it was still there for the script to delete.
-  was_there_to_the_last = entries[last_seen + 1..].all(entry => entry.taken is not :before)
-  if accident.deleted_files and was_there_to_the_last {
-    restore_if_clear(entries, good)
-  } else {
+  lacking = entries[last_seen + 1..]
+  if not accident.deleted_files or lacking.any(entry => entry.taken is :before) {
+    return :ask(:vanished, good)
+  }
+
+  // Nor does a backup during the accident, which may have been made before the script ran. If
+  // there's also a doubt about which version is good, that's the question to ask.
+  decision = restore_if_clear(entries, good)
+  if decision is :restore(_) and lacking.any(entry => entry.taken is :during) {
     :ask(:vanished, good)
+  } else {
+    decision
   }
 }
 

@@ -165,6 +165,7 @@ pub fn History.of(backups: [Backup], copies: [Found], live: Found, accident: Acc
   require copies.size == backups.size
   claim result.entries.size == backups.size
   claim every at in 0..backups.size { result.entries[at].reports(backups[at], copies[at]) }
+  claim if live is not :version(_) { result.live is not :present(_) }
   claim if live is :nothing { result.live is :absent and not result.is_blocked }
   claim if live is :version(version) {
     result.live is :present(seen)

@@ -32,7 +32,9 @@ data PlanOptions {
   zeroed: Bool,            // so is a file of zero bytes only
   contains: List<Marker>,  // so is a file with this text in it
   shrunk: Percent?,        // so is a file that lost this much of its size
-  missing: Bool,           // so is a missing file that the last backup before the accident has
+  // so is a missing file, but it isn't restored unasked if any backup that's
+  // later than its last copy is listed as before or during the accident
+  missing: Bool,
   complete: List<Text>,    // backups that are known to be complete, as '2027-*'
   incomplete: List<Text>,  // exceptions to --complete
 }
