@@ -1,19 +1,23 @@
 # Notes
 
 ## Open questions about the spec
-- **A file that vanished between the last backup and the accident.** No backup can show whether a person deleted it that morning or the script did. So by default it's put to a person. `--missing` says that the script deleted files, and then one that the last backup before the accident still held is restored, even though a person may have deleted it in that gap.
-- **How is a backup known to be complete?** The spec doesn't say, and a folder can't show it. So none is taken to be complete until `--complete` names it.
-- **May a person overrule "never rolled back" or "stays deleted"?** The spec makes no exception, so the program refuses.
+- **A deleted file whose name the script then used.** Say that I delete a file, a backup that's listed as during the accident (or may be incomplete) lacks it, and the script then makes a damaged file of that name. The old contents are restored unasked. That also happens under `--missing` if the new file has gone too and the last backup during the accident has it, since only backups later than the last copy count. Should a person be asked in these cases?
 
 ## Rules that must always hold
 1. A healthy file that I edited after the accident is never rolled back, even if I edit it after the plan is made.
-2. A file that I deleted before the accident stays deleted.
+2. A file that I deleted before the accident stays deleted. The one exception that's allowed is that `--missing` may bring back a deletion that no backup could have seen.
 3. My file is never written off as deleted because an incomplete backup lacks it.
 4. What's restored without asking me is the file's last good version, byte for byte.
 5. Nothing that a restore displaces is lost, even if the program is killed or the power fails.
 6. Backups are never changed, and my folder only changes when I apply a plan.
+7. A missing file that I deleted never comes back unasked if a backup was made between that and the accident.
+8. A missing file that only backups after the accident lack is restored by `--missing`, unless it outlived the accident or its good version is in doubt.
 
 ## Other rules
+- No choice overrules "never rolled back" or "stays deleted".
+- No backup counts as complete until `--complete` names it.
+- If there's also a doubt about which version of a missing file is good, `--missing` asks about that, and not about a backup during the accident that lacks the file.
+- A plan saves what was found and what was chosen. Its decisions are worked out again each time, by the rules of the program that reads it.
 - "During the accident" goes by a file's modification time. `--to` includes all of the day, minute or second that it names.
 - A backup counts as from before the accident only if all the time that its name covers is, and nothing in it was modified during the accident.
 - Two backups whose names don't say which is earlier are refused. Undated folders and links among the backups are skipped with a warning.
