@@ -105,6 +105,10 @@ test "a file that outlived the accident was deleted by someone else" {
 
   expect decided([monday(), complete(:after, emptied())], :nothing, true)
     == :ask(:deleted_damaged, 0)
+
+  // It was healthy after the accident, but damaged by the time that it was deleted.
+  held = [monday(), complete(:after, file("second", 2)), complete(:after, file("", 250))]
+  expect decided(held, :nothing, true) == :ask(:deleted_damaged, 1)
 }
 
 test "what can't be restored is pointed out" {

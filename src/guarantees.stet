@@ -62,6 +62,15 @@ pub proof fn the_last_good_version_is_restored(evidence: Evidence) {
   }
 }
 
+// Unasked, a restore never goes back past a copy that looks healthy or couldn't be read.
+pub proof fn no_healthy_copy_is_passed_over(evidence: Evidence, later: Size) {
+  require later < evidence.copies.size
+  require evidence.copies[later] is :unreadable
+    or (evidence.copies[later] is :version(held)
+      and held.looks_healthy(evidence.copies, evidence.accident))
+  claim if source(evidence.history(), evidence.accident, none) is some(at) { at >= later }
+}
+
 // The others would all hold of a program that restored nothing.
 pub proof fn plain_damage_is_repaired(evidence: Evidence, good: Version, live: Version) {
   require ends_with_clean_copy(evidence.backups, evidence.copies)
@@ -94,4 +103,24 @@ pub proof fn a_file_that_only_later_backups_lack_is_restored(evidence: Evidence,
   }
 
   claim source(evidence.history(), evidence.accident, none) == last
+}
+
+// The file outlived the accident, so it wasn't the script that deleted it. A choice can only bring
+// it back if a still later backup has a copy that doesn't look healthy.
+pub proof fn a_file_deleted_after_the_accident_stays_deleted(
+  evidence: Evidence,
+  backup: Size,
+  choice: Choice?,
+) {
+  require evidence.live is not :version(_) and backup < evidence.backups.size
+  require every at in backup..evidence.backups.size { evidence.backups[at].taken is :after }
+  require evidence.copies[backup] is :version(held)
+    and held.looks_healthy(evidence.copies, evidence.accident)
+  claim source(evidence.history(), evidence.accident, none) is none
+  claim if source(evidence.history(), evidence.accident, choice) is not none {
+    any later in backup + 1..evidence.copies.size {
+      evidence.copies[later] is :version(other)
+        and not other.looks_healthy(evidence.copies, evidence.accident)
+    }
+  }
 }

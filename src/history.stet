@@ -153,6 +153,14 @@ pub spec fn Version.looks_healthy(self, copies: [Found], accident: Accident) -> 
   }
 }
 
+// Says that a copy with no sign of damage isn't taken for the accident's work. It may be backdated,
+// but then its time is before the accident.
+pub spec fn Entry.spares_healthy(self, copies: [Found], accident: Accident) -> Bool {
+  if @state is :present(seen) and seen.version.looks_healthy(copies, accident) {
+    seen.health is not :damaged(_) or seen.written is :before
+  }
+}
+
 // Says that the last backup is complete, is from before the accident, and has a copy with no signs.
 pub spec fn ends_with_clean_copy(backups: [Backup], copies: [Found]) -> Bool {
   backups.last() is some(Backup { taken: :before, is_complete: true, .. })
@@ -165,6 +173,7 @@ pub fn History.of(backups: [Backup], copies: [Found], live: Found, accident: Acc
   require copies.size == backups.size
   claim result.entries.size == backups.size
   claim every at in 0..backups.size { result.entries[at].reports(backups[at], copies[at]) }
+  claim every at in 0..backups.size { result.entries[at].spares_healthy(copies, accident) }
   claim if live is not :version(_) { result.live is not :present(_) }
   claim if live is :nothing { result.live is :absent and not result.is_blocked }
   claim if live is :version(version) {
@@ -192,6 +201,7 @@ pub fn History.of(backups: [Backup], copies: [Found], live: Found, accident: Acc
   for at, backup in backups {
     invariant entries.size == at
     invariant every done in 0..at { entries[done].reports(backups[done], copies[done]) }
+    invariant every done in 0..at { entries[done].spares_healthy(copies, accident) }
     invariant if earlier.good is some(good) {
       any done in 0..at { copies[done] == :version(good) }
     }
