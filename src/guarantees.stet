@@ -2,6 +2,7 @@
 // are worded in terms of the findings, so they don't rely on how the history reads them.
 import ./decisions { Choice, decide, source }
 import ./history { Accident, Backup, Found, History, Version, ends_with_clean_copy }
+import ./plans { Item, Plan }
 
 // `copies` has what each backup holds at a path, oldest first.
 pub data Evidence { backups: List<Backup>, copies: List<Found>, live: Found, accident: Accident }
@@ -15,6 +16,14 @@ spec fn Evidence.lacks_before(self, at: Int) -> Bool {
     and @backups[at].is_complete
     and @backups[at].taken is :before
     and @copies[at] is :nothing | :obstacle
+}
+
+// A plan picks just what `source` does, so all that follows holds of a plan's items too.
+pub proof fn a_plan_decides_from_the_findings(plan: Plan, item: Item, evidence: Evidence) {
+  require plan.backups == evidence.backups and plan.accident == evidence.accident
+  require item.holds(evidence.copies) and item.live == evidence.live
+  claim plan.decision(item) == decide(evidence.history(), evidence.accident)
+  claim plan.source(item) == source(evidence.history(), evidence.accident, item.choice)
 }
 
 // Whatever anyone chooses.

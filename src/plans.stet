@@ -23,18 +23,31 @@ pub data Plan {
 
 pub Plan is Bytes { is_saved = true }
 
+// Says that the item gives back `copies`, which has what each backup held, oldest first.
+pub spec fn Item.holds(self, copies: [Found]) -> Bool {
+  every at in 0..copies.size { @copy_in(at) == copies[at] }
+}
+
 pub fn Item.of(path: Str, copies: [Found], live: Found) -> Item {
+  claim result.path == path and result.live == live and result.choice is none
+  claim result.holds(copies)
+
   var changes = List<Change>()
   for at, found in copies {
+    invariant every change in changes { change.since < at }
+    invariant every done in 0..at { found_in(changes, done) == copies[done] }
+
     if found != (changes.last()?.found else :nothing) { changes.push(Change { since: at, found }) }
   }
 
   Item { path, changes, live }
 }
 
-pub fn Item.copy_in(self, backup: Size) -> Found {
-  @changes.last_where(change => change.since <= backup)?.found else :nothing
+fn found_in(changes: [Change], backup: Size) -> Found {
+  changes.last_where(change => change.since <= backup)?.found else :nothing
 }
+
+pub fn Item.copy_in(self, backup: Size) -> Found { found_in(@changes, backup) }
 
 pub fn Plan.history(self, item: Item) -> History {
   copies = List.filled_by(@backups.size, at => item.copy_in(at))
