@@ -59,8 +59,8 @@ fn copy_link(places: Places, path: Str, modified: system.FileTime) -> Contents {
 pub fn prepare_version(places: Places, path: Str, wanted: Version) {
   places.workspace.remove(name, durable: false)
   copied = match wanted.contents.kind {
-    :file => copy_file(places, path, wanted.modified)
-    :link => copy_link(places, path, wanted.modified)
+    :file => copy_file(places, path, wanted.modified.file_time())
+    :link => copy_link(places, path, wanted.modified.file_time())
   }
 
   if copied != wanted.contents {

@@ -1,6 +1,6 @@
 // The history of one path: what each backup and the live folder hold there, and what that means.
-import system
 import ./periods { Era, Period }
+import ./stamps { Stamp }
 
 pub type Percent = Int where 1 <= it <= 99
 
@@ -18,7 +18,7 @@ pub data Contents { kind: Kind, size: Size, digest: [u8; 32] }
 pub type Sign = emptied | zeroed | contains(Text) | shrunk | backdated
 
 // `signs` has those that show in the contents alone. They needn't be the accident's doing.
-pub data Version { contents: Contents, modified: system.FileTime, signs: List<Sign> = [] }
+pub data Version { contents: Contents, modified: Stamp, signs: List<Sign> = [] }
 
 // What a scan found at a path in one tree.
 pub type Found =

@@ -65,13 +65,33 @@ pub fn Plan.waiting_count(self) -> Size {
 }
 
 // The file is private because it names files that others may not be allowed to see.
-pub fn Plan.save_new(self, path: Path) { io.save_new_private(path, bytes.encode(self)) }
+pub fn Plan.save_new(self, path: Path) {
+  claim before io.save_new_private(to, saved, _) {
+    to == path and bytes.try_decode<Plan>(saved) == self
+  }
+
+  claim if succeeds { io.save_new_private returned _ }
+
+  io.save_new_private(path, bytes.encode(self))
+}
 
 pub fn decode(saved: [u8], path: Path) -> Plan {
+  claim if bytes.try_decode<Plan>(saved) is some(plan) {
+    succeeds and result == plan
+  } else {
+    fails
+  }
+
   bytes.try_decode<Plan>(saved) else fail error.other("{path} isn't a plan, or is damaged")
 }
 
-pub fn load(path: Path) -> Plan { decode(io.read(path), path) }
+pub fn load(path: Path) -> Plan {
+  claim if succeeds {
+    any io.read(from, _) returned saved { from == path and bytes.try_decode<Plan>(saved) == result }
+  }
+
+  decode(io.read(path), path)
+}
 
 // Returns the positions of the items at or below `path`, which is "." for all of them.
 pub fn Plan.select(self, path: Str) -> List<Size> {

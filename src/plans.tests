@@ -1,8 +1,48 @@
-import ./samples { file }
+import codec
+import ./history { Contents, Sign, Version }
+import ./samples { accident, file }
+import ./stamps { Nanos, Stamp }
 
 test "an item gives back what each backup held" (picks: List<u8>) {
   kinds: List<Found> = [:nothing, :unlisted, file("a", 1), file("a", 2)]
   copies = picks.map(pick => kinds[pick % 4])
   item = Item.of("path", copies, :nothing)
   expect List.filled_by(copies.size, at => item.copy_in(at)) == copies
+}
+
+fn version_at(seconds: Int, nanos: Nanos, signs: List<Sign>) -> Found {
+  contents = Contents { kind: :file, size: 3, digest: [7; 32] }
+  :version(Version { contents, modified: Stamp { seconds, nanos }, signs })
+}
+
+fn sample_plan() -> Plan {
+  copies = [version_at(-1, 999_999_999, []), version_at(5, 1, [])]
+  item = Item.of("d/x", copies, version_at(150, 0, [:contains("OOPS")]))
+  Plan {
+    live_folder: "/shared",
+    workspace: ".set-aside-1",
+    accident: Accident { ..accident(), shrunk_by: 50, deleted_files: true },
+    backups: [
+      Backup { name: "first", taken: :before, is_complete: true },
+      Backup { name: "second", taken: :during, is_complete: false },
+    ],
+    items: [Item { ..item, choice: :use(0) }],
+  }
+}
+
+// The sample, as it was saved while a version's time was a `system.FileTime`.
+const first_layout = """
+  85f6094716d44049549b5aa1045f10b1c925d563ecc1e6e883ed82a5c077de83503bf9acfcfac0a9fd58200707070707
+  0707070707070707070707070707070707070707070707070707070361c1f29d444f4f50536218960043642f78c16593
+  00a202ab1c601f00c1e6e883ed82a5c077de83503bf9acfcfac0a9fd5820070707070707070707070707070707070707
+  0707070707070707070707070707036062201bffc99a3b01c1e6e883ed82a5c077de83503bf9acfcfac0a9fd58200707
+  0707070707070707070707070707070707070707070707070707070707070360620501a203df30044f27724566697273
+  74c07bc701467365636f6e64c03cf10083f60e938fcdde18320182241ff46118c81864472f7368617265644c2e736574
+  2d61736964652d31
+  """
+
+test "a plan that an earlier program saved reads the same, and is saved the same" {
+  saved = codec.from_hex(first_layout.replace("\n", "")) else panic("it's hex")
+  expect decode(saved, "plan") == sample_plan()
+  expect bytes.encode(sample_plan()) == saved
 }

@@ -95,7 +95,7 @@ fn history_row(place: Str, state: State, local: zone.Zone) -> List<Text> {
     place,
     condition(state),
     if contents.kind is :link { "link" } else { contents.size.with_noun("byte", "bytes") },
-    local.format("%F %T", seen.version.modified.moment()),
+    local.format("%F %T", seen.version.modified.file_time().moment()),
     codec.hex(contents.digest[..4]),
   ]
 }

@@ -1,8 +1,8 @@
 // Short ways to write a path's past, for tests of the rules.
 import sha256
-import system
 import ./history { Accident, Backup, Contents, Found, History, Sign, Version }
 import ./periods { Era, Period }
+import ./stamps { Stamp }
 
 // The accident lasts from second 100 to second 199.
 pub fn accident() -> Accident { Accident { period: Period { start: 100, end: 200 } } }
@@ -12,7 +12,7 @@ pub fn file(text: Str, second: Int) -> Found {
   if text.is_empty() { signs.push(:emptied) }
   if text.contains("OOPS") { signs.push(:contains("OOPS")) }
   contents = Contents { kind: :file, size: text.size, digest: sha256.sha256(text) }
-  :version(Version { contents, modified: system.FileTime.from_seconds(second), signs })
+  :version(Version { contents, modified: Stamp { seconds: second, nanos: 0 }, signs })
 }
 
 pub data Held { backup: Backup, found: Found }

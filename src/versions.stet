@@ -4,6 +4,7 @@ import io
 import sha256
 import system
 import ./history { Contents, Sign, Version }
+import ./stamps { Stamp }
 
 pub type Marker = Text where not it.is_empty(), "can't be empty"
 
@@ -55,7 +56,7 @@ pub fn read_file(file: io.File, search: Search, use_piece: fn([u8]) fails io.Err
 
     Version {
       contents: Contents { kind: :file, size: inspection.size, digest: inspection.hash.digest() },
-      modified: file.stat().modified,
+      modified: Stamp.of(file.stat().modified),
       signs: inspection.signs(search),
     }
   })
@@ -71,7 +72,7 @@ pub fn read(folder: io.Folder, path: Str, stat: system.Stat, search: Search) -> 
     :file => read_file(folder.open(path), search, _ => {})
     :link => Version {
       contents: link_contents(file_details.link_target_in(folder, path)),
-      modified: stat.modified,
+      modified: Stamp.of(stat.modified),
     }
     else => none
   }
