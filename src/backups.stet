@@ -8,9 +8,39 @@ import ./periods { Period }
 // `taken` is all of the day, minute or second that the name gives.
 pub data Dated { name: Text, taken: Period }
 
+// Says that each backup's name covers only times after those of all that come before it.
+pub spec fn are_in_order(backups: [Dated]) -> Bool {
+  every second in 0..backups.size {
+    every first in 0..second { backups[first].taken.end <= backups[second].taken.start }
+  }
+}
+
+spec fn covers(backups: [Dated], entries: [io.Entry], local: zone.Zone) -> Bool {
+  every entry in entries {
+    if entry.stat.kind is :folder and periods.find_in(entry.name, local) is not none {
+      any backup in backups { backup.name == entry.name }
+    }
+  }
+}
+
 pub fn list(root: io.Folder, local: zone.Zone) -> List<Dated> {
+  claim if succeeds { are_in_order(result) }
+  claim if succeeds {
+    every backup in result { periods.find_in(backup.name, local) == backup.taken }
+  }
+
+  // No dated folder is left out.
+  claim if succeeds {
+    any io.Folder.list(folder, path) returned listed {
+      folder.name == root.name and path == "" and covers(result, listed, local)
+    }
+  }
+
+  entries = root.list()
   var found = List<Dated>()
-  for entry in root.list() {
+  for at, entry in entries {
+    invariant covers(found, entries[..at], local)
+
     date = periods.find_in(entry.name, local)
     is_folder = entry.stat.kind is :folder
     if date is some(taken) and is_folder {
@@ -26,6 +56,8 @@ pub fn list(root: io.Folder, local: zone.Zone) -> List<Dated> {
 
   found.sort_by(backup => backup.taken.start)
   for at in 1..found.size {
+    invariant are_in_order(found[..at])
+
     (first, second) = (found[at - 1], found[at])
     if first.taken.end > second.taken.start {
       fail error.other("the names {first.name} and {second.name} don't say which backup is earlier")
@@ -38,7 +70,13 @@ pub fn list(root: io.Folder, local: zone.Zone) -> List<Dated> {
 // Shell patterns for the names of backups.
 pub data Completeness { complete: List<Text>, incomplete: List<Text> }
 
+pub spec fn is_named(name: Str, patterns: [Text]) -> Bool {
+  any pattern in patterns { glob.matches_wildcard(pattern, name) }
+}
+
 pub fn Completeness.is_complete(self, name: Str) -> Bool {
+  claim result == (is_named(name, @complete) and not is_named(name, @incomplete))
+
   @complete.any(pattern => glob.matches_wildcard(pattern, name))
     and not @incomplete.any(pattern => glob.matches_wildcard(pattern, name))
 }

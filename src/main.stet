@@ -64,6 +64,21 @@ fn parse_time(text: Str, local: zone.Zone) -> Period {
 }
 
 fn plan(plan_file: Path, live: Path, backups_root: Path, options: PlanOptions) -> u8 {
+  // The accident lasts from the start of --from to the end of --to, and no option is mixed up.
+  claim before planning.make_plan(folder, root, accident, search, completeness, time_zone) {
+    folder == live
+      and root == backups_root
+      and periods.parse(options.from, time_zone)?.start == accident.period.start
+      and periods.parse(options.to else options.from, time_zone)?.end == accident.period.end
+      and accident.shrunk_by == options.shrunk
+      and accident.deleted_files == options.missing
+      and search.emptied == options.emptied
+      and search.zeroed == options.zeroed
+      and search.markers == options.contains
+      and completeness.complete == options.complete
+      and completeness.incomplete == options.incomplete
+  }
+
   local = zone.local(system.time_zone())
   start = parse_time(options.from, local).start
   end = parse_time(options.to else options.from, local).end

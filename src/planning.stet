@@ -4,8 +4,9 @@ import cores
 import error
 import io
 import zone
-import ./backups { Completeness }
+import ./backups { Completeness, Dated, is_named }
 import ./history { Accident, Backup }
+import ./periods { Period }
 import ./plans { Item, Plan }
 import ./restoring { workspace_prefix }
 import ./survey { Survey }
@@ -31,6 +32,51 @@ fn new_workspace_name(local: zone.Zone) -> Text {
   "{workspace_prefix}{local.format("%F", Clock.now())}-{codec.hex(Random.bytes(6))}"
 }
 
+// Says what the name and the options alone settle about how a backup is listed.
+spec fn is_listed(
+  backup: Backup,
+  dated: Dated,
+  period: Period,
+  completeness: Completeness,
+) -> Bool {
+  backup.name == dated.name
+    and (backup.taken is :after) == (dated.taken.start >= period.end)
+    and (backup.taken is not :before or dated.taken.end <= period.start)
+    and backup.is_complete
+      == (is_named(dated.name, completeness.complete)
+        and not is_named(dated.name, completeness.incomplete))
+}
+
+// Lists a backup's files, and says how it counts as evidence.
+fn add_backup(
+  edit trees: Survey,
+  root: io.Folder,
+  backup: Dated,
+  period: Period,
+  completeness: Completeness,
+  nested_backups: Text?,
+) -> Backup {
+  claim if succeeds { is_listed(result, backup, period, completeness) }
+  claim if succeeds {
+    any Survey.add_tree(_, folder, accident, _) returned was_modified {
+      folder.name == root.name_of(backup.name)
+        and accident == period
+        and (result.taken is :before) == (backup.taken.end <= period.start and not was_modified)
+    }
+  }
+
+  ran_into_accident =
+    trees.add_tree(root.subfolder(backup.name), period, path => is_ignored(path, nested_backups))
+
+  // A name only says when the backup began, and it may have been running when the accident did.
+  named = period.era_of(backup.taken)
+  Backup {
+    name: backup.name,
+    taken: if named is :before and ran_into_accident { :during } else { named },
+    is_complete: completeness.is_complete(backup.name),
+  }
+}
+
 pub fn make_plan(
   live: Path,
   backups_root: Path,
@@ -40,6 +86,28 @@ pub fn make_plan(
   local: zone.Zone,
 ) -> Planned {
   claim never uses files except [files.read, io.Folder.lock]
+  claim if succeeds { result.plan.accident == accident }
+
+  // The plan has the dated folders in order, each as `add_backup` described it.
+  claim if succeeds {
+    any backups.list(_, zone_used) returned found {
+      zone_used == local and result.plan.backups.size == found.size and every at in 0..found.size {
+        is_listed(result.plan.backups[at], found[at], accident.period, completeness)
+          and any add_backup(_, _, scanned, period, _, _) returned listed {
+            scanned == found[at] and period == accident.period and listed == result.plan.backups[at]
+          }
+      }
+    }
+  }
+
+  // Once a backup is listed as after the accident, so is every later one.
+  claim if succeeds {
+    every at, backup in result.plan.backups {
+      if backup.taken is :after {
+        every later in result.plan.backups[at..] { later.taken is :after }
+      }
+    }
+  }
 
   live_folder = io.Folder.open_to_read(live)
   _lock = live_folder.lock(shared: true)  // While a plan is applied, files are briefly missing.
@@ -49,24 +117,25 @@ pub fn make_plan(
   nested_backups = path_below(live, backups_root)
 
   var trees = Survey.new(), described = List<Backup>()
-  for backup in dated {
+  for at, backup in dated {
+    invariant described.size == at
+    invariant every done in 0..at {
+      is_listed(described[done], dated[done], accident.period, completeness)
+    }
+
+    invariant every done in 0..at {
+      any add_backup(_, _, scanned, period, _, _) returned listed {
+        scanned == dated[done] and period == accident.period and listed == described[done]
+      }
+    }
+
     if io.is_within(live, "{backups_root}/{backup.name}") {
       fail error.other("the live folder is part of the backup {backup.name}")
     }
 
-    ran_into_accident = trees.add_tree(
-      root.subfolder(backup.name),
-      accident.period,
-      path => is_ignored(path, nested_backups),
+    described.push(
+      add_backup(edit trees, root, backup, accident.period, completeness, nested_backups)
     )
-
-    // A name only says when the backup began, and it may have been running when the accident did.
-    named = accident.period.era_of(backup.taken)
-    described.push(Backup {
-      name: backup.name,
-      taken: if named is :before and ran_into_accident { :during } else { named },
-      is_complete: completeness.is_complete(backup.name),
-    })
   }
 
   _ = trees.add_tree(live_folder, accident.period, path => is_ignored(path, nested_backups))

@@ -23,6 +23,10 @@ pub fn folder_above(path: Str) -> Str? {
   if name is none { none } else { folder }
 }
 
+spec fn is_within(stat: system.Stat, period: Period) -> Bool {
+  period.start <= stat.modified.seconds < period.end
+}
+
 // Lists a tree, and returns whether anything in it was modified during `period`.
 pub fn Survey.add_tree(
   edit self,
@@ -30,6 +34,21 @@ pub fn Survey.add_tree(
   period: Period,
   is_ignored: fn(Str) -> Bool,
 ) -> Bool {
+  claim if succeeds {
+    any io.Folder.walk(walked, start, _, _) returned listed {
+      walked.name == folder.name
+        and start == ""
+        and any io.Folder.stat(of, path) returned some(own) {
+          of.name == folder.name
+            and path == ""
+            and result
+              == (is_within(own, period) or any entry in listed {
+                not is_ignored(entry.name) and is_within(entry.stat, period)
+              })
+        }
+    }
+  }
+
   var unlisted = Set<Text>(), problems = List<io.Error>()
   entries = folder.walk(enter: path => not is_ignored(path), on_failure: (path, failure) => {
     unlisted.add(path)
@@ -37,7 +56,10 @@ pub fn Survey.add_tree(
   })
 
   var was_modified = false
-  for entry in entries {
+  for at, entry in entries {
+    invariant was_modified
+      == any done in entries[..at] { not is_ignored(done.name) and is_within(done.stat, period) }
+
     if is_ignored(entry.name) { continue }
     if period.era_of_second(entry.stat.modified.seconds) is :during { was_modified = true }
     edit stats = @stats.get_or_insert(entry.name, [])
