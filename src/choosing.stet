@@ -28,9 +28,18 @@ fn choice_for(plan: Plan, item: Item, answer: Answer) -> Choice {
   }
 }
 
+// Says that two plans differ in nothing but their choices.
+spec fn has_same_evidence(plan: Plan, other: Plan) -> Bool {
+  plan == Plan { ..other, items: plan.items }
+    and plan.items.size == other.items.size
+    and every at, item in plan.items { item == Item { ..other.items[at], choice: item.choice } }
+}
+
 // Returns the number of files that were chosen for. For a folder, those are the ones that are
 // waiting for a choice, or with `everything` all that may be restored.
 fn choose(edit plan: Plan, path: Str, answer: Answer, everything: Bool) -> Size {
+  claim has_same_evidence(plan, old plan)
+
   selected = plan.select(path)
   is_one_file = selected is [only] and plan.items[only].path == path.trim_prefix("./")
   targets = selected.filter(at => {
@@ -54,6 +63,13 @@ pub data Progress { chosen: Size = 0, waiting: Size = 0 }
 pub fn record(plan_file: Path, path: Str, answer: Answer, everything: Bool) -> Progress {
   var progress = Progress {}
   io.update_private(plan_file, contents => {
+    claim if succeeds {
+      contents is some(saved)
+        and bytes.try_decode<Plan>(saved) is some(was)
+        and bytes.try_decode<Plan>(result) is some(now)
+        and has_same_evidence(now, was)
+    }
+
     var plan = plans.decode(contents else fail io.error(plan_file, :missing), plan_file)
     progress.chosen = choose(edit plan, path, answer, everything)
     progress.waiting = plan.waiting_count()

@@ -79,6 +79,11 @@ fn plan(plan_file: Path, live: Path, backups_root: Path, options: PlanOptions) -
       and completeness.incomplete == options.incomplete
   }
 
+  claim before plans.Plan.save_new(saved, to) {
+    to == plan_file
+      and any planning.make_plan(_, _, _, _, _, _) returned made { saved == made.plan }
+  }
+
   local = zone.local(system.time_zone())
   start = parse_time(options.from, local).start
   end = parse_time(options.to else options.from, local).end

@@ -58,6 +58,10 @@ fn add_backup(
 ) -> Backup {
   claim if succeeds { is_listed(result, backup, period, completeness) }
   claim if succeeds {
+    trees.names() == (old trees).names() + [root.name_of(backup.name)]
+  }
+
+  claim if succeeds {
     any Survey.add_tree(_, folder, accident, _) returned was_modified {
       folder.name == root.name_of(backup.name)
         and accident == period
@@ -75,6 +79,52 @@ fn add_backup(
     taken: if named is :before and ran_into_accident { :during } else { named },
     is_complete: completeness.is_complete(backup.name),
   }
+}
+
+// Says that the item holds what was found at its path. The live folder is the last of the trees.
+spec fn is_as_found(item: Item, search: Search) -> Bool {
+  item.choice is none
+    and any Survey.examine(_, path, sought) returned findings {
+      path == item.path
+        and sought == search
+        and findings.found.last() == item.live
+        and item.holds(findings.found[..findings.found.size - 1])
+    }
+}
+
+fn examine_path(trees: Survey, path: Str, search: Search) -> (Item, List<io.Error>) {
+  claim result.0.path == path and is_as_found(result.0, search)
+
+  findings = trees.examine(path, search)
+  last = findings.found.size - 1
+  (Item.of(path, findings.found[..last], findings.found[last]), findings.problems)
+}
+
+// Returns an item for each of the paths, and adds what couldn't be read to `problems`.
+fn examine_all(
+  trees: Survey,
+  paths: [Text],
+  search: Search,
+  edit problems: List<io.Error>,
+) -> List<Item> {
+  claim result.size == paths.size
+  claim every at, item in result { item.path == paths[at] and is_as_found(item, search) }
+
+  examined = cores.map(paths, path => examine_path(trees, path, search))
+  spec all = examined
+  prove every at in 0..paths.size {
+    all[at].0.path == paths[at] and is_as_found(all[at].0, search)
+  }
+
+  var items = List<Item>()
+  for at, (item, unread) in take examined {
+    invariant items.size == at and every done in 0..at { items[done] == all[done].0 }
+
+    items.push(item)
+    problems.append(unread)
+  }
+
+  items
 }
 
 pub fn make_plan(
@@ -109,6 +159,26 @@ pub fn make_plan(
     }
   }
 
+  // The trees that are examined are the backups' folders, in that order, and then the live folder.
+  claim before examine_all(survey, _, _, _) {
+    any backups.list(top, _) returned found {
+      survey.names().size == found.size + 1
+        and every at, backup in found { survey.names()[at] == top.name_of(backup.name) }
+        and any io.Folder.open_to_read(path) returned opened {
+          path == live and survey.names().last() == opened.name
+        }
+    }
+  }
+
+  // There's an item for each path, and it holds what was found there in each tree.
+  claim if succeeds {
+    any Survey.paths(_) returned listed {
+      result.plan.items.size == listed.size and every at, item in result.plan.items {
+        item.path == listed[at] and is_as_found(item, search)
+      }
+    }
+  }
+
   live_folder = io.Folder.open_to_read(live)
   _lock = live_folder.lock(shared: true)  // While a plan is applied, files are briefly missing.
   root = io.Folder.open_to_read(backups_root)
@@ -118,7 +188,8 @@ pub fn make_plan(
 
   var trees = Survey.new(), described = List<Backup>()
   for at, backup in dated {
-    invariant described.size == at
+    invariant described.size == at and trees.names().size == at
+    invariant every done in 0..at { trees.names()[done] == root.name_of(dated[done].name) }
     invariant every done in 0..at {
       is_listed(described[done], dated[done], accident.period, completeness)
     }
@@ -139,17 +210,8 @@ pub fn make_plan(
   }
 
   _ = trees.add_tree(live_folder, accident.period, path => is_ignored(path, nested_backups))
-  examined = cores.map(trees.paths(), path => {
-    findings = trees.examine(path, search)
-    (Item.of(path, findings.found[..dated.size], findings.found[dated.size]), findings.problems)
-  })
-
-  var items = List<Item>(), problems = copy trees.problems
-  for (item, unread) in take examined {
-    items.push(item)
-    problems.append(unread)
-  }
-
+  var problems = copy trees.problems
+  items = examine_all(trees, trees.paths(), search, edit problems)
   Planned {
     plan: Plan {
       live_folder: io.real_path(live),

@@ -17,6 +17,9 @@ pub type Survey {
 
 pub fn Survey.new() -> Survey { Survey {} }
 
+// The trees' folders, in the order that they were added.
+pub spec fn Survey.names(self) -> [Text] { @trees.map(tree => tree.folder.name) }
+
 // Returns "a" for "a/b", and none for "a".
 pub fn folder_above(path: Str) -> Str? {
   (folder, name) = path.cut_last('/')
@@ -34,6 +37,7 @@ pub fn Survey.add_tree(
   period: Period,
   is_ignored: fn(Str) -> Bool,
 ) -> Bool {
+  claim if succeeds { @names() == (old self).names() + [folder.name] }
   claim if succeeds {
     any io.Folder.walk(walked, start, _, _) returned listed {
       walked.name == folder.name
@@ -108,6 +112,8 @@ fn Survey.explain_absence(self, path: Str, tree: Size) -> Found {
 pub data Findings { found: List<Found> = [], problems: List<io.Error> = [] }
 
 pub fn Survey.examine(self, path: Str, search: Search) -> Findings {
+  claim result.found.size == @names().size
+
   var findings = Findings {}
   for at, tree in @trees {
     stat = @stat(path, at) else {
