@@ -4,6 +4,7 @@ import io
 import printf
 import sockets
 import unix
+import ./history { Found, Version }
 import ./plans { Item, Plan }
 import ./restoring { Site }
 
@@ -15,6 +16,19 @@ pub data Tally {
 }
 
 type Outcome = left | restored(backup: Text) | restored_earlier
+
+// Says that the plan picks this backup for the path, and saw `live` there and `wanted` in the
+// backup.
+pub spec fn picks(plan: Plan, path: Str, backup: Str, live: Found, wanted: Version) -> Bool {
+  any item in plan.items {
+    item.path == path
+      and item.live == live
+      and plan.source(item) is some(at)
+      and at < plan.backups.size
+      and plan.backups[at].name == backup
+      and item.copy_in(at) == :version(wanted)
+  }
+}
 
 fn apply_item(site: Site, backups_root: io.Folder, plan: Plan, item: Item) -> Outcome {
   // This comes first, since the choice may have been changed after a run was cut short.
@@ -61,6 +75,13 @@ fn apply_items(site: Site, root: io.Folder, plan: Plan, signals: sockets.SignalQ
 }
 
 pub fn apply(plan: Plan, live: Path, backups_root: Path) -> Tally {
+  claim before Site.restore(_, from, backup, path, planned, wanted) {
+    picks(plan, path, backup, planned, wanted)
+      and any io.Folder.open_to_read(opened) returned folder {
+        opened == backups_root and from.name == folder.name
+      }
+  }
+
   root = io.Folder.open_to_read(backups_root)
   live_folder = io.Folder.open_to_edit(live)
   if io.real_path(live) != plan.live_folder {

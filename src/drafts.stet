@@ -57,6 +57,24 @@ fn copy_link(places: Places, path: Str, modified: system.FileTime) -> Contents {
 
 // Fails unless the backup still holds the contents that the plan was made from.
 pub fn prepare_version(places: Places, path: Str, wanted: Version) {
+  claim before io.Folder.open(folder, name_opened) {
+    folder.name == places.backup.name and name_opened == path
+  }
+
+  claim before versions.read_file(file, _, _) { file.name == places.backup.name_of(path) }
+  claim before file_details.link_target_in(folder, link) {
+    folder.name == places.backup.name and link == path
+  }
+
+  claim if succeeds {
+    match wanted.contents.kind {
+      :file => any versions.read_file(_, _, _) returned found { found.contents == wanted.contents }
+      :link => any file_details.link_target_in(_, _) returned target {
+        versions.link_contents(target) == wanted.contents
+      }
+    }
+  }
+
   places.workspace.remove(name, durable: false)
   copied = match wanted.contents.kind {
     :file => copy_file(places, path, wanted.modified.file_time())

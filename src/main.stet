@@ -138,6 +138,12 @@ fn choose(plan_file: Path, path: Str, options: ChooseOptions) -> u8 {
 }
 
 fn apply(plan_file: Path, live: Path, backups_root: Path) -> u8 {
+  claim before applying.apply(applied, folder, root) {
+    folder == live
+      and root == backups_root
+      and any plans.load(from) returned loaded { from == plan_file and applied == loaded }
+  }
+
   saved = plans.load(plan_file)
   tally = applying.apply(saved, live, backups_root)
   counts =

@@ -103,6 +103,16 @@ pub fn Site.restore(
   planned: Found,
   wanted: Version,
 ) {
+  // The draft is made from that path in that backup.
+  claim before drafts.prepare_version(places, from, version) {
+    places.backup.name == backups_root.name_of(backup) and from == path and version == wanted
+  }
+
+  // The old file only leaves its place once the new one is ready.
+  claim before io.Folder.rename_new(_, from, to, _, _) {
+    if to == aside(path) and from == path { drafts.prepare_version returned _ }
+  }
+
   if look(@live, path) is :version(now) and now.contents == wanted.contents {
     @live.sync(folder_above(path) else "")  // The run that put it there may have been killed.
   } else {
