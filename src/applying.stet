@@ -4,6 +4,7 @@ import io
 import printf
 import sockets
 import unix
+import ./backups
 import ./history { Found, Version }
 import ./plans { Item, Plan }
 import ./restoring { Site }
@@ -74,6 +75,25 @@ fn apply_items(site: Site, root: io.Folder, plan: Plan, signals: sockets.SignalQ
   tally
 }
 
+fn is_at_or_below(path: Str, folder: Str) -> Bool {
+  path == folder or path.starts_with("{folder}/")
+}
+
+// The backups needn't be where they were when the plan was made, so they may be in its way.
+fn check_spares_backups(plan: Plan, live: Path, backups_root: Path) {
+  backups.check_outside(live, "the live folder", backups_root)
+  nested = backups.path_below(live, backups_root) else return
+  if is_at_or_below(nested, plan.workspace) {
+    fail error.other("the backups can't be in the folder where files are set aside")
+  }
+
+  for item in plan.items {
+    if is_at_or_below(item.path, nested) and plan.decision(item) is not :leave(_) {
+      fail error.other("the plan could change {item.path}, which is among the backups")
+    }
+  }
+}
+
 pub fn apply(plan: Plan, live: Path, backups_root: Path) -> Tally {
   claim before Site.restore(_, from, backup, path, planned, wanted) {
     picks(plan, path, backup, planned, wanted)
@@ -88,6 +108,7 @@ pub fn apply(plan: Plan, live: Path, backups_root: Path) -> Tally {
     fail error.other("the plan was made for another folder, {plan.live_folder}")
   }
 
+  check_spares_backups(plan, live, backups_root)
   _lock = live_folder.lock()
   site = Site.open(live_folder, plan.workspace)
 

@@ -67,6 +67,26 @@ pub fn list(root: io.Folder, local: zone.Zone) -> List<Dated> {
   found
 }
 
+// Returns where the backups are inside the live folder, as in ".snapshots", if they're there.
+pub fn path_below(live: Path, backups_root: Path) -> Text? {
+  if io.is_same_file(live, backups_root) {
+    fail error.other("the live folder can't be the folder of backups")
+  }
+
+  io.real_path(backups_root).strip_prefix("{io.real_path(live).trim_suffix("/")}/")
+}
+
+// Fails if writing at `path` would change a backup. The zone doesn't matter to having a date.
+pub fn check_outside(path: Path, what: Literal, backups_root: Path) {
+  for entry in io.list(backups_root) {
+    is_backup =
+      entry.stat.kind is :folder and periods.find_in(entry.name, zone.Zone.new_utc()) is not none
+    if is_backup and io.is_within(path, "{backups_root}/{entry.name}") {
+      fail error.other("{what} is part of the backup {entry.name}")
+    }
+  }
+}
+
 // Shell patterns for the names of backups.
 pub data Completeness { complete: List<Text>, incomplete: List<Text> }
 

@@ -91,6 +91,7 @@ fn plan(plan_file: Path, live: Path, backups_root: Path, options: PlanOptions) -
 
   // An earlier plan may hold someone's choices. This is found out now, and not after a long scan.
   if io.exists(plan_file) { fail io.error(plan_file, :exists) }
+  backups.check_outside(plan_file, "the plan's file", backups_root)
 
   planned = planning.make_plan(
     live,

@@ -266,6 +266,51 @@ test "a changed backup or the wrong folder is refused" with scenarios {
   })
 }
 
+test "a plan isn't saved into a backup, though it may be beside them" with scenarios {
+  with_week(() => {
+    expect run_command(make_plan.replace("plan live", "backups/2027-01-03/d/plan live"))
+      == refusal("the plan's file is part of the backup 2027-01-03")
+    expect read_file("backups/2027-01-03/d/plan") is none
+    expect run_command(make_plan.replace("plan live", "backups/2027-01-03.plan live")).exit_code
+      == 0
+  })
+}
+
+test "applying doesn't change the backups that it's given, even if the plan had others"
+    with scenarios {
+  scenarios.run(main, autostart: false, () => {
+    // To the plan, live/old holds files like any others, and one of them is damaged.
+    damaged = "old/2027-01-04/a"
+    put("backups/2027-01-04/{damaged}", "good", monday)
+    put("live/old/2027-01-04/{damaged}", "good", monday)
+    put("live/{damaged}", "", during)
+    expect run_command(make_plan).stdout.contains("Restore (1)")
+    expect run_command("apply plan live live/old")
+      == refusal(`the plan could change old/2027-01-04/a, which is among the backups`)
+    expect read_file("live/{damaged}") == ""
+
+    put("backups/2027-01-04/a", "good", monday)
+    inner = "live/old/2027-01-04"
+    expect run_command(make_plan.replace("plan live", "inner {inner}")).exit_code == 0
+    expect run_command("apply inner {inner} live/old")
+      == refusal("the live folder is part of the backup 2027-01-04")
+    expect read_file("live/{damaged}") == ""
+  })
+}
+
+test "a plan is applied from backups inside the live folder" with scenarios {
+  with_week(() => {
+    put("live/emp/2027-01-04/emptied", "good", monday)
+    expect run_command(make_plan.replace("backups", "live/emp")).exit_code == 0
+    expect run_command("apply plan live live/emp").exit_code == 0
+    expect read_file("live/emptied") == "good"
+
+    workspace = main_host().run_function(() => plans.load("plan").workspace)
+    expect run_command("apply plan live live/{workspace}/files")
+      == refusal("the backups can't be in the folder where files are set aside")
+  })
+}
+
 // Only the first of the backups has leavers.csv. Every file's time is after the accident.
 fn with_leavers(backup_names: [Str], scene: fn()) {
   scenarios.run(main, autostart: false, () => {

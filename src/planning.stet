@@ -1,7 +1,6 @@
 // Makes a plan from the live folder and its backups. It only reads.
 import codec
 import cores
-import error
 import io
 import zone
 import ./backups { Completeness, Dated, is_named }
@@ -14,15 +13,6 @@ import ./versions { Search }
 
 // `problems` says what couldn't be read.
 pub data Planned { plan: Plan, problems: List<io.Error> }
-
-// Returns where the backups are inside the live folder, as in ".snapshots", if they're there.
-fn path_below(live: Path, backups_root: Path) -> Text? {
-  if io.is_same_file(live, backups_root) {
-    fail error.other("the live folder can't be the folder of backups")
-  }
-
-  io.real_path(backups_root).strip_prefix("{io.real_path(live).trim_suffix("/")}/")
-}
 
 fn is_ignored(path: Str, nested_backups: Text?) -> Bool {
   path.starts_with(workspace_prefix) or nested_backups == path
@@ -184,7 +174,8 @@ pub fn make_plan(
   root = io.Folder.open_to_read(backups_root)
   dated = backups.list(root, local)
   completeness.check_matches(dated)
-  nested_backups = path_below(live, backups_root)
+  nested_backups = backups.path_below(live, backups_root)
+  backups.check_outside(live, "the live folder", backups_root)
 
   var trees = Survey.new(), described = List<Backup>()
   for at, backup in dated {
@@ -198,10 +189,6 @@ pub fn make_plan(
       any add_backup(_, _, scanned, period, _, _) returned listed {
         scanned == dated[done] and period == accident.period and listed == described[done]
       }
-    }
-
-    if io.is_within(live, "{backups_root}/{backup.name}") {
-      fail error.other("the live folder is part of the backup {backup.name}")
     }
 
     described.push(
