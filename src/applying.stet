@@ -1,10 +1,12 @@
 // Carries out a plan. It's safe to do so again, after more choices or after a crash.
 import error
+import file_details
 import io
 import printf
 import sockets
-import unix
+import unix { FileControl }
 import ./backups
+import ./drafts
 import ./history { Found, Version }
 import ./plans { Item, Plan }
 import ./restoring { Site }
@@ -83,18 +85,115 @@ fn is_at_or_below(path: Str, folder: Str) -> Bool {
 fn check_spares_backups(plan: Plan, live: Path, backups_root: Path) {
   backups.check_outside(live, "the live folder", backups_root)
   nested = backups.path_below(live, backups_root) else return
-  if is_at_or_below(nested, plan.workspace) {
+  if is_at_or_below(nested, plan.workspace) or is_at_or_below(plan.workspace, nested) {
     fail error.other("the backups can't be in the folder where files are set aside")
   }
 
-  for item in plan.items {
+  for at, item in plan.items {
+    invariant every done in plan.items[..at] {
+      not is_at_or_below(done.path, nested) or plan.decision(done) is :leave(_)
+    }
+
     if is_at_or_below(item.path, nested) and plan.decision(item) is not :leave(_) {
       fail error.other("the plan could change {item.path}, which is among the backups")
     }
   }
 }
 
+// The only folder that's opened to be changed.
+spec fn is_live(folder: io.Folder) -> Bool {
+  any io.Folder.open_to_edit(_) returned opened { identical(folder, opened) }
+}
+
+spec fn is_workspace(folder: io.Folder, plan: Plan) -> Bool {
+  any io.Folder.subfolder(above, name) returned opened {
+    is_live(above) and name == plan.workspace and identical(folder, opened)
+  }
+}
+
+spec fn is_draft_folder(folder: io.Folder, plan: Plan) -> Bool {
+  any io.Folder.subfolder(above, name) returned opened {
+    is_workspace(above, plan) and name == drafts.name and identical(folder, opened)
+  }
+}
+
+// A file that this run made, and so not one that a backup shares by a hard link.
+spec fn is_new(file: io.File) -> Bool {
+  any io.Folder.create_new(_, _, _, _, _) returned made { identical(file, made) }
+}
+
+// Says that a path in the live folder isn't among backups that are kept there.
+spec fn is_clear_of_backups(path: Str, live: Path, backups_root: Path) -> Bool {
+  any backups.path_below(outer, inner) returned nested {
+    outer == live
+      and inner == backups_root
+      and if nested is some(folder) { not is_at_or_below(path, folder) }
+  }
+}
+
 pub fn apply(plan: Plan, live: Path, backups_root: Path) -> Tally {
+  // These are the only ways in which a file is changed, and the rules below say where each is used.
+  claim never uses files except [
+    files.read,
+    io.Folder.open_to_edit,
+    io.Folder.lock,
+    io.Folder.sync,
+    io.File.sync,
+    io.Folder.make_folders,
+    io.Folder.save,
+    io.Folder.create_new,
+    io.Folder.remove,
+    io.Folder.rename_new,
+    io.File.add,
+    file_details.set_metadata,
+    file_details.copy_permissions,
+    FileControl.any_link_in,
+  ]
+
+  // Neither the live folder nor the workspace is part of a backup.
+  claim before io.Folder.open_to_edit(opened) { opened == live }
+  claim before io.Folder.make_folders(folder, path, _, _) {
+    (is_workspace(folder, plan) or (is_live(folder) and path == plan.workspace))
+      and is_clear_of_backups(plan.workspace, live, backups_root)
+      and any backups.check_outside(checked, _, top) returned _ {
+        checked == live and top == backups_root
+      }
+  }
+
+  // Everything is written in the workspace.
+  claim before io.Folder.save(folder, _, _, _, _) { is_workspace(folder, plan) }
+  claim before io.Folder.create_new(folder, _, _, _, _) { is_workspace(folder, plan) }
+  claim before io.Folder.remove(folder, _, _) { is_workspace(folder, plan) }
+  claim before io.File.add(file, _) { is_new(file) }
+  claim before file_details.set_metadata<io.File>(file, _, _, _, _, _, _) { is_new(file) }
+  claim before file_details.copy_permissions<io.File, io.File>(_, to, _) { is_new(to) }
+  claim before file_details.copy_permissions<io.Folder, io.Folder>(_, to, _) {
+    is_draft_folder(to, plan)
+  }
+
+  claim before file_details.set_metadata<io.Folder>(folder, path, _, _, _, _, _) {
+    (is_workspace(folder, plan) and path == drafts.name)
+      or (is_draft_folder(folder, plan) and path == "")
+  }
+
+  claim before FileControl.any_link_in(_, handle, _) {
+    any io.Folder.subfolder(_, _) returned folder {
+      is_workspace(folder, plan) and identical(handle, folder.handle)
+    }
+  }
+
+  // The live folder only changes by a move to or from the workspace, which spares the backups.
+  claim before io.Folder.rename_new(folder, from, to, _, into) {
+    into is some(other)
+      and ((is_live(folder)
+          and is_workspace(other, plan)
+          and is_clear_of_backups(from, live, backups_root))
+        or (is_workspace(folder, plan)
+          and is_live(other)
+          and is_clear_of_backups(to, live, backups_root)))
+  }
+
+  // What's restored is what the plan picks, from the backups that were given.
   claim before Site.restore(_, from, backup, path, planned, wanted) {
     picks(plan, path, backup, planned, wanted)
       and any io.Folder.open_to_read(opened) returned folder {

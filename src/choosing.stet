@@ -61,6 +61,9 @@ pub data Progress { chosen: Size = 0, waiting: Size = 0 }
 
 // Several runs may do this at once. If it fails for one file, no choice is saved.
 pub fn record(plan_file: Path, path: Str, answer: Answer, everything: Bool) -> Progress {
+  claim never uses files except [io.update_private]
+  claim before io.update_private(updated, _, _, _) { updated == plan_file }
+
   var progress = Progress {}
   io.update_private(plan_file, contents => {
     claim if succeeds {

@@ -16,6 +16,15 @@ import ./plans
 import ./report
 import ./versions { Marker, Search }
 
+// Nothing else changes a file, and each of these has claims about where it does.
+claim never uses files except [
+  files.read,
+  planning.make_plan,
+  plans.Plan.save_new,
+  choosing.record,
+  applying.apply,
+]
+
 // Restores a damaged folder from dated backups, and keeps the work done since.
 type Command =
   | plan(plan: cli.File, live: cli.File, backups: cli.File, PlanOptions)  // decide what to restore
@@ -82,6 +91,12 @@ fn plan(plan_file: Path, live: Path, backups_root: Path, options: PlanOptions) -
   claim before plans.Plan.save_new(saved, to) {
     to == plan_file
       and any planning.make_plan(_, _, _, _, _, _) returned made { saved == made.plan }
+  }
+
+  claim before plans.Plan.save_new(_, to) {
+    any backups.check_outside(checked, _, root) returned _ {
+      checked == to and root == backups_root
+    }
   }
 
   local = zone.local(system.time_zone())
@@ -160,6 +175,8 @@ fn apply(plan_file: Path, live: Path, backups_root: Path) -> u8 {
 }
 
 fn run(command: Command) -> u8 {
+  claim before applying.apply(_, _, _) { command is :apply(_, _, _) }
+
   match command {
     :plan(file, live, root, options) => plan(file.path(), live.path(), root.path(), options)
     :show(file, path) => show(file.path(), path)

@@ -66,6 +66,7 @@ pub fn Plan.waiting_count(self) -> Size {
 
 // The file is private because it names files that others may not be allowed to see.
 pub fn Plan.save_new(self, path: Path) {
+  claim never uses files except [io.save_new_private]
   claim before io.save_new_private(to, saved, _) {
     to == path and bytes.try_decode<Plan>(saved) == self
   }
