@@ -122,6 +122,16 @@ spec fn is_new(file: io.File) -> Bool {
   any io.Folder.create_new(_, _, _, _, _) returned made { identical(file, made) }
 }
 
+spec fn is_second_name(aside: Str, plan: Plan) -> Bool {
+  any io.Folder.stat(folder, path) returned some(displaced) {
+    is_workspace(folder, plan)
+      and path == aside
+      and any io.Folder.stat(other, _) returned some(current) {
+        is_live(other) and current.is_same_file(displaced)
+      }
+  }
+}
+
 // Says that a path in the live folder isn't among backups that are kept there.
 spec fn is_clear_of_backups(path: Str, live: Path, backups_root: Path) -> Bool {
   any backups.path_below(outer, inner) returned nested {
@@ -192,6 +202,15 @@ pub fn apply(plan: Plan, live: Path, backups_root: Path) -> Tally {
           and is_live(other)
           and is_clear_of_backups(to, live, backups_root)))
   }
+
+  // What's displaced goes under files/. Nothing there is overwritten, and it's only removed if it's
+  // a second name for a live file.
+  claim before io.Folder.rename_new(folder, _, to, _, _) {
+    is_workspace(folder, plan) or to.starts_with("files/")
+  }
+
+  claim before io.Folder.save(_, path, _, _, _) { path.starts_with("done/") }
+  claim before io.Folder.remove(_, path, _) { path == drafts.name or is_second_name(path, plan) }
 
   // What's restored is what the plan picks, from the backups that were given.
   claim before Site.restore(_, from, backup, path, planned, wanted) {

@@ -442,6 +442,9 @@ fn expect_restored() {
 
 test "whatever fails, nothing is lost, and applying again finishes the work" with scenarios {
   with_small_plan(() => {
+    // Where a rename can't refuse to replace, as on NFS, it's a link and then a removal.
+    has_new_renames = each(true, false)
+    main_host().edit_disk(disk => disk.supports_new_renames = has_new_renames)
     first = simulate(() => run_command(apply_plan))
     if each(false, true) { power_loss() }
     if first.exit_code == 0 { expect_restored() }

@@ -48,6 +48,18 @@ fn is_same(found: Found, planned: Found) -> Bool {
   }
 }
 
+// Says that a look at the path found the contents and time that the plan did, or nothing if it did.
+spec fn was_as_planned(folder: io.Folder, path: Str, planned: Found) -> Bool {
+  any look(place, name) returned found {
+    identical(place, folder) and name == path and match planned {
+      :version(then) =>
+        found is :version(now) and now.contents == then.contents and now.modified == then.modified
+      :nothing => found is :nothing
+      :obstacle | :unreadable | :unlisted => false
+    }
+  }
+}
+
 fn check_untouched(folder: io.Folder, path: Str, planned: Found) {
   if folder.is_open_for_writing(path) == true {
     fail error.other("a program has it open for writing")
@@ -78,6 +90,16 @@ fn Site.make_folders_above(self, places: Places, path: Str) {
 }
 
 fn Site.replace(self, backup: io.Folder, path: Str, planned: Found, wanted: Version) {
+  claim before io.Folder.rename_new(_, _, _, _, _) { was_as_planned(@live, path, planned) }
+
+  // The draft only takes a file's place once it's ready, and the file was checked after it moved.
+  claim before io.Folder.rename_new(_, _, to, _, _) {
+    if to == path {
+      drafts.prepare_version returned _
+        and (planned is :nothing or was_as_planned(@workspace, aside(path), planned))
+    }
+  }
+
   places = Places { backup, live: @live, workspace: @workspace }
   check_untouched(@live, path, planned)
   @make_folders_above(places, path)
