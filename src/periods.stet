@@ -27,6 +27,7 @@ pub fn Period.era_of(self, other: Period) -> Era {
 const date_shapes: List<Text> = ["####-##-##", "########"]
 const time_shapes: List<Text> = ["##:##:##", "##-##-##", "######", "##:##", "##-##", "####"]
 const offset_shapes: List<Text> = ["##:##", "####"]
+const decimal_digits = ascii_set("0123456789")
 
 fn starts_with_shape(text: [u8], shape: [u8]) -> Bool {
   for at, symbol in shape {
@@ -63,6 +64,12 @@ fn read_offset(text: [u8]) -> (Int, [u8])? {
   (if sign == '+' { seconds } else { -seconds }, pairs.rest)
 }
 
+// Returns what follows a fraction of a second, such as .250, or all of `text` if there's none.
+fn after_fraction(text: [u8]) -> [u8] {
+  if text is not ['.' | ',', '0'..='9', ..] { return text }
+  text[text.skip(1, decimal_digits)..]
+}
+
 type Reading { period: Period, rest: [u8] }
 
 // Reads what follows the date in 2027-01-05T14:30.
@@ -72,7 +79,8 @@ fn read_time(date: time.Date, text: [u8], local: zone.Zone) -> Reading? {
   second = pairs.values.get(2)
   clock = try time.TimeOfDay.of(pairs.values[0], pairs.values[1], second else 0)
   length = if second is none { 60 } else { 1 }
-  if read_offset(pairs.rest) is some((offset, rest)) {
+  after_clock = if second is none { pairs.rest } else { after_fraction(pairs.rest) }
+  if read_offset(after_clock) is some((offset, rest)) {
     start = date.at(clock).seconds() - offset
     return Reading { period: Period { start, end: start + length }, rest }
   }

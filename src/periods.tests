@@ -18,6 +18,7 @@ test "a time stands for its whole day, minute or second" {
 
 test "an offset takes the place of the local zone" {
   expect describe(parse("20270105T143009Z", berlin())) == "2027-01-05 14:30:09 +1"
+  expect describe(parse("2027-01-05T14:30:09.250Z", berlin())) == "2027-01-05 14:30:09 +1"
   expect describe(parse("2027-01-05T14:30+05:30", berlin())) == "2027-01-05 09:00:00 +60"
   expect describe(parse("2027-01-05T14:30-05:00", berlin())) == "2027-01-05 19:30:00 +60"
 }
@@ -42,4 +43,32 @@ test "a date is found inside a name" {
 
 test "no name causes a panic" (before: Text, after: Text) {
   _ = find_in("{before}{each("0000-01-01", "2027-01-05T", "9999-12-31T23:59")}{after}", berlin())
+}
+
+type Second = Int where 946_684_800 <= it < 4_102_444_800  // The years 2000 to 2099.
+type QuarterHours = Int where -48 <= it <= 56
+
+// If it didn't, a backup could be listed on the wrong side of the accident.
+test "a local name covers the second that it was made in" (made: Second) {
+  (layout, longest) = each(
+    ("%F", 90_000),
+    ("daily-%Y%m%d.old", 90_000),
+    ("%F_%H%M", 3660),
+    ("host2 %F %H:%M", 3660),
+    ("%F-%H-%M-%S", 3601),
+    ("%Y%m%dT%H%M%S.123", 3601),
+  )
+
+  name = berlin().format(layout, Moment.from_seconds(made))
+  expect find_in(name, berlin()) is some(period)
+    and period.start <= made < period.end <= period.start + longest
+}
+
+test "a name with an offset gives its very second" (made: Second, east: QuarterHours) {
+  layout = each("%FT%T", "snap-%Y%m%dT%H%M%S", "%FT%T.000", "%FT%T,123456789")
+  minutes = east.abs() * 15
+  digits = "{(minutes / 60).zero_pad(2)}{each(":", "")}{(minutes % 60).zero_pad(2)}"
+  offset = if east == 0 { "Z" } else if east > 0 { "+{digits}" } else { "-{digits}" }
+  name = zone.format(layout, Moment.from_seconds(made + east * 900)) + offset
+  expect find_in(name, berlin()) == Period { start: made, end: made + 1 }
 }
