@@ -6,6 +6,7 @@ import server/scenarios {
   CommandResult, check_concurrent, main_host, power_loss, read_file, remove_file, run_command,
   start_command, write_file,
 }
+import ./periods { Era }
 
 const sunday = "2027-01-03T10:00:00Z"
 const monday = "2027-01-04T10:00:00Z"
@@ -519,19 +520,56 @@ test "Ctrl-C never leaves a file missing" with scenarios {
   })
 }
 
-type Name = a | b | c
-type Event = edit_file(Name) | delete(Name) | back_up(omitting: Name?)
+table Name | path: Str {
+  a        | "a"
+  b        | "b"
+  c        | "d/e/c"
+}
+
+// Only a `complete` backup is named by --complete. An `unvouched` one has every file all the same.
+type Coverage = complete | unvouched | losing(Name)
+type Event = edit_file(Name) | delete(Name) | back_up(Coverage)
 type Events = List<Event> where it.size <= 8
+type Harm = spared | emptied | deleted
+
+// Tuesday's backup has no time in its name, so nothing shows which side of the script it's on.
+data Tuesday { coverage: Coverage, is_after_script: Bool }
 
 data Written { text: Text, time: Text }
 
-// What really happened, which the program has to work out from the folders. `last_copy` has the
-// latest good contents that a backup took, unless a complete one then saw that the file was gone.
+// What really happened, which the program has to work out from the folders.
 type Truth {
   minute: Int = 0,
   files: Map<Name, Written> = Map(),
+  // The latest good contents that a backup took, unless a complete one then saw the file was gone.
   last_copy: Map<Name, Text> = Map(),
   seen_deleted: Set<Name> = Set(),
+  // Since its last copy, a backup that may be from before the accident has lacked it.
+  in_doubt: Set<Name> = Set(),
+  // What the latest backup after the accident to have a copy took.
+  outlived_as: Map<Name, Text> = Map(),
+  // The script emptied or deleted it, and nobody has touched it since.
+  harmed: Set<Name> = Set(),
+}
+
+fn Truth.back_up(edit self, dated: Str, coverage: Coverage, listed: Era) {
+  folder = "backups/{dated}{if coverage is :complete { ".full" } else { "" }}"
+  put("{folder}/filler", "text", sunday)
+  for name in Name.all {
+    if coverage != :losing(name) and @files.get(name) is some(file) {
+      put("{folder}/{name.path}", file.text, file.time)
+      if file.time < during { @last_copy[name] = file.text }
+      if listed is :after { @outlived_as[name] = file.text }
+      _ = @seen_deleted.swap_remove(name)
+      _ = @in_doubt.swap_remove(name)
+    } else if listed is not :after {
+      @in_doubt.add(name)
+      if listed is :before and coverage is :complete {
+        _ = @last_copy.swap_remove(name)
+        @seen_deleted.add(name)
+      }
+    }
+  }
 }
 
 fn Truth.play(edit self, day: Str, events: [Event]) {
@@ -540,61 +578,109 @@ fn Truth.play(edit self, day: Str, events: [Event]) {
     now = "{day}T10:{@minute.zero_pad(2)}:00Z"
     match event {
       :edit_file(name) => @files[name] = Written { text: "written at {now}", time: now }
-      :delete(name) => _ = @files.swap_remove(name)
-      :back_up(omitted) => {
-        folder = "backups/{now}{if omitted is none { "" } else { ".partial" }}"
-        put("{folder}/filler", "text", sunday)
-        for name in Name.all {
-          if name == omitted { continue }
-          if @files.get(name) is some(file) {
-            put("{folder}/{name.name}", file.text, file.time)
-            if file.time < during { @last_copy[name] = file.text }
-            _ = @seen_deleted.swap_remove(name)
-          } else if omitted is none and now < during {
-            _ = @last_copy.swap_remove(name)
-            @seen_deleted.add(name)
-          }
-        }
-      }
+      :delete(name) => if @files.swap_remove(name) is none { continue }
+      :back_up(coverage) => @back_up(now, coverage, if now < during { :before } else { :after })
     }
+
+    if event is :edit_file(name) | :delete(name) { _ = @harmed.swap_remove(name) }
   }
+}
+
+fn Truth.run_script(edit self, harms: [Harm; 3]) {
+  for name in Name.all {
+    if not @files.has(name) { continue }
+    match harms[Int(name)] {
+      :spared => continue
+      :emptied => @files[name] = Written { text: "", time: during }
+      :deleted => _ = @files.swap_remove(name)
+    }
+
+    @harmed.add(name)
+  }
+}
+
+// What the live folder should hold once a plan is applied with no choices.
+fn Truth.unasked(self, name: Name, with_missing: Bool) -> Text? {
+  if @files.get(name) is some(file) {
+    return if file.text == "" { @last_copy.get(name) else "" } else { file.text }
+  }
+
+  if not with_missing or @in_doubt.has(name) or @outlived_as.has(name) { return none }
+  @last_copy.get(name)
+}
+
+// Has the contents, time and identity of everything in the folder.
+fn snapshot(folder: Str) -> List<(Text, system.Stat, Text?)> {
+  entries = main_host().run_function(() => io.Folder.open_to_read(".").walk(folder, _ => true))
+  entries.map(entry => {
+    text = if entry.stat.kind is :file { read_file("{folder}/{entry.name}") } else { none }
+    (entry.name, entry.stat, text)
+  })
+}
+
+fn check_week(
+  before: [Event],
+  tuesday: Tuesday?,
+  harms: [Harm; 3],
+  after: [Event],
+  with_missing: Bool,
+) {
+  var truth = Truth {}
+  truth.play("2027-01-04", [:edit_file(:a), :edit_file(:b), :back_up(:complete)])
+  truth.play("2027-01-04", before)
+  if tuesday is some(Tuesday { coverage, is_after_script: false }) {
+    truth.back_up("2027-01-05", coverage, :during)
+  }
+
+  truth.run_script(harms)
+  if tuesday is some(Tuesday { coverage, is_after_script: true }) {
+    truth.back_up("2027-01-05", coverage, :during)
+  }
+
+  truth.play("2027-01-07", after)
+  put("live/filler", "text", sunday)
+  for name, file in truth.files { put("live/{name.path}", file.text, file.time) }
+  (backups_before, live_before) = (snapshot("backups"), snapshot("live"))
+
+  missing = if with_missing { " --missing" } else { "" }
+  expect run_command("{make_plan} --complete *.full{missing}").exit_code == 0
+  expect snapshot("live") == live_before
+  expect run_command(apply_plan).exit_code == 0
+  for name in Name.all {
+    expect read_file("live/{name.path}") == truth.unasked(name, with_missing)
+  }
+
+  // Saying yes to every question undoes all that the script did, whichever backups lost the file.
+  // It harms no later work, and brings back nothing that's known to have been deleted on purpose.
+  expect run_command("choose plan . --good --all").exit_code == 0
+  expect run_command(apply_plan).exit_code == 0
+  for name in Name.all {
+    (text, now) = (truth.files.get(name)?.text, read_file("live/{name.path}"))
+    outlived_healthy = truth.outlived_as.get(name) is some(held) and held != ""
+    if truth.harmed.has(name) {
+      expect now == (truth.last_copy.get(name) else text)
+    } else if text is not none or truth.seen_deleted.has(name) or outlived_healthy {
+      expect now == text
+    }
+
+    expect set_aside(name.path) == if now == text { none } else { text }
+  }
+
+  expect snapshot("backups") == backups_before
 }
 
 test "any week ends as its true story says it should" (
   before: Events,
-  emptied: Set<Name>,
+  tuesday: Tuesday?,
+  harms: [Harm; 3],
   after: Events,
 ) with scenarios {
-  scenarios.run(main, autostart: false, () => {
-    var truth = Truth {}
-    truth.play("2027-01-04", [:edit_file(:a), :edit_file(:b), :back_up(none)])
-    truth.play("2027-01-04", before)
-    for name in emptied {
-      if truth.files.has(name) { truth.files[name] = Written { text: "", time: during } }
-    }
-
-    truth.play("2027-01-07", after)
-    put("live/filler", "text", sunday)
-    for name, file in truth.files { put("live/{name.name}", file.text, file.time) }
-
-    expect run_command("{make_plan} --complete *Z").exit_code == 0
-    expect run_command(apply_plan).exit_code == 0
-    for name in Name.all {
-      text = truth.files.get(name)?.text
-      expected = if text == "" { truth.last_copy.get(name) else text } else { text }
-      expect read_file("live/{name.name}") == expected
-    }
-
-    // Saying yes to every question harms no later work, and brings back nothing known as deleted.
-    expect run_command("choose plan . --good --all").exit_code == 0
-    expect run_command(apply_plan).exit_code == 0
-    for name in Name.all {
-      text = truth.files.get(name)?.text
-      if text != "" and (text is not none or truth.seen_deleted.has(name)) {
-        expect read_file("live/{name.name}") == text
-      }
-    }
-  })
+  with_missing = each(false, true)
+  scenarios.run(
+    main,
+    autostart: false,
+    () => check_week(before, tuesday, harms, after, with_missing),
+  )
 }
 
 // `ran_late` means that something in the backup has a time within the accident.
