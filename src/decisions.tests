@@ -34,6 +34,7 @@ test "healthy work is left" {
 
 test "a file that was emptied before the accident stays empty" {
   expect decided([sunday(), complete(:before, file("", 2))], emptied()) == :leave(:unharmed)
+  expect decided([], file("", 99)) == :leave(:unharmed)
 }
 
 test "a person decides where the evidence is mixed" {

@@ -51,3 +51,18 @@ test "a copy stamped with the time of copying is dated by its backup or the live
   expect entries[0].state is :present(Sighting { written: :before, .. })
   expect entries[1].state is :present(Sighting { written: :during, .. })
 }
+
+test "a file is only compared with a good version from before the accident, and since any deletion" {
+  made_again = [complete(:before, file("", 1)), complete(:before, :nothing)]
+  expect past(made_again, file("", 150)).live.health() == :damaged(:emptied)
+
+  halved = Accident { ..accident(), shrunk_by: 50 }
+  grown = [complete(:before, file("1234", 1)), complete(:after, file("123456789", 250))]
+  expect past(grown, file("123", 260), halved).live.health() == :sound
+}
+
+test "an old file may be cut short in a backup from any time" {
+  cut = partial(each(Era.all), file("who", 2))
+  expect past([complete(:before, file("whole", 1)), cut], :nothing).entries[1].state.health()
+    == :doubtful
+}

@@ -98,6 +98,17 @@ test "a backup that ran into the accident doesn't show a deletion before it" wit
   })
 }
 
+test "a folder that can't be read is reported, and shows no deletion" with scenarios {
+  with_week(() => {
+    put("backups/2027-01-04/d/lost", "first d/lost", sunday)
+    main_host().run_function(() => file_details.chmod("backups/2027-01-04/d", 0))
+    planned = run_command("{make_plan} --missing --complete *")
+    expect planned.exit_code == 1
+    expect planned.stderr == "restore-live: can't read \"backups/2027-01-04/d\": access is denied\n"
+    expect verdict("d/lost").starts_with("Choose: it's missing")
+  })
+}
+
 test "backups inside the live folder aren't part of it" with scenarios {
   with_week(() => {
     put("live/.old/2027-01-04/emptied", "good", monday)
@@ -238,6 +249,20 @@ test "work that's done after the plan is kept" with scenarios {
     applied = run_command(apply_plan)
     expect applied.exit_code == 1 and applied.stderr.count("it has changed since the plan") == 2
     expect read_file("live/emptied") == "typed again" and read_file("live/dropped") == "made again"
+  })
+}
+
+test "a file's size and time don't stand in for its contents" with scenarios {
+  scenarios.run(main, autostart: false, () => {
+    for name in ["damaged", "mended"] {
+      put("backups/2027-01-04/{name}", "good", monday)
+      put("live/{name}", "OOPS", during)
+    }
+
+    expect run_command("{make_plan} --contains OOPS").exit_code == 0
+    put("live/mended", "mine", during)
+    expect run_command(apply_plan).exit_code == 1
+    expect read_file("live/damaged") == "good" and read_file("live/mended") == "mine"
   })
 }
 

@@ -57,3 +57,31 @@ test "a file or a folder that was modified during the accident is noticed" {
   file_details.set_metadata(io.Folder.open_to_edit("a"), each("", "d", "d/x"), modified: during)
   expect add(edit survey, "a")
 }
+
+test "only a hard link is taken to be the same as the copy before it" {
+  for (path, text) in [("a/x", "one"), ("b/x", "two"), ("c/other", "")] {
+    Fs.files[path] = copy text.bytes
+  }
+
+  file_details.make_hard_link("b/x", "c/x")
+  expect io.stat("a/x")?.modified == io.stat("b/x")?.modified
+  found = survey_of(["a", "b", "c"]).examine("x", Search {}).found
+  expect found[0] != found[1] and found[1] == found[2]
+}
+
+test "a link is a path of its own, and isn't followed" {
+  Fs.files["a/d/x"] = [1]
+  file_details.make_symlink("d", "a/link")
+  expect survey_of(["a"]).paths() == ["d/x", "link"]
+}
+
+test "whichever call fails during a listing, no file is taken to be absent" {
+  for path in ["a/d/e/x", "a/y"] { Fs.files[path] = [1] }
+  var survey = Survey.new()
+  Fs.failing_calls = [each(0..30)]
+  _ = add(edit survey, "a") catch _ { return }  // Then no plan is made.
+  Fs.failing_calls = []
+  for path in ["d/e/x", "y"] {
+    expect survey.examine(path, Search {}).found is [:version(_) | :unlisted]
+  }
+}

@@ -39,3 +39,14 @@ test "a link is read and not followed, and a folder has no version" {
   expect version_of("link", Search {})?.contents == link_contents("elsewhere")
   expect version_of("folder", Search {}) is none
 }
+
+test "a file is only zeroed if every piece is" (pieces: List<List<Bool>>) {
+  search = Search { zeroed: true }
+  var inspection = Inspection {}
+  for piece in pieces {
+    inspection.add(piece.map(is_set => if is_set { u8(1) } else { 0 }), search)
+  }
+
+  whole = pieces.join([])
+  expect inspection.signs(search).has(:zeroed) == (not whole.is_empty() and not whole.has(true))
+}
