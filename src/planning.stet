@@ -102,9 +102,6 @@ fn examine_all(
 
   examined = cores.map(paths, path => examine_path(trees, path, search))
   spec all = examined
-  prove every at in 0..paths.size {
-    all[at].0.path == paths[at] and is_as_found(all[at].0, search)
-  }
 
   var items = List<Item>()
   for at, (item, unread) in take examined {

@@ -35,6 +35,8 @@ pub fn Item.of(path: Str, copies: [Found], live: Found) -> Item {
   var changes = List<Change>()
   for at, found in copies {
     invariant every change in changes { change.since < at }
+
+    // A new change only bears on later backups, so those so far are still given back.
     invariant every done in 0..at { found_in(changes, done) == copies[done] }
 
     if found != (changes.last()?.found else :nothing) { changes.push(Change { since: at, found }) }
