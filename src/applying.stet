@@ -4,6 +4,7 @@ import file_details
 import io
 import printf
 import sockets
+import system { OpenFile }
 import unix { FileControl }
 import ./backups
 import ./drafts
@@ -161,9 +162,8 @@ pub fn apply(plan: Plan, live: Path, backups_root: Path) -> Tally {
   ]
 
   // Neither the live folder nor the workspace is part of a backup.
-  claim before io.Folder.open_to_edit(opened) { opened == live }
-  claim before io.Folder.make_folders(folder, path, _, _) {
-    (is_workspace(folder, plan) or (is_live(folder) and path == plan.workspace))
+  claim before io.Folder.open_to_edit(opened) {
+    opened == live
       and is_clear_of_backups(plan.workspace, live, backups_root)
       and any backups.check_outside(checked, _, top) returned _ {
         checked == live and top == backups_root
@@ -171,6 +171,10 @@ pub fn apply(plan: Plan, live: Path, backups_root: Path) -> Tally {
   }
 
   // Everything is written in the workspace.
+  claim before io.Folder.make_folders(folder, path, _, _) {
+    is_workspace(folder, plan) or (is_live(folder) and path == plan.workspace)
+  }
+
   claim before io.Folder.save(folder, _, _, _, _) { is_workspace(folder, plan) }
   claim before io.Folder.create_new(folder, _, _, _, _) { is_workspace(folder, plan) }
   claim before io.Folder.remove(folder, _, _) { is_workspace(folder, plan) }
@@ -185,6 +189,14 @@ pub fn apply(plan: Plan, live: Path, backups_root: Path) -> Tally {
     (is_workspace(folder, plan) and path == drafts.name)
       or (is_draft_folder(folder, plan) and path == "")
   }
+
+  // Those rules are each about one type, so std's other kinds of open file are ruled out.
+  claim file_details.set_metadata<OpenFile> never called
+    and file_details.copy_permissions<OpenFile> never called
+    and file_details.copy_permissions<io.File, OpenFile> never called
+    and file_details.copy_permissions<io.File, io.Folder> never called
+    and file_details.copy_permissions<io.Folder, OpenFile> never called
+    and file_details.copy_permissions<io.Folder, io.File> never called
 
   claim before FileControl.any_link_in(_, handle, _) {
     any io.Folder.subfolder(_, _) returned folder {
@@ -221,12 +233,12 @@ pub fn apply(plan: Plan, live: Path, backups_root: Path) -> Tally {
   }
 
   root = io.Folder.open_to_read(backups_root)
-  live_folder = io.Folder.open_to_edit(live)
   if io.real_path(live) != plan.live_folder {
     fail error.other("the plan was made for another folder, {plan.live_folder}")
   }
 
   check_spares_backups(plan, live, backups_root)
+  live_folder = io.Folder.open_to_edit(live)
   _lock = live_folder.lock()
   site = Site.open(live_folder, plan.workspace)
 
