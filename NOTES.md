@@ -2,6 +2,7 @@
 
 ## Open questions about the spec
 - **A deleted file whose name the script then used.** Say that I delete a file, a backup that's listed as during the accident (or may be incomplete) lacks it, and the script then makes a damaged file of that name. The old contents are restored unasked. That also happens under `--missing` if the new file has gone too and the last backup during the accident has it, since only backups later than the last copy count. Should a person be asked in these cases?
+- **A plan's file inside the live folder.** Read strictly, rule 6 forbids it, but I named that file myself, so `plan` saves it there. It only refuses a place inside a backup. Should it refuse the live folder too?
 
 ## Rules that must always hold
 1. A healthy file that I edited after the accident is never rolled back, even if I edit it after the plan is made.
@@ -21,6 +22,7 @@
 - "During the accident" goes by a file's modification time. `--to` includes all of the day, minute or second that it names.
 - A backup counts as from before the accident only if all the time that its name covers is, and nothing in it was modified during the accident.
 - Two backups whose names don't say which is earlier are refused. Undated folders and links among the backups are skipped with a warning.
+- An offset in a time is `Z`, or has both hours and minutes. In a backup's name, a shorter one such as `+01` is passed over, and the time is local. A fraction of a second before an offset is ignored.
 - A backup that isn't known to be complete may have cut a file short. If its copy is smaller than the good one before it, a person chooses, unless the next copy agrees and isn't empty. A cut that leaves the copy no smaller isn't noticed.
 - New contents under a time that's before the accident, and no later than the last good version's, are always a sign of damage. A person chooses.
 - A healthy file that was edited on top of the damage is left, and pointed out.
@@ -29,7 +31,8 @@
 - Regular files and symbolic links are restored. Empty folders, special files and changes to permissions alone aren't, and hard links come back as separate files.
 - A restored file has its backup's modification time, and the permissions of the file that it displaces. A missing file or folder gets the backup's permissions, and a file's other extended attributes aren't brought back.
 - A file that a program has open for writing isn't replaced. Linux can only tell on a local disk, and for the file's owner or root. Otherwise later writes go to the copy that was set aside.
-- A plan restores each path at most once, and only into the folder that it was made for. `plan` never replaces an existing file.
+- A plan restores each path at most once, and only into the folder that it was made for. `plan` never replaces an existing file, and refuses to save a plan inside a backup.
+- `apply` refuses to start if the backups that it's given hold the live folder, are in the plan's set-aside folder, or hold a path that the plan could restore.
 - The plan and the set-aside folder are private to whoever made them. Scans ignore `.set-aside-*` at the top of a tree, and the backups if they're inside the live folder.
 - A file on another file system that's mounted inside the live folder can't be moved aside, so it's reported and left.
 - `apply` and `plan` wait for a running `apply` on the same folder. Ctrl-C stops `apply` after the current file.
