@@ -467,6 +467,7 @@ fn expect_restored() {
 }
 
 test "whatever fails, nothing is lost, and applying again finishes the work" with scenarios {
+  set_time_limit(120s)
   with_small_plan(() => {
     // Where a rename can't refuse to replace, as on NFS, it's a link and then a removal.
     has_new_renames = each(true, false)
