@@ -224,7 +224,11 @@ pub fn apply(plan: Plan, live: Path, backups_root: Path) -> Tally {
   claim before io.Folder.save(_, path, _, _, _) { path.starts_with("done/") }
   claim before io.Folder.remove(_, path, _) { path == drafts.name or is_second_name(path, plan) }
 
-  // What's restored is what the plan picks, from the backups that were given.
+  // What's restored is what the plan picks, from the backups that were given. No other code
+  // makes a file or a link that could be moved in.
+  claim never uses io.Folder.create_new except [drafts.prepare_version]
+  claim never uses FileControl.any_link_in except [drafts.prepare_version]
+  claim never uses drafts.prepare_version except [Site.restore]
   claim before Site.restore(_, from, backup, path, planned, wanted) {
     picks(plan, path, backup, planned, wanted)
       and any io.Folder.open_to_read(opened) returned folder {
