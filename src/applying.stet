@@ -215,6 +215,10 @@ pub fn apply(plan: Plan, live: Path, backups_root: Path) -> Tally {
           and is_clear_of_backups(to, live, backups_root)))
   }
 
+  // On a network disk, `rename_new` ends by removing the old name, and with it anything that has
+  // just been saved there. So it only moves what's private.
+  claim before io.Folder.rename_new(folder, _, _, _, _) { is_workspace(folder, plan) }
+
   // What's displaced goes under files/. Nothing there is overwritten, and it's only removed if it's
   // a second name for a live file.
   claim before io.Folder.rename_new(folder, _, to, _, _) {
