@@ -154,6 +154,7 @@ pub fn apply(plan: Plan, live: Path, backups_root: Path) -> Tally {
     io.Folder.save,
     io.Folder.create_new,
     io.Folder.remove,
+    io.Folder.rename,
     io.Folder.rename_new,
     io.File.add,
     file_details.set_metadata,
@@ -205,26 +206,26 @@ pub fn apply(plan: Plan, live: Path, backups_root: Path) -> Tally {
   }
 
   // The live folder only changes by a move to or from the workspace, which spares the backups.
-  claim before io.Folder.rename_new(folder, from, to, _, into) {
-    into is some(other)
-      and ((is_live(folder)
-          and is_workspace(other, plan)
-          and is_clear_of_backups(from, live, backups_root))
-        or (is_workspace(folder, plan)
-          and is_live(other)
-          and is_clear_of_backups(to, live, backups_root)))
+  claim before io.Folder.rename(folder, from, _, _, into) {
+    is_live(folder)
+      and into is some(other)
+      and is_workspace(other, plan)
+      and is_clear_of_backups(from, live, backups_root)
   }
 
   // On a network disk, `rename_new` ends by removing the old name, and with it anything that has
   // just been saved there. So it only moves what's private.
-  claim before io.Folder.rename_new(folder, _, _, _, _) { is_workspace(folder, plan) }
+  claim before io.Folder.rename_new(folder, _, to, _, into) {
+    is_workspace(folder, plan)
+      and into is some(other)
+      and is_live(other)
+      and is_clear_of_backups(to, live, backups_root)
+  }
 
   // What's displaced goes under files/. Nothing there is overwritten, and it's only removed if it's
   // a second name for a live file.
-  claim before io.Folder.rename_new(folder, _, to, _, _) {
-    is_workspace(folder, plan) or to.starts_with("files/")
-  }
-
+  claim never uses io.Folder.rename except [Site.restore]
+  claim before io.Folder.rename(_, _, to, _, _) { to.starts_with("files/") }
   claim before io.Folder.save(_, path, _, _, _) { path.starts_with("done/") }
   claim before io.Folder.remove(_, path, _) { path == drafts.name or is_second_name(path, plan) }
 

@@ -280,6 +280,16 @@ test "applying again doesn't undo what was done to a restored file" with scenari
   })
 }
 
+test "a file that's already set aside isn't replaced" with scenarios {
+  with_week(() => {
+    _ = plan_week()
+    workspace = main_host().run_function(() => plans.load("plan").workspace)
+    write_file("live/{workspace}/files/emptied", "from a run that was killed")
+    expect run_command(apply_plan).exit_code == 1
+    expect set_aside("emptied") == "from a run that was killed" and read_file("live/emptied") == ""
+  })
+}
+
 test "a changed backup or the wrong folder is refused" with scenarios {
   with_week(() => {
     _ = plan_week()

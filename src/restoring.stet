@@ -1,8 +1,8 @@
 // Restores one path in a folder that people are still using.
 //
-// Nothing in the live folder is ever overwritten or removed. The old file is moved aside and the
-// draft is moved in, each by a rename that fails if its new name is taken. That works on network
-// disks too, which can't swap two files. If a run ends between the two, `recover` undoes the first.
+// Nothing in the live folder is ever overwritten or removed. The old file is moved aside in one
+// step, and the draft is moved in only if the name is still free. That works on network disks too,
+// which can't swap two files. If a run ends between the two, `recover` undoes the first.
 import codec
 import error
 import io
@@ -89,7 +89,15 @@ fn Site.make_folders_above(self, places: Places, path: Str) {
   }
 }
 
+// A plain rename takes whatever has the name at that moment, so a save can't slip through.
+fn Site.move_aside(self, path: Str) {
+  if folder_above(path) is some(folder) { @workspace.make_folders(aside(folder)) }
+  if @workspace.exists(aside(path)) { fail @workspace.error(aside(path), :exists) }
+  @live.rename(path, aside(path), into: @workspace)
+}
+
 fn Site.replace(self, backup: io.Folder, path: Str, planned: Found, wanted: Version) {
+  claim before io.Folder.rename(_, _, _, _, _) { was_as_planned(@live, path, planned) }
   claim before io.Folder.rename_new(_, _, _, _, _) { was_as_planned(@live, path, planned) }
 
   // The draft only takes a file's place once it's ready, and the file was checked after it moved.
@@ -105,8 +113,7 @@ fn Site.replace(self, backup: io.Folder, path: Str, planned: Found, wanted: Vers
   @make_folders_above(places, path)
   drafts.prepare_version(places, path, wanted)
   if planned is :version(_) {
-    if folder_above(path) is some(folder) { @workspace.make_folders(aside(folder)) }
-    @live.rename_new(path, aside(path), into: @workspace)
+    @move_aside(path)
 
     // Someone may have saved the file since the first check. Here, nobody else can open it.
     check_untouched(@workspace, aside(path), planned)
@@ -130,9 +137,14 @@ pub fn Site.restore(
     places.backup.name == backups_root.name_of(backup) and from == path and version == wanted
   }
 
-  // The old file only leaves its place once the new one is ready.
-  claim before io.Folder.rename_new(_, from, to, _, _) {
-    if to == aside(path) and from == path { drafts.prepare_version returned _ }
+  // The old file only leaves its place once the new one is ready, and for a name that's free.
+  claim io.Folder.rename.calls.size <= 1
+  claim before io.Folder.rename(_, from, to, _, into) {
+    from == path
+      and drafts.prepare_version returned _
+      and any io.Folder.exists(folder, name) returned false {
+        into is some(other) and identical(folder, other) and name == to
+      }
   }
 
   if look(@live, path) is :version(now) and now.contents == wanted.contents {
