@@ -92,6 +92,20 @@ test "a missing file is restored if the last backup during the accident has a co
     == :restore(2)
 }
 
+test "a deleted file doesn't come back unasked because the script used its name" {
+  expect decided([monday(), complete(:during, :nothing)], emptied()) is :ask(_, 0)
+
+  // The file that the script made has gone too.
+  gap = each(complete(:during, :nothing), partial(:during, :nothing), partial(:before, :nothing))
+  expect decided([monday(), gap, complete(:during, emptied())], :nothing, true)
+    == :ask(:vanished, 0)
+}
+
+test "a damaged file is restored past a gap that can't show a deletion before the accident" {
+  gap = each(partial(:during, :nothing), complete(:during, :unlisted), complete(:after, :nothing))
+  expect decided([monday(), gap], emptied()) == :restore(0)
+}
+
 test "a doubt about a missing file's version is still the question that's asked" {
   gap = gap_during()
   expect decided([monday(), complete(:during, file("edit", 120)), gap], :nothing, true)
