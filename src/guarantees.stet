@@ -102,7 +102,16 @@ pub proof fn a_file_that_may_have_gone_before_a_backup_stays_gone_unasked(
   claim source(evidence.history(), evidence.accident, none) is none
 }
 
-// That would also hold if --missing restored nothing.
+// Nor does it matter what has had the name since. While a file is there, only a complete backup
+// counts, since one that lost it would otherwise hold up its repair.
+pub proof fn nothing_returns_unasked_from_before_a_gap(evidence: Evidence, gap: Size) {
+  require gap < evidence.backups.size and evidence.backups[gap].taken is not :after
+  require evidence.copies[gap] is :nothing | :obstacle
+  require evidence.backups[gap].is_complete or evidence.live is not :version(_)
+  claim if source(evidence.history(), evidence.accident, none) is some(at) { at > gap }
+}
+
+// Those would also hold if --missing restored nothing.
 pub proof fn a_file_that_only_later_backups_lack_is_restored(evidence: Evidence, last: Size) {
   require evidence.accident.deleted_files and evidence.live is :nothing
   require last < evidence.backups.size and evidence.copies[last] is :version(_)
