@@ -1,7 +1,7 @@
 # Notes
 
 ## Open questions about the spec
-- **A deleted file whose name the script then used.** Say that I delete a file, a backup that's listed as during the accident (or may be incomplete) lacks it, and the script then makes a damaged file of that name. The old contents are restored unasked. That also happens under `--missing` if the new file has gone too and the last backup during the accident has it, since only backups later than the last copy count. Should a person be asked in these cases?
+- **A deleted file whose name the script then used.** Say that I delete a file, and the script then makes a damaged file of that name, which is still there. If no complete backup saw it gone, the old contents are restored unasked. The spec's "stays deleted" is against that, but it also says that an incomplete backup is no evidence. Should a person be asked when a backup that may be incomplete lacks the file?
 - **A plan's file inside the live folder.** Read strictly, rule 6 forbids it, but I named that file myself, so `plan` saves it there. It only refuses a place inside a backup. Should it refuse the live folder too?
 
 ## Rules that must always hold
@@ -17,7 +17,7 @@
 ## Other rules
 - No choice overrules "never rolled back" or "stays deleted".
 - No backup counts as complete until `--complete` names it.
-- If there's also a doubt about which version of a missing file is good, `--missing` asks about that, and not about a backup during the accident that lacks the file.
+- If there's also a doubt about which version of a file is good, that's what is asked, and not about a backup during the accident that lacks the file.
 - A plan saves what was found and what was chosen. Its decisions are worked out again each time, by the rules of the program that reads it.
 - "During the accident" goes by a file's modification time. `--to` includes all of the day, minute or second that it names.
 - A backup counts as from before the accident only if all the time that its name covers is, and nothing in it was modified during the accident.

@@ -22,6 +22,7 @@ pub table Question | text: Str {
   later_copy       | "a copy that's later than its last good version may be better"
   vanished         | "it's missing, and nothing shows whether it was deleted on purpose"
   deleted_damaged  | "it was deleted after it was damaged"
+  made_again       | "it's damaged, but may have been deleted on purpose and made again"
 }
 
 // `good` is the position of the backup that has the last good version.
@@ -83,7 +84,11 @@ fn decide_present(entries: [Entry], live: Sighting) -> Decision {
 
   if is_sound { return :ask(:changed_during, good) }
   if live.written is not :during { return :ask(:damaged_outside, good) }
-  restore_if_clear(entries, good)
+
+  // A backup during the accident may have been made before the script ran.
+  decision = restore_if_clear(entries, good)
+  was_gone = entries[good + 1..].any(entry => entry is Entry { taken: :during, state: :absent })
+  if decision is :restore(_) and was_gone { :ask(:made_again, good) } else { decision }
 }
 
 fn decide_missing(entries: [Entry], accident: Accident) -> Decision {
@@ -106,14 +111,12 @@ fn decide_missing(entries: [Entry], accident: Accident) -> Decision {
     return :ask(:vanished, good)
   }
 
-  // Nor does a backup during the accident, which may have been made before the script ran. If
-  // there's also a doubt about which version is good, that's the question to ask.
+  // Nor does a backup during the accident, which may have been made before the script ran, or a
+  // damaged copy after the gap, which the script may have made. If there's also a doubt about which
+  // version is good, that's the question to ask.
   decision = restore_if_clear(entries, good)
-  if decision is :restore(_) and lacking.any(entry => entry.taken is :during) {
-    :ask(:vanished, good)
-  } else {
-    decision
-  }
+  has_gap = entries[good + 1..].any(entry => entry.taken is not :after and not holds_file(entry))
+  if decision is :restore(_) and has_gap { :ask(:vanished, good) } else { decision }
 }
 
 pub fn decide(past: History, accident: Accident) -> Decision {

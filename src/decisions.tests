@@ -93,7 +93,7 @@ test "a missing file is restored if the last backup during the accident has a co
 }
 
 test "a deleted file doesn't come back unasked because the script used its name" {
-  expect decided([monday(), complete(:during, :nothing)], emptied()) is :ask(_, 0)
+  expect decided([monday(), complete(:during, :nothing)], emptied()) == :ask(:made_again, 0)
 
   // The file that the script made has gone too.
   gap = each(complete(:during, :nothing), partial(:during, :nothing), partial(:before, :nothing))
