@@ -459,6 +459,28 @@ test "a time in a backup's name can show a deletion before the accident" with sc
   })
 }
 
+test "the morning's work can be chosen when the accident is a whole day" with scenarios {
+  scenarios.run(main, autostart: false, () => {
+    put("backups/2027-01-04/was_empty", "", monday)
+    names = ["deleted", "emptied", "was_empty"]
+    for name in names {
+      put("backups/2027-01-05_1200/{name}", name, "2027-01-05T09:00:00Z")
+    }
+
+    for name in names[1..] { put("live/{name}", "", during) }
+    _ = run_command("{plan_missing} --from 2027-01-05 --emptied --complete *")
+    expect run_command(apply_plan).stdout
+      .starts_with("0 restored, 0 restored earlier, 0 failed, 3 waiting for a choice\n")
+
+    for name in names {
+      _ = run_command("choose plan {name} --backup 2027-01-05_1200")
+    }
+
+    expect run_command(apply_plan).exit_code == 0
+    for name in names { expect read_file("live/{name}") == name }
+  })
+}
+
 // One file to replace, and one to bring back along with its folder.
 fn with_small_plan(scene: fn()) {
   scenarios.run(main, autostart: false, () => {
