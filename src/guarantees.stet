@@ -142,3 +142,25 @@ pub proof fn a_file_deleted_after_the_accident_stays_deleted(
     }
   }
 }
+
+// People work during the accident too. If a file changed or went missing then, the healthy copy
+// that was taken just before can be chosen, whatever its time and whatever came before it.
+pub proof fn work_from_during_the_accident_can_be_chosen(
+  evidence: Evidence,
+  backup: Size,
+  work: Version,
+) {
+  require backup < evidence.backups.size and evidence.backups[backup].taken is :during
+  require evidence.copies[backup] == :version(work)
+  require work.looks_healthy(evidence.copies, evidence.accident)
+  require evidence.live is :nothing
+    or (evidence.live is :version(live)
+      and live.contents != work.contents
+      and evidence.accident.period.start <= live.modified.seconds < evidence.accident.period.end)
+  require every later in backup + 1..evidence.backups.size {
+    evidence.backups[later].taken is not :before
+      and (evidence.copies[later] is :nothing or evidence.copies[later] == evidence.live)
+  }
+
+  claim source(evidence.history(), evidence.accident, :use(backup)) == backup
+}
