@@ -1,5 +1,5 @@
 // Decides from a path's history whether to restore it, leave it or ask a person.
-import ./history { Accident, Entry, History, Sighting }
+import ./history { Accident, Contents, Entry, History, Sighting }
 
 // Why a path is left as it is. A person is told about the notable ones.
 pub table Reason     | text: Literal                                    | is_notable: Bool = false {
@@ -23,9 +23,11 @@ pub table Question | text: Str {
   vanished         | "it's missing, and nothing shows whether it was deleted on purpose"
   deleted_damaged  | "it was deleted after it was damaged"
   made_again       | "it's damaged, but may have been deleted on purpose and made again"
+  good_during      | "its only healthy versions were written during the accident"
 }
 
-// `good` is the position of the backup that has the last good version.
+// `good` is the position of the backup that has the last good version, or failing that the last
+// healthy one.
 pub type Decision = leave(Reason) | ask(Question, good: Size) | restore(good: Size)
 
 // Returns the position of the first backup since the file's last known deletion before the
@@ -51,6 +53,16 @@ fn holds_damage(entry: Entry) -> Bool {
   entry.state is :present(seen) and seen.health is :damaged(_) and seen.written is not :before
 }
 
+// Finds the last copy that a person may want in place of what's live, even if it isn't good enough
+// to restore unasked.
+fn last_alternative(entries: [Entry], live: Contents?) -> Size? {
+  at = try entries.find_last_where(entry => {
+    entry.state is :present(seen) and seen.version.contents != live and not holds_damage(entry)
+  })
+
+  if at >= first_usable(entries) { at } else { none }
+}
+
 // Restores the last good version, unless there's a reason to think that it isn't the right one.
 fn restore_if_clear(entries: [Entry], good: Size) -> Decision {
   if entries[good].state is :present(seen) and seen.written is :after {
@@ -72,14 +84,28 @@ fn decide_present(entries: [Entry], live: Sighting) -> Decision {
     return :leave(if was_damaged { :edited_over_damage } else { :edited_since })
   }
 
-  good = last_good(entries) else return :leave(match live.written {
-    :before => :unharmed
-    :during if not is_sound => :no_good_copy
-    :during | :after => :created_since
-  })
+  alternative = if live.written is :during {
+    last_alternative(entries, live.version.contents)
+  } else {
+    none
+  }
+
+  good = last_good(entries) else {
+    if alternative is some(at) { return :ask(:good_during, at) }
+    return :leave(match live.written {
+      :before => :unharmed
+      :during if not is_sound => :no_good_copy
+      :during | :after => :created_since
+    })
+  }
 
   if entries[good].state is :present(seen) and seen.version.contents == live.version.contents {
-    return :leave(:unharmed)
+    // The script may have undone later work, as by emptying a file that used to be empty.
+    return if alternative is some(at) and at > good {
+      :ask(:later_copy, good)
+    } else {
+      :leave(:unharmed)
+    }
   }
 
   if is_sound { return :ask(:changed_during, good) }
@@ -94,15 +120,18 @@ fn decide_present(entries: [Entry], live: Sighting) -> Decision {
 fn decide_missing(entries: [Entry], accident: Accident) -> Decision {
   last_seen = entries.find_last_where(holds_file) else return :leave(:unharmed)
   if last_seen < first_usable(entries) { return :leave(:deleted_before) }
+  best = last_good(entries) else last_alternative(entries, none)
   if entries[last_seen].taken is :after {
-    if holds_damage(entries[last_seen]) and last_good(entries) is some(good) {
+    if holds_damage(entries[last_seen]) and best is some(good) {
       return :ask(:deleted_damaged, good)
     }
 
     return :leave(:deleted_since)
   }
 
-  good = last_good(entries) else return :leave(:no_good_copy)
+  good = last_good(entries) else {
+    return if best is some(at) { :ask(:good_during, at) } else { :leave(:no_good_copy) }
+  }
 
   // An incomplete backup that lacks the file doesn't show that it was deleted, but nor does it
   // show that it was still there for the script to delete.

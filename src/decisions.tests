@@ -51,6 +51,19 @@ test "a person decides where the evidence is mixed" {
   expect decided([monday(), later], emptied()) == :ask(:later_copy, 0)
 }
 
+test "a healthy copy from during the accident is offered, but never restored unasked" {
+  morning = complete(:during, file("work", 120))
+  expect decided([morning], each(emptied(), file("junk", 150), :nothing), true)
+    == :ask(:good_during, 0)
+  expect decided([morning, complete(:after, emptied())], :nothing) == :ask(:deleted_damaged, 0)
+  expect decided([monday(), morning], file("second", 150)) == :ask(:later_copy, 0)
+
+  expect decided([morning], file("work", 120)) == :leave(:created_since)
+  expect decided([morning], file("more work", 250)) == :leave(:edited_since)
+  expect decided([sunday(), monday()], file("second", 150)) == :leave(:unharmed)
+  expect decided([complete(:during, emptied())], :nothing) == :leave(:no_good_copy)
+}
+
 test "damage that kept the file's time isn't taken for a good version" {
   junk = file("junk", 2)
   expect decided([monday(), complete(:after, junk)], junk) == :ask(:damaged_outside, 0)

@@ -161,6 +161,14 @@ pub spec fn Entry.spares_healthy(self, copies: [Found], accident: Accident) -> B
   }
 }
 
+// Says that a copy whose time is within the accident is taken to be from then, unless its backup is
+// from before.
+pub spec fn Entry.heeds_time(self, period: Period) -> Bool {
+  if @state is :present(seen) and period.start <= seen.version.modified.seconds < period.end {
+    @taken is :before or seen.written is :during
+  }
+}
+
 // Says that the last backup is complete, is from before the accident, and has a copy with no signs.
 pub spec fn ends_with_clean_copy(backups: [Backup], copies: [Found]) -> Bool {
   backups.last() is some(Backup { taken: :before, is_complete: true, .. })
@@ -174,6 +182,7 @@ pub fn History.of(backups: [Backup], copies: [Found], live: Found, accident: Acc
   claim result.entries.size == backups.size
   claim every at in 0..backups.size { result.entries[at].reports(backups[at], copies[at]) }
   claim every at in 0..backups.size { result.entries[at].spares_healthy(copies, accident) }
+  claim every at in 0..backups.size { result.entries[at].heeds_time(accident.period) }
   claim if live is not :version(_) { result.live is not :present(_) }
   claim if live is :nothing { result.live is :absent and not result.is_blocked }
   claim if live is :version(version) {
@@ -204,6 +213,7 @@ pub fn History.of(backups: [Backup], copies: [Found], live: Found, accident: Acc
     // What's claimed of every entry holds of those so far.
     invariant every done in 0..at { entries[done].reports(backups[done], copies[done]) }
     invariant every done in 0..at { entries[done].spares_healthy(copies, accident) }
+    invariant every done in 0..at { entries[done].heeds_time(accident.period) }
     invariant if earlier.good is some(good) {
       any done in 0..at { copies[done] == :version(good) }
     }
