@@ -41,6 +41,25 @@ test "a date is found inside a name" {
   expect find_in(each("latest", "120270104", "daily.0"), berlin()) is none
 }
 
+test "what follows the clock in a name isn't passed over if it changes the time" {
+  name = each(
+    "2027-01-05T18:00:00+03",
+    "2027-01-05 10:00:00-05",
+    "2027-01-05 15:00:00 +0000",
+    "2027-01-05T15-00-00-000Z",
+    "2027-01-05_150000_UTC",
+    "2027-01-05 04-00-00 PM",
+  )
+
+  expect describe(find_in(name, berlin())) == "2027-01-05 15:00:00 +1"
+}
+
+test "a counter, a range or a word after the clock doesn't change the time" {
+  suffix = each("-01", "-1234", "-2330", "-250", "_pmwiki", "-amsterdam", "_UTCA")
+  expect describe(find_in("2027-01-05_110000{suffix}", berlin())) == "2027-01-05 10:00:00 +1"
+  expect parse("2027-01-05T14:00-15:00", berlin()) is none
+}
+
 test "no name causes a panic" (before: Text, after: Text) {
   _ = find_in("{before}{each("0000-01-01", "2027-01-05T", "9999-12-31T23:59")}{after}", berlin())
 }
