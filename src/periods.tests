@@ -76,6 +76,8 @@ test "a local name covers the second that it was made in" (made: Second) {
     ("host2 %F %H:%M", 3660),
     ("%F-%H-%M-%S", 3601),
     ("%Y%m%dT%H%M%S.123", 3601),
+    ("%F %I:%M %p", 3660),
+    ("%F_%I-%M-%S%P.old", 3601),
   )
 
   name = berlin().format(layout, Moment.from_seconds(made))
@@ -90,4 +92,33 @@ test "a name with an offset gives its very second" (made: Second, east: QuarterH
   offset = if east == 0 { "Z" } else if east > 0 { "+{digits}" } else { "-{digits}" }
   name = zone.format(layout, Moment.from_seconds(made + east * 900)) + offset
   expect find_in(name, berlin()) == Period { start: made, end: made + 1 }
+}
+
+test "so does one with any other common way to write the offset" (
+  made: Second,
+  east: QuarterHours,
+) {
+  sign = if east < 0 { "-" } else { "+" }
+  (hours, minutes) = ((east.abs() / 4).zero_pad(2), (east.abs() % 4 * 15).zero_pad(2))
+  shortest = if minutes == "00" { hours } else { "{hours}:{minutes}" }
+  var layouts: List<Text> = [
+    "%FT%T{sign}{shortest}",
+    "%F %T {sign}{hours}{minutes}",
+    "%F_%H%M%S_UTC{sign}{shortest}",
+    "%F %I:%M:%S %p GMT{sign}{hours}{minutes}",
+  ]
+
+  // After a clock with no colons, a minus sign may just be a dash.
+  if east >= 0 {
+    layouts += ["%Y%m%dT%H%M%S+{shortest}", "%FT%H-%M-%S+{hours}-{minutes}"]
+  }
+
+  if east == 0 {
+    layouts += ["%FT%H-%M-%S-250Z", "%F %T UTC", "%F-%H%M%S-utc.old", "%FT%TGMT"]
+  }
+
+  for layout in layouts {
+    name = zone.format(layout, Moment.from_seconds(made + east * 900))
+    expect find_in(name, berlin()) == Period { start: made, end: made + 1 }
+  }
 }
