@@ -22,7 +22,7 @@
 - "During the accident" goes by a file's modification time. `--to` includes all of the day, minute or second that it names.
 - A backup counts as from before the accident only if all the time that its name covers is, and nothing in it was modified during the accident.
 - Two backups whose names don't say which is earlier are refused. Undated folders and links among the backups are skipped with a warning.
-- An offset in a time is `Z`, or has both hours and minutes. In a backup's name, a shorter one such as `+01` is passed over, and the time is local. A fraction of a second before an offset is ignored.
+- A clock may be followed by a fraction of a second, which is ignored, by AM or PM, and by an offset: `Z`, `UTC`, `GMT`, or whole quarter hours from -12 to +14, as in `+01`, `-0500` or `UTC+05:30`. Anything else in a backup's name is passed over, and the time is local. That includes `CET`, and `-05` straight after a clock with no colons, where it may be a counter. A name whose clock can't be read, such as `T01Z`, stands for its whole local day.
 - A backup that isn't known to be complete may have cut a file short. If its copy is smaller than the good one before it, a person chooses, unless the next copy agrees and isn't empty. A cut that leaves the copy no smaller isn't noticed.
 - New contents under a time that's before the accident, and no later than the last good version's, are always a sign of damage. A person chooses.
 - A healthy file that was edited on top of the damage is left, and pointed out.

@@ -26,7 +26,9 @@ pub fn Period.era_of(self, other: Period) -> Era {
 // In a shape, # stands for a digit. The longest shapes come first.
 const date_shapes: List<Text> = ["####-##-##", "########"]
 const time_shapes: List<Text> = ["##:##:##", "##-##-##", "######", "##:##", "##-##", "####"]
-const offset_shapes: List<Text> = ["##:##", "####"]
+const full_offset_shapes: List<Text> = ["##:##", "####"]
+const offset_shapes: List<Text> = ["##:##", "##-##", "####", "##"]
+const letters = ascii_set_where(byte => byte.is_letter())
 const decimal_digits = ascii_set("0123456789")
 
 fn starts_with_shape(text: [u8], shape: [u8]) -> Bool {
@@ -53,21 +55,61 @@ fn read_pairs(text: [u8], shapes: [Text]) -> Pairs? {
   none
 }
 
-// Reads Z, +01:00 or -0500, and returns the seconds east of UTC and the text that follows.
-fn read_offset(text: [u8]) -> (Int, [u8])? {
-  sign = try text.first()
-  if sign == 'Z' { return (0, text[1..]) }
-  if sign is not '+' | '-' { return none }
-  pairs = try read_pairs(text[1..], offset_shapes)
-  clock = try time.TimeOfDay.of(pairs.values[0], pairs.values[1], 0)
-  seconds = clock.ms_since_midnight() / 1000
-  (if sign == '+' { seconds } else { -seconds }, pairs.rest)
+// Returns what follows `word`, if `text` begins with it in either case, perhaps after a separator.
+fn after_word(text: [u8], word: Literal) -> [u8]? {
+  start = if text is [' ' | '_' | '-', ..] { 1 } else { 0 }
+  end = text.skip(start, letters)
+  if text[start..end].equals_no_case_ascii(word) { text[end..] } else { none }
 }
 
-// Returns what follows a fraction of a second, such as .250, or all of `text` if there's none.
+// Takes any AM or PM into account, and returns the hour of the day and the text that follows.
+fn read_half_day(hour: Int, text: [u8]) -> (Int, [u8]) {
+  if 1 <= hour <= 12 {
+    if after_word(text, "AM") is some(rest) { return (hour % 12, rest) }
+    if after_word(text, "PM") is some(rest) { return (hour % 12 + 12, rest) }
+  }
+
+  (hour, text)
+}
+
+// Reads +01:00, -0500 or +03, if some place could have that offset. With `may_be_dash`, -01 is
+// taken for a counter.
+fn read_signed_offset(text: [u8], may_be_dash: Bool) -> (Int, [u8])? {
+  sign = try text.first()
+  if sign is not '+' | '-' { return none }
+  shapes = if sign == '-' and may_be_dash { full_offset_shapes } else { offset_shapes }
+  pairs = try read_pairs(text[1..], shapes)
+  minutes = pairs.values.get(1) else 0
+  east = (pairs.values[0] * 60 + minutes) * if sign == '+' { 1 } else { -1 }
+  if minutes is 0 | 15 | 30 | 45 and -12 * 60 <= east <= 14 * 60 {
+    (east * 60, pairs.rest)
+  } else {
+    none
+  }
+}
+
+// Reads Z, UTC, GMT+01 or a signed offset, and returns the seconds east of UTC and the text that
+// follows.
+fn read_offset(text: [u8], may_be_dash: Bool) -> (Int, [u8])? {
+  if text is ['Z', ..] { return (0, text[1..]) }
+  if (after_word(text, "UTC") else after_word(text, "GMT")) is some(rest) {
+    return if rest is ['+' | '-', '0'..='9', ..] {
+      read_signed_offset(rest, false)
+    } else {
+      (0, rest)
+    }
+  }
+
+  if text is [' ' | '_', ..] { return read_signed_offset(text[1..], false) }
+  read_signed_offset(text, may_be_dash)
+}
+
+// Returns what follows a fraction of a second, such as .250 or the -250 of -250Z, or all of `text`
+// if there's none.
 fn after_fraction(text: [u8]) -> [u8] {
-  if text is not ['.' | ',', '0'..='9', ..] { return text }
-  text[text.skip(1, decimal_digits)..]
+  if text is not ['.' | ',' | '-', '0'..='9', ..] { return text }
+  rest = text[text.skip(1, decimal_digits)..]
+  if text[0] == '-' and rest is not ['Z', ..] { text } else { rest }
 }
 
 type Reading { period: Period, rest: [u8] }
@@ -77,10 +119,12 @@ fn read_time(date: time.Date, text: [u8], local: zone.Zone) -> Reading? {
   if text.first() is not some('T' | '_' | ' ' | '-') { return none }
   pairs = try read_pairs(text[1..], time_shapes)
   second = pairs.values.get(2)
-  clock = try time.TimeOfDay.of(pairs.values[0], pairs.values[1], second else 0)
+  after_digits = if second is none { pairs.rest } else { after_fraction(pairs.rest) }
+  (hour, after_clock) = read_half_day(pairs.values[0], after_digits)
+  clock = try time.TimeOfDay.of(hour, pairs.values[1], second else 0)
   length = if second is none { 60 } else { 1 }
-  after_clock = if second is none { pairs.rest } else { after_fraction(pairs.rest) }
-  if read_offset(after_clock) is some((offset, rest)) {
+  has_colons = starts_with_shape(text[1..], "##:##")
+  if read_offset(after_clock, not has_colons) is some((offset, rest)) {
     start = date.at(clock).seconds() - offset
     return Reading { period: Period { start, end: start + length }, rest }
   }
