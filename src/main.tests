@@ -183,6 +183,15 @@ test "a choice for a folder only answers its open questions, unless it's for all
   })
 }
 
+test "a file can be kept though its name was once a folder's" with scenarios {
+  with_week(() => {
+    put("backups/2027-01-02/emptied/part", "long gone", sunday)
+    _ = plan_week()
+    expect run_command("choose plan emptied --keep").stdout.starts_with("1 chosen")
+    expect verdict("emptied") == "Leave, as chosen"
+  })
+}
+
 test "no choice rolls back later work or brings back a deleted file" with scenarios {
   with_week(() => {
     _ = plan_week()
