@@ -36,17 +36,19 @@ spec fn has_same_evidence(plan: Plan, other: Plan) -> Bool {
 }
 
 // Returns the number of files that were chosen for. For a folder, those are the ones that are
-// waiting for a choice, or with `everything` all that may be restored.
+// waiting for a choice, or with `everything` all that may be restored. A name can be both a file's
+// and a folder's, in different backups.
 fn choose(edit plan: Plan, path: Str, answer: Answer, everything: Bool) -> Size {
   claim has_same_evidence(plan, old plan)
 
   selected = plan.select(path)
-  is_one_file = selected is [only] and plan.items[only].path == path.trim_prefix("./")
   targets = selected.filter(at => {
-    is_one_file or match plan.decision(plan.items[at]) {
-      :leave(_) => false
-      :ask(_, _) => everything or plan.items[at].choice is none
-      :restore(_) => everything
+    item = plan.items[at]
+    is_named = item.path == path.trim_prefix("./")
+    match plan.decision(item) {
+      :leave(_) => is_named and selected.size == 1  // It's refused, with the reason.
+      :ask(_, _) => is_named or everything or item.choice is none
+      :restore(_) => is_named or everything
     }
   })
 

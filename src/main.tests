@@ -188,7 +188,7 @@ test "a file can be kept though its name was once a folder's" with scenarios {
     put("backups/2027-01-02/emptied/part", "long gone", sunday)
     _ = plan_week()
     expect run_command("choose plan emptied --keep").stdout.starts_with("1 chosen")
-    expect verdict("emptied") == "Leave, as chosen"
+    expect run_command(apply_plan).exit_code == 0 and read_file("live/emptied") == ""
   })
 }
 
