@@ -29,7 +29,7 @@
 - A file that was deleted after a backup saw it damaged is put to a person.
 - Renames aren't followed: the old name is missing and the new one is new.
 - Regular files and symbolic links are restored. Empty folders, special files and changes to permissions alone aren't, and hard links come back as separate files.
-- A restored file has its backup's modification time, and the permissions of the file that it displaces. A missing file or folder gets the backup's permissions, and a file's other extended attributes aren't brought back.
+- A restored file has its backup's modification time, and the permissions of the file that it displaces. A missing file or folder gets the backup's permissions and ACLs, but no other extended attributes. No restored file is set-user-ID or set-group-ID.
 - A file that a program has open for writing isn't replaced. Linux can only tell on a local disk, and for the file's owner or root. Otherwise later writes go to the copy that was set aside.
 - A plan restores each path at most once, and only into the folder that it was made for. `plan` never replaces an existing file, and refuses to save a plan inside a backup.
 - `apply` refuses to start if the backups that it's given hold the live folder, are in the plan's set-aside folder, or hold a path that the plan could restore.

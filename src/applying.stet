@@ -159,6 +159,7 @@ pub fn apply(plan: Plan, live: Path, backups_root: Path) -> Tally {
     io.File.add,
     file_details.set_metadata,
     file_details.copy_permissions,
+    drafts.copy_default_acl,
     FileControl.any_link_in,
   ]
 
@@ -191,7 +192,10 @@ pub fn apply(plan: Plan, live: Path, backups_root: Path) -> Tally {
       or (is_draft_folder(folder, plan) and path == "")
   }
 
-  // Those rules are each about one type, so std's other kinds of open file are ruled out.
+  claim before drafts.copy_default_acl(_, to) { is_draft_folder(to, plan) }
+
+  // The rules on file_details are each about one type, so std's other kinds of open file are ruled
+  // out.
   claim file_details.set_metadata<OpenFile> never called
     and file_details.copy_permissions<OpenFile> never called
     and file_details.copy_permissions<io.File, OpenFile> never called

@@ -4,7 +4,7 @@ import error
 import file_details
 import io
 import system
-import unix { FileControl }
+import unix { FileControl, FileInfo }
 import ./history { Contents, Version }
 import ./versions { Search }
 
@@ -86,12 +86,37 @@ pub fn prepare_version(places: Places, path: Str, wanted: Version) {
   }
 }
 
+// It says who can use what's made in a folder later on.
+const default_acl = "system.posix_acl_default"
+
+// Returns no bytes if the folder has none.
+fn default_acl_of(folder: io.Folder) -> List<u8> {
+  match FileInfo.get_attribute(folder.handle, default_acl) {
+    :ok(acl) => acl
+    :failed(:missing | :unsupported) => []
+    :failed(reason) => fail folder.error("", reason)
+  }
+}
+
+// A new folder inherits one, and setting it to no bytes removes that.
+pub fn copy_default_acl(from: io.Folder, to: io.Folder) {
+  claim never uses files except [files.read, FileControl.set_attribute]
+  claim before FileControl.set_attribute(handle, _, _) { identical(handle, to.handle) }
+
+  acl = default_acl_of(from)
+  if acl == default_acl_of(to) { return }
+  if FileControl.set_attribute(to.handle, default_acl, acl) is :failed(reason) {
+    fail to.error("", reason)
+  }
+}
+
 // The draft is empty. Its owner can always write to it, even if the backup has been made read-only.
 pub fn prepare_folder(places: Places, path: Str) {
   original = places.backup.subfolder(path)
   places.workspace.remove(name, durable: false)
   places.workspace.make_folders(name, mode: 0o700, durable: false)
   draft = places.workspace.subfolder(name)
+  copy_default_acl(original, draft)
   copy_permissions(original, draft)
   file_details.set_metadata(draft, mode: file_details.metadata_of(original).mode | 0o700)
 }
