@@ -25,6 +25,8 @@ test "the accident includes its first and last seconds" {
 
 test "healthy work is left" {
   expect decided([monday()], file("edit", 200)) == :leave(:edited_since)
+  expect decided([complete(:before, file("OOPS", 1))], file("OOPS, as ever", 200))
+    == :leave(:edited_since)
   expect decided([monday()], file("edit", 99)) == :leave(:unharmed)
   expect decided([monday()], file("second", 150)) == :leave(:unharmed)
   expect decided([complete(:before, :nothing)], file("", 250)) == :leave(:created_since)

@@ -33,6 +33,10 @@ pub proof fn healthy_later_work_is_kept(evidence: Evidence, live: Version, choic
   claim source(evidence.history(), evidence.accident, choice) is none
 }
 
+pub proof fn nothing_is_picked_against_a_choice(evidence: Evidence, choice: Choice) {
+  claim if source(evidence.history(), evidence.accident, choice) is some(at) { choice == :use(at) }
+}
+
 // However damaged it looks.
 pub proof fn only_the_accidents_writes_are_replaced_unasked(evidence: Evidence, live: Version) {
   require evidence.live == :version(live)
