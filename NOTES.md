@@ -2,7 +2,10 @@
 
 ## Open questions about the spec
 - **A deleted file whose name the script then used.** Say that I delete a file, and the script then makes a damaged file of that name, which is still there. If no complete backup saw it gone, the old contents are restored unasked. The spec's "stays deleted" is against that, but it also says that an incomplete backup is no evidence. Should a person be asked when a backup that may be incomplete lacks the file?
-- **A plan's file inside the live folder.** Read strictly, rule 6 forbids it, but I named that file myself, so `plan` saves it there. It only refuses a place inside a backup. Should it refuse the live folder too?
+- **A plan's file inside the live folder.** Read strictly, rule 6 forbids it, but I named that file myself, so `plan` saves it there. It only refuses a place inside a backup. Should it refuse the live folder too? Such a plan also gets backed up, and `choose` will change that copy if I name it, since it isn't told where the backups are.
+- **Permissions that the script changed.** If it replaced my private file with an empty one that anyone can read, the restored contents can be read by anyone too, since live permissions win. Should the backup's win, or the narrower of the two? Either would undo a change that I made on purpose.
+- **A cut copy that's no smaller than the one before.** If a file grew and an incomplete backup cut it short, that copy can be restored unasked, against rule 4. Should a person be asked about every new version in a backup that `--incomplete` names?
+- **A deletion just after a killed run.** If `apply` is killed between moving a file in and recording that, and I delete the file before applying again, it's restored a second time. Nothing is lost. Is that worth a second synced record for each file?
 
 ## Rules that must always hold
 1. A healthy file that I edited after the accident is never rolled back, even if I edit it after the plan is made.
@@ -23,15 +26,15 @@
 - A backup counts as from before the accident only if all the time that its name covers is, and nothing in it was modified during the accident.
 - Two backups whose names don't say which is earlier are refused. Undated folders and links among the backups are skipped with a warning.
 - A clock may be followed by a fraction of a second, which is ignored, by AM or PM, and by an offset: `Z`, `UTC`, `GMT`, or whole quarter hours from -12 to +14, as in `+01`, `-0500` or `UTC+05:30`. Anything else in a backup's name is passed over, and the time is local. That includes `CET`, and `-05` straight after a clock with no colons, where it may be a counter. A name whose clock can't be read, such as `T01Z`, stands for its whole local day.
-- A backup that isn't known to be complete may have cut a file short. If its copy is smaller than the good one before it, a person chooses, unless the next copy agrees and isn't empty. A cut that leaves the copy no smaller isn't noticed.
+- A backup that isn't known to be complete may have cut a file short. If its copy is smaller than the good one before it, a person chooses, unless the next copy agrees and isn't empty.
 - New contents under a time that's before the accident, and no later than the last good version's, are always a sign of damage. A person chooses.
 - A healthy file that was edited on top of the damage is left, and pointed out.
-- A file that was deleted after a backup saw it damaged is put to a person.
+- A file that was deleted after a backup saw it damaged is put to a person, unless that copy's time is before the accident or no copy is healthy.
 - Renames aren't followed: the old name is missing and the new one is new.
 - Regular files and symbolic links are restored. Empty folders, special files and changes to permissions alone aren't, and hard links come back as separate files.
 - A restored file has its backup's modification time, and the permissions of the file that it displaces. A missing file or folder gets the backup's permissions and ACLs, but no other extended attributes. No restored file is set-user-ID or set-group-ID.
 - A file that a program has open for writing isn't replaced. Linux can only tell on a local disk, and for the file's owner or root. Otherwise later writes go to the copy that was set aside.
-- A plan restores each path at most once, and only into the folder that it was made for. `plan` never replaces an existing file, and refuses to save a plan inside a backup.
+- A plan doesn't restore a path again once it has recorded doing so, and only restores into the folder that it was made for. `plan` never replaces an existing file, and refuses to save a plan inside a backup.
 - `apply` refuses to start if the backups that it's given hold the live folder, are in the plan's set-aside folder, or hold a path that the plan could restore.
 - The plan and the set-aside folder are private to whoever made them. Scans ignore `.set-aside-*` at the top of a tree, and the backups if they're inside the live folder.
 - A file on another file system that's mounted inside the live folder can't be moved aside, so it's reported and left.
