@@ -56,6 +56,7 @@ pub fn list(root: io.Folder, local: zone.Zone) -> List<Dated> {
 
   found.sort_by(backup => backup.taken.start)
   for at in 1..found.size {
+    // Comparing neighbors is enough to put every pair in order.
     invariant are_in_order(found[..at])
 
     (first, second) = (found[at - 1], found[at])

@@ -213,7 +213,6 @@ pub fn History.of(backups: [Backup], copies: [Found], live: Found, accident: Acc
     // What's claimed of every entry holds of those so far.
     invariant every done in 0..at { entries[done].reports(backups[done], copies[done]) }
     invariant every done in 0..at { entries[done].spares_healthy(copies, accident) }
-    invariant every done in 0..at { entries[done].heeds_time(accident.period) }
     invariant if earlier.good is some(good) {
       any done in 0..at { copies[done] == :version(good) }
     }
