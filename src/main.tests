@@ -611,7 +611,7 @@ type Truth {
   // The latest good contents that a backup took, unless a complete one then saw the file was gone.
   last_copy: Map<Name, Text> = Map(),
   seen_deleted: Set<Name> = Set(),
-  // Since its last copy, a backup that may be from before the accident has lacked it.
+  // Since its last good copy, a backup that may be from before the accident has lacked it.
   in_doubt: Set<Name> = Set(),
   // What the latest backup after the accident to have a copy took.
   outlived_as: Map<Name, Text> = Map(),
@@ -625,10 +625,13 @@ fn Truth.back_up(edit self, dated: Str, coverage: Coverage, listed: Era) {
   for name in Name.all {
     if coverage != :losing(name) and @files.get(name) is some(file) {
       put("{folder}/{name.path}", file.text, file.time)
-      if file.time < during { @last_copy[name] = file.text }
+      if file.time < during {
+        @last_copy[name] = file.text
+        _ = @in_doubt.swap_remove(name)
+      }
+
       if listed is :after { @outlived_as[name] = file.text }
       _ = @seen_deleted.swap_remove(name)
-      _ = @in_doubt.swap_remove(name)
     } else if listed is not :after {
       @in_doubt.add(name)
       if listed is :before and coverage is :complete {
@@ -748,6 +751,14 @@ test "any week ends as its true story says it should" (
     autostart: false,
     () => check_week(before, tuesday, harms, after, with_missing),
   )
+}
+
+test "a file that a backup lost looks just like one that was deleted and made again"
+    with scenarios {
+  tuesday = Tuesday { coverage: :unvouched, is_after_script: true }
+  scenarios.run(main, autostart: false, () => {
+    check_week([:back_up(:losing(:a))], tuesday, [:emptied, :emptied, :spared], [:delete(:a)], true)
+  })
 }
 
 // `ran_late` means that something in the backup has a time within the accident.
