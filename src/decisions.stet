@@ -120,9 +120,9 @@ fn decide_present(entries: [Entry], live: Sighting) -> Decision {
 fn decide_missing(entries: [Entry], accident: Accident) -> Decision {
   last_seen = entries.find_last_where(holds_file) else return :leave(:unharmed)
   if last_seen < first_usable(entries) { return :leave(:deleted_before) }
-  best = last_good(entries) else last_alternative(entries, none)
+  alternative = last_alternative(entries, none)
   if entries[last_seen].taken is :after {
-    if holds_damage(entries[last_seen]) and best is some(good) {
+    if holds_damage(entries[last_seen]) and (last_good(entries) else alternative) is some(good) {
       return :ask(:deleted_damaged, good)
     }
 
@@ -130,7 +130,7 @@ fn decide_missing(entries: [Entry], accident: Accident) -> Decision {
   }
 
   good = last_good(entries) else {
-    return if best is some(at) { :ask(:good_during, at) } else { :leave(:no_good_copy) }
+    return if alternative is some(at) { :ask(:good_during, at) } else { :leave(:no_good_copy) }
   }
 
   // An incomplete backup that lacks the file doesn't show that it was deleted, but nor does it
