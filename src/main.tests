@@ -490,6 +490,138 @@ test "the morning's work can be chosen when the accident is a whole day" with sc
   })
 }
 
+// The ledger grew, and the second backup died while copying it.
+fn put_cut_ledger() {
+  for folder in ["live", "backups/2020-03-01", "backups/2020-03-02", "backups/2020-03-04"] {
+    put("{folder}/notes.txt", "notes\n", thursday)
+  }
+
+  for (day, ledger) in [("2020-03-01", "ann,10\n"), ("2020-03-02", "ann,10\nbob,2")] {
+    put("backups/{day}/ledger.csv", ledger, thursday)
+    put("backups/{day}/staff.csv", "ann\n", thursday)
+  }
+}
+
+fn ledger_summary(sections: Str) -> CommandResult {
+  expected = """
+    Backups
+      2020-03-01  before the accident  complete
+      2020-03-02  before the accident  may be incomplete
+      2020-03-04  after the accident   complete
+
+    {sections}
+
+    Leave
+      1  it's healthy, and was written after the accident
+    """
+
+  CommandResult { stdout: "{expected}\n" }
+}
+
+const ask_if_cut =
+  "Choose: its last good version is only in an incomplete backup, and may be cut short"
+
+test "an emptied file waits for a choice if its good copy may be cut short" with scenarios {
+  (answer, expected) =
+    each(("--good", "ann,10\nbob,2"), ("--backup 2020-03-01", "ann,10\n"), ("--keep", ""))
+
+  scenarios.run(main, autostart: false, () => {
+    put_cut_ledger()
+    put("live/ledger.csv", "", "2020-03-03T14:10:00Z")
+    options = "{afternoon} --emptied --complete * --incomplete 2020-03-02"
+    expect run_command("plan plan live backups {options}").stdout
+      .contains("\n{ask_if_cut} (1)\n  ledger.csv  emptied  good in 2020-03-02\n")
+    expect run_command(apply_plan).exit_code == 0 and read_file("live/ledger.csv") == ""
+
+    expect run_command("choose plan ledger.csv {answer}").exit_code == 0
+    expect run_command(apply_plan).exit_code == 0 and read_file("live/ledger.csv") == expected
+  })
+}
+
+test "a missing file waits too, unless another backup has the same contents" with scenarios {
+  asked = """
+    Restore (1)
+      staff.csv  missing  from 2020-03-02
+
+    {ask_if_cut} (1)
+      ledger.csv  missing  good in 2020-03-02
+    """
+
+  chosen = """
+    Restore (2)
+      ledger.csv  missing  from 2020-03-01
+      staff.csv   missing  from 2020-03-02
+    """
+
+  scenarios.run(main, autostart: false, () => {
+    put_cut_ledger()
+    expect run_command("{plan_missing} {afternoon} --complete * --incomplete 2020-03-02")
+      == ledger_summary(asked)
+    expect run_command("choose plan ledger.csv --backup 2020-03-01")
+      == CommandResult { stdout: "1 chosen, 0 waiting for a choice\n" }
+    expect run_command("show plan") == ledger_summary(chosen)
+  })
+}
+
+test "a copy is taken to be whole if neither option names its backup" with scenarios {
+  restored = """
+    Restore (2)
+      ledger.csv  missing  from 2020-03-02
+      staff.csv   missing  from 2020-03-02
+    """
+
+  scenarios.run(main, autostart: false, () => {
+    put_cut_ledger()
+    expect run_command("{plan_missing} {afternoon} --complete 2020-03-01 --complete 2020-03-04")
+      == ledger_summary(restored)
+  })
+}
+
+test "--incomplete works alone, and its question follows the others" with scenarios {
+  asked = """
+    Backups
+      2020-03-01  before the accident  may be incomplete
+      2020-03-02  before the accident  may be incomplete
+
+    Choose: a copy that's later than its last good version may be better (1)
+      list.txt  missing  good in 2020-03-01
+
+    {ask_if_cut} (1)
+      memo.txt  missing  good in 2020-03-02
+
+    Leave
+      1  it's healthy, and was written after the accident
+    """
+
+  chosen = """
+    Backups
+      2020-03-01  before the accident  may be incomplete
+      2020-03-02  before the accident  may be incomplete
+
+    Restore (2)
+      list.txt  missing  from 2020-03-01
+      memo.txt  missing  from 2020-03-02
+
+    Leave
+      1  it's healthy, and was written after the accident
+    """
+
+  scenarios.run(main, autostart: false, () => {
+    for folder in ["live", "backups/2020-03-01", "backups/2020-03-02"] {
+      put("{folder}/notes.txt", "notes\n", thursday)
+    }
+
+    put("backups/2020-03-01/list.txt", "one\ntwo\n", thursday)
+    put("backups/2020-03-02/list.txt", "one\n", thursday)
+    put("backups/2020-03-02/memo.txt", "Dear all, the", thursday)
+    expect run_command("{plan_missing} {afternoon} --incomplete 2020-03-02")
+      == CommandResult { stdout: "{asked}\n" }
+    expect run_command("choose plan . --good")
+      == CommandResult { stdout: "2 chosen, 0 waiting for a choice\n" }
+    expect run_command("show plan") == CommandResult { stdout: "{chosen}\n" }
+  })
+}
+
 // One file to replace, and one to bring back along with its folder.
 fn with_small_plan(scene: fn()) {
   scenarios.run(main, autostart: false, () => {
