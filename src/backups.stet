@@ -95,11 +95,16 @@ pub spec fn is_named(name: Str, patterns: [Text]) -> Bool {
   any pattern in patterns { glob.matches_wildcard(pattern, name) }
 }
 
+pub fn Completeness.is_named_incomplete(self, name: Str) -> Bool {
+  claim result == is_named(name, @incomplete)
+
+  @incomplete.any(pattern => glob.matches_wildcard(pattern, name))
+}
+
 pub fn Completeness.is_complete(self, name: Str) -> Bool {
   claim result == (is_named(name, @complete) and not is_named(name, @incomplete))
 
-  @complete.any(pattern => glob.matches_wildcard(pattern, name))
-    and not @incomplete.any(pattern => glob.matches_wildcard(pattern, name))
+  @complete.any(pattern => glob.matches_wildcard(pattern, name)) and not @is_named_incomplete(name)
 }
 
 // A mistyped --incomplete would otherwise let a backup pass for complete.

@@ -18,6 +18,13 @@ spec fn Evidence.lacks_before(self, at: Int) -> Bool {
     and @copies[at] is :nothing | :obstacle
 }
 
+// The backup has a copy whose contents no other backup has at the path.
+spec fn Evidence.is_only_copy(self, at: Int) -> Bool {
+  0 <= at < @copies.size and @copies[at] is :version(held) and every other in 0..@copies.size {
+    if other != at and @copies[other] is :version(rival) { rival.contents != held.contents }
+  }
+}
+
 // A plan picks just what `source` does, so all that follows holds of a plan's items too.
 pub proof fn a_plan_decides_from_the_findings(plan: Plan, item: Item, evidence: Evidence) {
   require plan.backups == evidence.backups and plan.accident == evidence.accident
@@ -82,6 +89,13 @@ pub proof fn no_healthy_copy_is_passed_over(evidence: Evidence, later: Size) {
     or (evidence.copies[later] is :version(held)
       and held.looks_healthy(evidence.copies, evidence.accident))
   claim if source(evidence.history(), evidence.accident, none) is some(at) { at >= later }
+}
+
+// Whatever its size, and whether the live file is damaged or missing.
+pub proof fn a_copy_that_may_be_cut_is_never_restored_unasked(evidence: Evidence) {
+  claim if source(evidence.history(), evidence.accident, none) is some(at) {
+    not (evidence.backups[at].is_named_incomplete and evidence.is_only_copy(at))
+  }
 }
 
 // The others would all hold of a program that restored nothing.

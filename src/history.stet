@@ -7,7 +7,9 @@ pub type Percent = Int where 1 <= it <= 99
 // `shrunk_by` is the share of its size that a file has to lose to look damaged.
 pub data Accident { period: Period, shrunk_by: Percent? = none, deleted_files: Bool = false }
 
-pub data Backup { name: Text, taken: Era, is_complete: Bool }
+// A backup that's neither known to be complete nor named as incomplete may be either.
+pub data Backup { name: Text, taken: Era, is_complete: Bool, is_named_incomplete: Bool = false }
+  where not (is_complete and is_named_incomplete)
 
 pub type Kind = file | link
 

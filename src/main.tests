@@ -725,8 +725,9 @@ table Name | path: Str {
   c        | "d/e/c"
 }
 
-// Only a `complete` backup is named by --complete. An `unvouched` one has every file all the same.
-type Coverage = complete | unvouched | losing(Name)
+// Only a `complete` backup is named by --complete, and only a `suspect` one by --incomplete. That
+// and an `unvouched` one have every file all the same.
+type Coverage = complete | unvouched | suspect | losing(Name)
 type Event = edit_file(Name) | delete(Name) | back_up(Coverage)
 type Events = List<Event> where it.size <= 8
 type Harm = spared | emptied | deleted
@@ -749,14 +750,25 @@ type Truth {
   outlived_as: Map<Name, Text> = Map(),
   // The script emptied or deleted it, and nobody has touched it since.
   harmed: Set<Name> = Set(),
+  // The backups that took each text. No two edits write the same one.
+  holders: Map<Text, List<Coverage>> = Map(),
+  has_suspect_backup: Bool = false,
 }
 
 fn Truth.back_up(edit self, dated: Str, coverage: Coverage, listed: Era) {
-  folder = "backups/{dated}{if coverage is :complete { ".full" } else { "" }}"
+  suffix = match coverage {
+    :complete => ".full"
+    :suspect => ".died"
+    :unvouched | :losing(_) => ""
+  }
+
+  if coverage is :suspect { @has_suspect_backup = true }
+  folder = "backups/{dated}{suffix}"
   put("{folder}/filler", "text", sunday)
   for name in Name.all {
     if coverage != :losing(name) and @files.get(name) is some(file) {
       put("{folder}/{name.path}", file.text, file.time)
+      @holders.get_or_insert(file.text, []).push(coverage)
       if file.time < during {
         @last_copy[name] = file.text
         _ = @in_doubt.swap_remove(name)
@@ -801,14 +813,20 @@ fn Truth.run_script(edit self, harms: [Harm; 3]) {
   }
 }
 
+// Returns the last good copy, unless only a suspect backup has those contents.
+fn Truth.trusted_copy(self, name: Name) -> Text? {
+  text = try @last_copy.get(name)
+  if @holders.get(text) is some([:suspect]) { none } else { text }
+}
+
 // What the live folder should hold once a plan is applied with no choices.
 fn Truth.unasked(self, name: Name, with_missing: Bool) -> Text? {
   if @files.get(name) is some(file) {
-    return if file.text == "" { @last_copy.get(name) else "" } else { file.text }
+    return if file.text == "" { @trusted_copy(name) else "" } else { file.text }
   }
 
   if not with_missing or @in_doubt.has(name) or @outlived_as.has(name) { return none }
-  @last_copy.get(name)
+  @trusted_copy(name)
 }
 
 // Has the contents, time and identity of everything in the folder.
@@ -845,7 +863,8 @@ fn check_week(
   (backups_before, live_before) = (snapshot("backups"), snapshot("live"))
 
   missing = if with_missing { " --missing" } else { "" }
-  expect run_command("{make_plan} --complete *.full{missing}").exit_code == 0
+  incomplete = if truth.has_suspect_backup { " --incomplete *.died" } else { "" }
+  expect run_command("{make_plan} --complete *.full{incomplete}{missing}").exit_code == 0
   expect snapshot("live") == live_before
   expect run_command(apply_plan).exit_code == 0
   for name in Name.all {

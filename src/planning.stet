@@ -35,6 +35,7 @@ spec fn is_listed(
     and backup.is_complete
       == (is_named(dated.name, completeness.complete)
         and not is_named(dated.name, completeness.incomplete))
+    and backup.is_named_incomplete == is_named(dated.name, completeness.incomplete)
 }
 
 // Lists a backup's files, and says how it counts as evidence.
@@ -68,6 +69,7 @@ fn add_backup(
     name: backup.name,
     taken: if named is :before and ran_into_accident { :during } else { named },
     is_complete: completeness.is_complete(backup.name),
+    is_named_incomplete: completeness.is_named_incomplete(backup.name),
   }
 }
 

@@ -41,8 +41,28 @@ const first_layout = """
   2d61736964652d31
   """
 
-test "a plan that an earlier program saved reads the same, and is saved the same" {
-  saved = codec.from_hex(first_layout.replace("\n", "")) else panic("it's hex")
-  expect decode(saved, "plan") == sample_plan()
-  expect bytes.encode(sample_plan()) == saved
+// The sample with its second backup named as incomplete, which the first layout doesn't record.
+const second_layout = """
+  85f6094716d44049549b5aa1045f10b1c925d563ecc1e6e883ed82a5c077de83503bf9acfcfac0a9fd58200707070707
+  0707070707070707070707070707070707070707070707070707070361c1f29d444f4f50536218960043642f78c16593
+  00a202ab1c601f00c1e6e883ed82a5c077de83503bf9acfcfac0a9fd5820070707070707070707070707070707070707
+  0707070707070707070707070707036062201bffc99a3b01c1e6e883ed82a5c077de83503bf9acfcfac0a9fd58200707
+  0707070707070707070707070707070707070707070707070707070707070360620501a204df30044f2772ee76456669
+  727374c07bc70100467365636f6e64c03cf1000183f60e938fcdde18320182241ff46118c81864472f7368617265644c
+  2e7365742d61736964652d31
+  """
+
+fn from_hex(lines: Str) -> List<u8> {
+  codec.from_hex(lines.replace("\n", "")) else panic("it's hex")
+}
+
+test "a plan that an earlier program saved reads the same, with no backup named as incomplete" {
+  expect decode(from_hex(first_layout), "plan") == sample_plan()
+}
+
+test "a plan is saved with the backups that were named as incomplete" {
+  var plan = sample_plan()
+  plan.backups[1].is_named_incomplete = true
+  expect bytes.encode(plan) == from_hex(second_layout)
+  expect decode(from_hex(second_layout), "plan") == plan
 }
