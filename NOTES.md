@@ -4,7 +4,6 @@
 - **A deleted file whose name the script then used.** Say that I delete a file, and the script then makes a damaged file of that name, which is still there. If no complete backup saw it gone, the old contents are restored unasked. The spec's "stays deleted" is against that, but it also says that an incomplete backup is no evidence. Should a person be asked when a backup that may be incomplete lacks the file?
 - **A plan's file inside the live folder.** Read strictly, rule 6 forbids it, but I named that file myself, so `plan` saves it there. It only refuses a place inside a backup. Should it refuse the live folder too? Such a plan also gets backed up, and `choose` will change that copy if I name it, since it isn't told where the backups are.
 - **Permissions that the script changed.** If it replaced my private file with an empty one that anyone can read, the restored contents can be read by anyone too, since live permissions win. Should the backup's win, or the narrower of the two? Either would undo a change that I made on purpose.
-- **A cut copy that's no smaller than the one before.** If a file grew and an incomplete backup cut it short, that copy can be restored unasked, against rule 4. Should a person be asked about every new version in a backup that `--incomplete` names?
 - **A deletion just after a killed run.** If `apply` is killed between moving a file in and recording that, and I delete the file before applying again, it's restored a second time. Nothing is lost. Is that worth a second synced record for each file?
 
 ## Rules that must always hold
@@ -16,6 +15,7 @@
 6. Backups are never changed, and my folder only changes when I apply a plan.
 7. A missing file that I deleted never comes back unasked if a backup was made between that and the accident.
 8. A missing file that only backups after the accident lack is restored by `--missing`, unless it outlived the accident or its good version is in doubt.
+9. Contents that only one backup holds are never restored unasked if I named that backup with `--incomplete`.
 
 ## Other rules
 - No choice overrules "never rolled back" or "stays deleted".
@@ -27,6 +27,7 @@
 - Two backups whose names don't say which is earlier are refused. Undated folders and links among the backups are skipped with a warning.
 - A clock may be followed by a fraction of a second, which is ignored, by AM or PM, and by an offset: `Z`, `UTC`, `GMT`, or whole quarter hours from -12 to +14, as in `+01`, `-0500` or `UTC+05:30`. Anything else in a backup's name is passed over, and the time is local. That includes `CET`, and `-05` straight after a clock with no colons, where it may be a counter. A name whose clock can't be read, such as `T01Z`, stands for its whole local day.
 - A backup that isn't known to be complete may have cut a file short. If its copy is smaller than the good one before it, a person chooses, unless the next copy agrees and isn't empty.
+- The question about a version that's only in an incomplete backup never takes the place of another, and is asked of links too. Any other backup with the same contents at that path removes it, even one that `--incomplete` also names.
 - New contents under a time that's before the accident, and no later than the last good version's, are always a sign of damage. A person chooses.
 - A healthy file that was edited on top of the damage is left, and pointed out.
 - A file that was deleted after a backup saw it damaged is put to a person, unless that copy's time is before the accident or no copy is healthy.

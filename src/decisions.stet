@@ -24,6 +24,7 @@ pub table Question | text: Str {
   deleted_damaged  | "it was deleted after it was damaged"
   made_again       | "it's damaged, but may have been deleted on purpose and made again"
   good_during      | "its only healthy versions were written during the accident"
+  may_be_cut       | "its last good version is only in an incomplete backup, and may be cut short"
 }
 
 // `good` is the position of the backup that has the last good version, or failing that the last
@@ -113,7 +114,7 @@ fn decide_present(entries: [Entry], live: Sighting) -> Decision {
 
   // A backup during the accident may have been made before the script ran.
   decision = restore_if_clear(entries, good)
-  was_gone = entries[good + 1..].any(entry => entry is Entry { taken: :during, state: :absent })
+  was_gone = entries[good + 1..].any(entry => entry is Entry { taken: :during, state: :absent, .. })
   if decision is :restore(_) and was_gone { :ask(:made_again, good) } else { decision }
 }
 
@@ -148,6 +149,17 @@ fn decide_missing(entries: [Entry], accident: Accident) -> Decision {
   if decision is :restore(_) and has_gap { :ask(:vanished, good) } else { decision }
 }
 
+fn contents_in(entry: Entry) -> Contents? {
+  if entry.state is :present(seen) { seen.version.contents } else { none }
+}
+
+// A file that grew may have been cut short and still be no smaller than it was. Only another backup
+// with the same contents speaks against that.
+fn may_be_cut(entries: [Entry], at: Size) -> Bool {
+  entries[at].is_named_incomplete
+    and entries.count(entry => contents_in(entry) == contents_in(entries[at])) == 1
+}
+
 pub fn decide(past: History, accident: Accident) -> Decision {
   // A restore is of a healthy version from before the accident, and every later copy is damaged.
   claim if result is :restore(good) {
@@ -173,7 +185,8 @@ pub fn decide(past: History, accident: Accident) -> Decision {
     }
   }
 
-  // If the script deleted files, a good copy that only backups after the accident lack is restored.
+  // If the script deleted files, a good copy that only backups after the accident lack is restored,
+  // unless it may be cut short.
   claim every last in 0..past.entries.size {
     if accident.deleted_files
         and past.live is :absent
@@ -181,20 +194,28 @@ pub fn decide(past: History, accident: Accident) -> Decision {
         and past.entries[last].taken is not :after
         and past.entries[last].state is :present(Sighting { health: :sound, written: :before, .. })
         and every later in last + 1..past.entries.size {
-          past.entries[later] is Entry { taken: :after, state: :absent | :unknown }
+          past.entries[later] is Entry { taken: :after, state: :absent | :unknown, .. }
         } {
-      result == :restore(last)
+      result
+        == if may_be_cut(past.entries, last) { :ask(:may_be_cut, last) } else { :restore(last) }
     }
   }
 
-  match past.live {
+  decision: Decision = match past.live {
     :present(live) => decide_present(past.entries, live)
     :absent => {
-      decision = decide_missing(past.entries, accident)
-      if past.is_blocked and decision is not :leave(_) { :leave(:blocked) } else { decision }
+      missing = decide_missing(past.entries, accident)
+      if past.is_blocked and missing is not :leave(_) { :leave(:blocked) } else { missing }
     }
     :unreadable | :unknown => :leave(:unreadable)
   }
+
+  // This comes last, so that it doesn't take the place of another question.
+  if decision is :restore(good) and may_be_cut(past.entries, good) {
+    return :ask(:may_be_cut, good)
+  }
+
+  decision
 }
 
 // A person's answer: keep what's in the live folder, or use the copy in the backup at a position.

@@ -1,5 +1,5 @@
 import ./history { Found }
-import ./samples { Held, accident, complete, file, partial, past }
+import ./samples { Held, accident, complete, died, file, partial, past }
 
 fn decided(held: [Held], live: Found, deleted_files: Bool = false) -> Decision {
   cause = Accident { ..accident(), deleted_files }
@@ -139,6 +139,33 @@ test "a file that outlived the accident was deleted by someone else" {
   // It was healthy after the accident, but damaged by the time that it was deleted.
   held = [monday(), complete(:after, file("second", 2)), complete(:after, file("", 250))]
   expect decided(held, :nothing, true) == :ask(:deleted_damaged, 1)
+}
+
+test "a person decides about contents that only a backup which died has" {
+  live = each(emptied(), :nothing)
+  cut = file("second, and th", 3)
+  expect decided([monday(), died(each(:before, :during), cut)], live, true) == :ask(:may_be_cut, 1)
+  expect decided([died(:before, cut)], live, true) == :ask(:may_be_cut, 0)
+  expect decided([monday(), died(:before, file("sequel", 3))], live, true) == :ask(:may_be_cut, 1)
+  expect decided([complete(:before, :unreadable), died(:before, cut)], live, true)
+    == :ask(:may_be_cut, 1)
+  expect decided([monday(), partial(:before, cut)], live, true) == :restore(1)
+}
+
+test "any other backup with the same contents will do, whatever their time" {
+  last = died(:before, file("first", 3))
+  expect decided([each(sunday(), last), last], emptied()) == :restore(1)
+  expect decided([sunday(), complete(:before, file("1st", 2)), last], emptied()) == :restore(2)
+}
+
+test "a copy that may be cut short changes no other question, nor what's left" {
+  only = died(:before, file("first", 1))
+  expect decided([only], :nothing) == :ask(:vanished, 0)
+  expect decided([only, gap_during()], :nothing, true) == :ask(:vanished, 0)
+  expect decided([only, complete(:during, :nothing)], emptied()) == :ask(:made_again, 0)
+  expect decided([only], file("edit", 150)) == :ask(:changed_during, 0)
+  expect decided([only], file("edit", 250)) == :leave(:edited_since)
+  expect decided([only], :obstacle, true) == :leave(:blocked)
 }
 
 test "what can't be restored is pointed out" {

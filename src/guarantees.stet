@@ -98,6 +98,13 @@ pub proof fn a_copy_that_may_be_cut_is_never_restored_unasked(evidence: Evidence
   }
 }
 
+// So another backup's agreement is enough, and a plan that names no backup never has this question.
+pub proof fn no_other_copy_is_said_to_be_cut(evidence: Evidence) {
+  claim if decide(evidence.history(), evidence.accident) is :ask(:may_be_cut, at) {
+    evidence.is_only_copy(at) and evidence.backups[at].is_named_incomplete
+  }
+}
+
 // The others would all hold of a program that restored nothing.
 pub proof fn plain_damage_is_repaired(evidence: Evidence, good: Version, live: Version) {
   require ends_with_clean_copy(evidence.backups, evidence.copies)

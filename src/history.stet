@@ -38,7 +38,7 @@ pub data Sighting { version: Version, written: Era, health: Health }
 // `absent` is evidence that there was no such file, and `unknown` is evidence of nothing.
 pub type State = present(Sighting) | absent | unreadable | unknown
 
-pub data Entry { taken: Era, state: State }
+pub data Entry { taken: Era, is_named_incomplete: Bool, state: State }
 
 // There's an entry for each backup, oldest first. `is_blocked` means that the live folder has an
 // obstacle at this path.
@@ -132,7 +132,7 @@ fn Earlier.add(edit self, entry: Entry) {
 
 // Says that `entry` reports just what was found in `backup`.
 pub spec fn Entry.reports(self, backup: Backup, found: Found) -> Bool {
-  @taken == backup.taken and match @state {
+  @taken == backup.taken and @is_named_incomplete == backup.is_named_incomplete and match @state {
     :present(seen) => found is :version(version)
       and version == seen.version
       and if backup.taken is :before {
@@ -232,7 +232,7 @@ pub fn History.of(backups: [Backup], copies: [Found], live: Found, accident: Acc
       :unlisted => :unknown
     }
 
-    entry = Entry { taken: backup.taken, state }
+    entry = Entry { taken: backup.taken, is_named_incomplete: backup.is_named_incomplete, state }
     earlier.add(entry)
     entries.push(entry)
   }

@@ -44,8 +44,10 @@ data PlanOptions {
   // so is a missing file, but it isn't restored unasked if any backup that's
   // later than its last copy is listed as before or during the accident
   missing: Bool,
-  complete: List<Text>,    // backups that are known to be complete, as '2027-*'
-  incomplete: List<Text>,  // exceptions to --complete
+  complete: List<Text>,  // backups that are known to be complete, as '2027-*'
+  // backups that didn't finish, even if --complete names them: contents that
+  // only one of these holds aren't restored unasked
+  incomplete: List<Text>,
 }
 
 data ChooseOptions {

@@ -42,8 +42,9 @@ fn put_week() {
   put("live/orphan", "", during)
 }
 
+// Neither --complete nor --incomplete names Monday's backup.
 fn plan_week() -> CommandResult {
-  run_command("{make_plan} --missing --complete 2027-* --incomplete 2027-01-04")
+  run_command("{make_plan} --missing --complete *-02 --complete *-03 --complete *-06")
 }
 
 fn with_week(scene: fn()) {

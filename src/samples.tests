@@ -25,6 +25,10 @@ pub fn partial(taken: Era, found: Found) -> Held {
   Held { backup: Backup { name: "", taken, is_complete: false }, found }
 }
 
+pub fn died(taken: Era, found: Found) -> Held {
+  Held { backup: Backup { name: "", taken, is_complete: false, is_named_incomplete: true }, found }
+}
+
 pub fn past(held: [Held], live: Found, cause: Accident = accident()) -> History {
   History.of(held.map(one => one.backup), held.map(one => one.found), live, cause)
 }
