@@ -623,6 +623,50 @@ test "--incomplete works alone, and its question follows the others" with scenar
   })
 }
 
+// The script replaced pay.csv with an empty file.
+fn with_pay(backup_mode: Int, live_mode: Int, scene: fn()) {
+  scenarios.run(main, autostart: false, () => {
+    put("backups/2027-01-04/pay.csv", "salaries", monday)
+    put("live/pay.csv", "", during)
+    main_host().run_function(() => {
+      file_details.chmod("backups/2027-01-04/pay.csv", backup_mode)
+      file_details.chmod("live/pay.csv", live_mode)
+    })
+
+    expect run_command(make_plan).exit_code == 0
+    scene()
+  })
+}
+
+fn mode_of(path: Str) -> Int? {
+  main_host().run_function(() => {
+    file_details.metadata_in(io.Folder.open_to_read("."), path)?.mode
+  })
+}
+
+test "a restored file isn't opened to those whom its backup keeps out" with scenarios {
+  (backup_mode, live_mode, restored_mode, is_named) = each(
+    (0o600, 0o644, 0o600, true),
+    (0o640, 0o666, 0o660, true),
+    (0o400, 0o775, 0o700, true),
+    (0o644, 0o600, 0o600, false),
+    (0o444, 0o664, 0o664, false),
+    (0o600, 0o600, 0o600, false),
+  )
+
+  notice =
+    "restore-live: pay.csv: its permissions were narrowed, since its backup is more private\n"
+  with_pay(backup_mode, live_mode, () => {
+    applied = run_command(apply_plan)
+    expect applied.exit_code == 0 and read_file("live/pay.csv") == "salaries"
+    expect mode_of("live/pay.csv") == restored_mode
+    expect applied.stderr == if is_named { notice } else { "" }
+
+    workspace = main_host().run_function(() => plans.load("plan").workspace)
+    expect mode_of("live/{workspace}/files/pay.csv") == live_mode
+  })
+}
+
 // One file to replace, and one to bring back along with its folder.
 fn with_small_plan(scene: fn()) {
   scenarios.run(main, autostart: false, () => {
