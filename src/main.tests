@@ -743,6 +743,45 @@ test "a file that's saved at any moment of a restore keeps that work" with scena
   })
 }
 
+// Has the inode and mode of each file in the live folder, including those that are set aside.
+fn live_modes() -> List<(Int, Int)> {
+  main_host().run_function(() => {
+    live = io.Folder.open_to_read("live")
+    live.walk("", _ => true).filter_map(entry => {
+      found = try file_details.metadata_in(live, entry.name)
+      (found.inode, found.mode)
+    })
+  })
+}
+
+// Whoever opens a file while it's empty can read what's written later. Nor is the set-aside folder
+// any cover, once its owner has opened it up to let people fetch their files.
+test "a private file isn't open to others at any moment of its restore" with scenarios {
+  set_time_limit(120s)
+  (backup_mode, kept_out) = each((0o600, 0o077), (0o640, 0o007))
+  with_pay(backup_mode, 0o666, () => {
+    operation = each(1..=max_operations)
+    (applied, seen) =
+      sim.pause_at_file_operation(operation, 1m, () => run_command(apply_plan), _ => live_modes())
+    if operation == max_operations { expect seen is none }  // So no operation was left out.
+    expect applied.exit_code == 0 and read_file("live/pay.csv") == "salaries"
+
+    restored = main_host().run_function(() => file_details.metadata("live/pay.csv", follow: false))
+    for (inode, mode) in seen else [] {
+      if inode == restored?.inode { expect (mode & kept_out) == 0 }
+    }
+  })
+}
+
+test "a private file isn't restored on a disk that can't keep it private" with scenarios {
+  with_pay(0o600, 0o755, () => {
+    main_host().edit_disk(disk => disk.fixed_mode = 0o755)
+    applied = run_command(apply_plan)
+    expect applied.exit_code == 1 and applied.stderr.contains("can't restore pay.csv")
+    expect snapshot("live").all(((_, _, text)) => text is none | some(""))
+  })
+}
+
 test "two runs at once restore each file once" with scenarios {
   set_time_limit(120s)
   with_small_plan(() => check_concurrent(apply_plan, apply_plan))
