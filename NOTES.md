@@ -3,7 +3,6 @@
 ## Open questions about the spec
 - **A deleted file whose name the script then used.** Say that I delete a file, and the script then makes a damaged file of that name, which is still there. If no complete backup saw it gone, the old contents are restored unasked. The spec's "stays deleted" is against that, but it also says that an incomplete backup is no evidence. Should a person be asked when a backup that may be incomplete lacks the file?
 - **A plan's file inside the live folder.** Read strictly, rule 6 forbids it, but I named that file myself, so `plan` saves it there. It only refuses a place inside a backup. Should it refuse the live folder too? Such a plan also gets backed up, and `choose` will change that copy if I name it, since it isn't told where the backups are.
-- **Permissions that the script changed.** If it replaced my private file with an empty one that anyone can read, the restored contents can be read by anyone too, since live permissions win. Should the backup's win, or the narrower of the two? Either would undo a change that I made on purpose.
 - **A deletion just after a killed run.** If `apply` is killed between moving a file in and recording that, and I delete the file before applying again, it's restored a second time. Nothing is lost. Is that worth a second synced record for each file?
 
 ## Rules that must always hold
@@ -16,6 +15,7 @@
 7. A missing file that I deleted never comes back unasked if a backup was made between that and the accident.
 8. A missing file that only backups after the accident lack is restored by `--missing`, unless it outlived the accident or its good version is in doubt.
 9. Contents that only one backup holds are never restored unasked if I named that backup with `--incomplete`.
+10. Contents that the backup's copy keeps from others, or from both group and others, are never open to them in the restored file, even for a moment.
 
 ## Other rules
 - No choice overrules "never rolled back" or "stays deleted".
@@ -33,7 +33,9 @@
 - A file that was deleted after a backup saw it damaged is put to a person, unless that copy's time is before the accident or no copy is healthy.
 - Renames aren't followed: the old name is missing and the new one is new.
 - Regular files and symbolic links are restored. Empty folders, special files and changes to permissions alone aren't, and hard links come back as separate files.
-- A restored file has its backup's modification time, and the permissions of the file that it displaces. A missing file or folder gets the backup's permissions and ACLs, but no other extended attributes. No restored file is set-user-ID or set-group-ID.
+- A restored file has its backup's modification time. A missing file or folder gets the backup's permissions and ACLs, but no other extended attributes. No restored file is set-user-ID or set-group-ID.
+- A backup's permissions are read by `apply`, so they count for a plan of any age. If the copy has an ACL, its group's own entry says whether the group can read it, as well as the mode. A restored file's ACL keeps its entries, and its mask shuts them out.
+- If the live disk can't make a file as private as its backup, as when its modes are fixed, the file is reported as failed and isn't restored. A live file that already has the chosen contents isn't replaced, so its permissions stay.
 - A file that a program has open for writing isn't replaced. Linux can only tell on a local disk, and for the file's owner or root. Otherwise later writes go to the copy that was set aside.
 - A plan doesn't restore a path again once it has recorded doing so, and only restores into the folder that it was made for. `plan` never replaces an existing file, and refuses to save a plan inside a backup.
 - `apply` refuses to start if the backups that it's given hold the live folder, are in the plan's set-aside folder, or hold a path that the plan could restore.

@@ -231,7 +231,9 @@ pub fn apply(plan: Plan, live: Path, backups_root: Path) -> Tally {
   claim never uses io.Folder.rename except [Site.restore]
   claim before io.Folder.rename(_, _, to, _, _) { to.starts_with("files/") }
   claim before io.Folder.save(_, path, _, _, _) { path.starts_with("done/") }
-  claim before io.Folder.remove(_, path, _) { path == drafts.name or is_second_name(path, plan) }
+  claim before io.Folder.remove(_, path, _) {
+    path == drafts.name or path == drafts.stencil_name or is_second_name(path, plan)
+  }
 
   // What's restored is what the plan picks, from the backups that were given. No other code
   // makes a file or a link that could be moved in.

@@ -6,10 +6,14 @@ import io
 import system
 import unix { FileControl, FileInfo }
 import ./history { Contents, Version }
+import ./permissions
 import ./versions { Search }
 
 // A draft's name in the workspace. There's only one at a time.
 pub const name = "draft"
+
+// The name of an empty file there that a draft takes its permissions from.
+pub const stencil_name = "stencil"
 
 pub data Places { backup: read io.Folder, live: read io.Folder, workspace: read io.Folder }
 
@@ -19,21 +23,44 @@ fn copy_permissions(from: any file_details.Opened, to: any file_details.Opened) 
   }
 }
 
-// Someone may have changed who can use the file since the backup, so its live permissions win.
-fn copy_file(places: Places, path: Str, modified: system.FileTime) -> Contents {
+// Creates a draft with the live file's permissions, less the `withheld` bits of its mode. It never
+// has those, even while it's empty, since whoever opened it then could read it later.
+fn create_narrowed(places: Places, path: Str, withheld: Int) -> io.File {
+  places.workspace.remove(stencil_name, durable: false)
+  stencil = places.workspace.create_new(stencil_name, replacing: path, replacing_in: places.live)
+  file_details.set_metadata(stencil, mode: file_details.metadata_of(stencil).mode & ~withheld)
+  places.workspace.create_new(name, replacing: stencil_name)
+}
+
+// `is_narrowed` means that the backup's permissions took access away from the live file's.
+pub data Prepared { contents: Contents, is_narrowed: Bool = false }
+
+// Someone may have changed who can use the file since the backup, so its live permissions win,
+// unless they let in people whom the backup's keep out.
+fn copy_file(places: Places, path: Str, modified: system.FileTime) -> Prepared {
   original = places.backup.open(path)
-  is_replacement = places.live.stat(path)?.kind == :file
-  draft = if is_replacement {
+  displaced = file_details.metadata_in(places.live, path)
+  is_replacement = displaced?.kind == :file
+  withheld = permissions.withheld_by(original)
+  is_narrowed = is_replacement and displaced is some(live) and (live.mode & withheld) != 0
+  draft = if is_narrowed {
+    create_narrowed(places, path, withheld)
+  } else if is_replacement {
     places.workspace.create_new(name, replacing: path, replacing_in: places.live)
   } else {
     places.workspace.create_new(name, replacing: none, mode: 0o600)
+  }
+
+  // Some disks ignore modes, and the live file's may just have changed.
+  if (file_details.metadata_of(draft).mode & withheld) != 0 {
+    fail error.other("it can't be made as private as its backup")
   }
 
   copied = versions.read_file(original, Search {}, piece => draft.add(piece))
   if not is_replacement { copy_permissions(original, draft) }
   file_details.set_metadata(draft, modified: modified)
   draft.sync()
-  copied.contents
+  Prepared { contents: copied.contents, is_narrowed }
 }
 
 fn copy_link(places: Places, path: Str, modified: system.FileTime) -> Contents {
@@ -56,7 +83,7 @@ fn copy_link(places: Places, path: Str, modified: system.FileTime) -> Contents {
 }
 
 // Fails unless the backup still holds the contents that the plan was made from.
-pub fn prepare_version(places: Places, path: Str, wanted: Version) {
+pub fn prepare_version(places: Places, path: Str, wanted: Version) -> Prepared {
   claim before io.Folder.open(folder, name_opened) {
     folder.name == places.backup.name and name_opened == path
   }
@@ -78,12 +105,14 @@ pub fn prepare_version(places: Places, path: Str, wanted: Version) {
   places.workspace.remove(name, durable: false)
   copied = match wanted.contents.kind {
     :file => copy_file(places, path, wanted.modified.file_time())
-    :link => copy_link(places, path, wanted.modified.file_time())
+    :link => Prepared { contents: copy_link(places, path, wanted.modified.file_time()) }
   }
 
-  if copied != wanted.contents {
+  if copied.contents != wanted.contents {
     fail error.other("its copy in the backup has changed since the plan")
   }
+
+  copied
 }
 
 // It says who can use what's made in a folder later on.

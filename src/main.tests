@@ -773,8 +773,26 @@ test "a private file isn't open to others at any moment of its restore" with sce
   })
 }
 
+test "whatever fails, a private file stays private, and applying again restores it" with scenarios {
+  set_time_limit(120s)
+  with_pay(0o600, 0o644, () => {
+    main_host().run_function(() => io.sync_tree("."))
+    _ = simulate(() => run_command(apply_plan))
+    if read_file("live/pay.csv") == "salaries" { expect mode_of("live/pay.csv") == 0o600 }
+
+    expect run_command(apply_plan).exit_code == 0
+    power_loss()
+    expect read_file("live/pay.csv") == "salaries" and mode_of("live/pay.csv") == 0o600
+  })
+}
+
 test "a private file isn't restored on a disk that can't keep it private" with scenarios {
   with_pay(0o600, 0o755, () => {
+    if each(false, true) {
+      for path in ["live/pay.csv", "plan"] { remove_file(path) }
+      expect run_command("{make_plan} --missing").exit_code == 0
+    }
+
     main_host().edit_disk(disk => disk.fixed_mode = 0o755)
     applied = run_command(apply_plan)
     expect applied.exit_code == 1 and applied.stderr.contains("can't restore pay.csv")

@@ -111,7 +111,7 @@ fn Site.replace(self, backup: io.Folder, path: Str, planned: Found, wanted: Vers
   places = Places { backup, live: @live, workspace: @workspace }
   check_untouched(@live, path, planned)
   @make_folders_above(places, path)
-  drafts.prepare_version(places, path, wanted)
+  draft = drafts.prepare_version(places, path, wanted)
   if planned is :version(_) {
     @move_aside(path)
 
@@ -120,6 +120,11 @@ fn Site.replace(self, backup: io.Folder, path: Str, planned: Found, wanted: Vers
   }
 
   @workspace.rename_new(drafts.name, path, into: @live)
+  if draft.is_narrowed {
+    Log.line(
+      "restore-live: {path}: its permissions were narrowed, since its backup is more private"
+    )
+  }
 }
 
 // `planned` is what the live folder held when the plan was made. If it holds anything else, this
@@ -162,4 +167,7 @@ pub fn Site.restore(
   @workspace.save(receipt(path), backup)
 }
 
-pub fn Site.discard_draft(self) { @workspace.remove(drafts.name) }
+pub fn Site.discard_draft(self) {
+  @workspace.remove(drafts.stencil_name, durable: false)
+  @workspace.remove(drafts.name)
+}
