@@ -1,17 +1,15 @@
 # Notes
 
 ## Open questions about the spec
-- **A deleted file whose name the script then used.** Say that I delete a file, and the script then makes a damaged file of that name, which is still there. If no complete backup saw it gone, the old contents are restored unasked. The spec's "stays deleted" is against that, but it also says that an incomplete backup is no evidence. Should a person be asked when a backup that may be incomplete lacks the file?
-- **A plan's file inside the live folder.** Read strictly, rule 6 forbids it, but I named that file myself, so `plan` saves it there. It only refuses a place inside a backup. Should it refuse the live folder too? Such a plan also gets backed up, and `choose` will change that copy if I name it, since it isn't told where the backups are.
-- **A deletion just after a killed run.** If `apply` is killed between moving a file in and recording that, and I delete the file before applying again, it's restored a second time. Nothing is lost. Is that worth a second synced record for each file?
+- **A missing private file, on a disk that ignores modes.** Missing files are meant to be restored as before, but there that would open one to others, against rule 10. So it's reported and not restored. Should it be restored with a warning instead?
 
 ## Rules that must always hold
 1. A healthy file that I edited after the accident is never rolled back, even if I edit it after the plan is made.
-2. A file that I deleted before the accident stays deleted. The one exception that's allowed is that `--missing` may bring back a deletion that no backup could have seen.
+2. A file that I deleted before the accident stays deleted. There are two exceptions. `--missing` may bring back a deletion that no backup could have seen. And if the script made a damaged file under the deleted one's name, which is still there, the old contents are restored unasked if no complete backup saw it gone.
 3. My file is never written off as deleted because an incomplete backup lacks it.
 4. What's restored without asking me is the file's last good version, byte for byte.
 5. Nothing that a restore displaces is lost, even if the program is killed or the power fails.
-6. Backups are never changed, and my folder only changes when I apply a plan.
+6. Backups are never changed, and my folder only changes when I apply a plan. The plan's own file is the exception: I may save it inside my folder, and `choose` edits whichever plan I name, even a copy in a backup.
 7. A missing file that I deleted never comes back unasked if a backup was made between that and the accident.
 8. A missing file that only backups after the accident lack is restored by `--missing`, unless it outlived the accident or its good version is in doubt.
 9. Contents that only one backup holds are never restored unasked if I named that backup with `--incomplete`.
@@ -19,6 +17,7 @@
 
 ## Other rules
 - No choice overrules "never rolled back" or "stays deleted".
+- With `--missing`, a gap since a file's last good copy raises the question, even if a damaged copy follows the gap.
 - No backup counts as complete until `--complete` names it.
 - If there's also a doubt about which version of a file is good, that's what is asked, and not about a backup during the accident that lacks the file.
 - A plan saves what was found and what was chosen. Its decisions are worked out again each time, by the rules of the program that reads it.
@@ -38,6 +37,7 @@
 - If the live disk can't make a file as private as its backup, as when its modes are fixed, the file is reported as failed and isn't restored. A live file that already has the chosen contents isn't replaced, so its permissions stay.
 - A file that a program has open for writing isn't replaced. Linux can only tell on a local disk, and for the file's owner or root. Otherwise later writes go to the copy that was set aside.
 - A plan doesn't restore a path again once it has recorded doing so, and only restores into the folder that it was made for. `plan` never replaces an existing file, and refuses to save a plan inside a backup.
+- If `apply` is killed between moving a file in and recording that, and I delete the file before applying again, it may be restored again.
 - `apply` refuses to start if the backups that it's given hold the live folder, are in the plan's set-aside folder, or hold a path that the plan could restore.
 - The plan and the set-aside folder are private to whoever made them. Scans ignore `.set-aside-*` at the top of a tree, and the backups if they're inside the live folder.
 - A file on another file system that's mounted inside the live folder can't be moved aside, so it's reported and left.

@@ -42,7 +42,7 @@ data PlanOptions {
   contains: List<Marker>,  // so is a file with this text in it
   shrunk: Percent?,        // so is a file that lost this much of its size
   // so is a missing file, but it isn't restored unasked if any backup that's
-  // later than its last copy is listed as before or during the accident
+  // later than its last good copy is listed as before or during the accident
   missing: Bool,
   complete: List<Text>,  // backups that are known to be complete, as '2027-*'
   // backups that didn't finish, even if --complete names them: contents that
