@@ -1,7 +1,7 @@
 # Notes
 
 ## Open questions about the spec
-- **A missing private file, on a disk that ignores modes.** Missing files are meant to be restored as before, but there that would open one to others, against rule 10. So it's reported and not restored. Should it be restored with a warning instead?
+- **Files that a move takes somewhere that scans ignore.** If the folder that holds the backups was renamed, NEW itself is scanned, but some of the files below it aren't. Those are left out of the plan, as they would be if they'd always had their new names. Should they be listed instead?
 
 ## Rules that must always hold
 1. A healthy file that I edited after the accident is never rolled back, even if I edit it after the plan is made.
@@ -14,6 +14,8 @@
 8. A missing file that only backups after the accident lack is restored by `--missing`, unless it outlived the accident or its good version is in doubt.
 9. Contents that only one backup holds are never restored unasked if I named that backup with `--incomplete`.
 10. Contents that the backup's copy keeps from others, or from both group and others, are never open to them in the restored file, even for a moment.
+11. A followed file is decided just as if it had always had its new name, and nothing is restored under its old ones.
+12. A file never gets another path's contents unless my `--moved` options lead from that path to it.
 
 ## Other rules
 - No choice overrules "never rolled back" or "stays deleted".
@@ -26,15 +28,20 @@
 - Two backups whose names don't say which is earlier are refused. Undated folders and links among the backups are skipped with a warning.
 - A clock may be followed by a fraction of a second, which is ignored, by AM or PM, and by an offset: `Z`, `UTC`, `GMT`, or whole quarter hours from -12 to +14, as in `+01`, `-0500` or `UTC+05:30`. Anything else in a backup's name is passed over, and the time is local. That includes `CET`, and `-05` straight after a clock with no colons, where it may be a counter. A name whose clock can't be read, such as `T01Z`, stands for its whole local day.
 - A backup that isn't known to be complete may have cut a file short. If its copy is smaller than the good one before it, a person chooses, unless the next copy agrees and isn't empty.
-- The question about a version that's only in an incomplete backup never takes the place of another, and is asked of links too. Any other backup with the same contents at that path removes it, even one that `--incomplete` also names.
+- The question about a version that's only in an incomplete backup never takes the place of another, and is asked of links too. Any other backup with the same contents, under any of the file's names, removes it, even one that `--incomplete` also names.
 - New contents under a time that's before the accident, and no later than the last good version's, are always a sign of damage. A person chooses.
 - A healthy file that was edited on top of the damage is left, and pointed out.
 - A file that was deleted after a backup saw it damaged is put to a person, unless that copy's time is before the accident or no copy is healthy.
-- Renames aren't followed: the old name is missing and the new one is new.
+- A move is only followed if `--moved` gives it. Otherwise the old name is missing and the new one is new.
+- A followed file's names are all the paths that the moves lead to its new one, even those that no scan saw. So a backup doesn't lack it if a folder above any of them can't be read, and it isn't followed if that's so of an old name in the live folder. Only old names that were seen are listed as not followed.
+- To `--moved` and its suggestions, a link is a file. A folder or a special file at an old name doesn't keep a file from being followed.
+- A NEW below a live folder that can't be read isn't refused, since it may be there.
+- A folder that `apply` makes for a moved file takes after the nearest folder above the copy that the moves give that name. Failing that, it takes after the backup's folder of the same name, or else the one that the copy is in.
+- Suggestions are worked out each time that a plan is printed, so an older plan has them too. A backup that may be incomplete can lack a live file, but one that can't be read there doesn't.
 - Regular files and symbolic links are restored. Empty folders, special files and changes to permissions alone aren't, and hard links come back as separate files.
 - A restored file has its backup's modification time. A missing file or folder gets the backup's permissions and ACLs, but no other extended attributes. No restored file is set-user-ID or set-group-ID.
 - A backup's permissions are read by `apply`, so they count for a plan of any age. If the copy has an ACL, its group's own entry says whether the group can read it, as well as the mode. A restored file's ACL keeps its entries, and its mask shuts them out.
-- If the live disk can't make a file as private as its backup, as when its modes are fixed, the file is reported as failed and isn't restored. A live file that already has the chosen contents isn't replaced, so its permissions stay.
+- If the live disk can't make a file as private as its backup, as when its modes are fixed, the file is reported as failed and isn't restored, even if it's missing. A live file that already has the chosen contents isn't replaced, so its permissions stay.
 - A file that a program has open for writing isn't replaced. Linux can only tell on a local disk, and for the file's owner or root. Otherwise later writes go to the copy that was set aside.
 - A plan doesn't restore a path again once it has recorded doing so, and only restores into the folder that it was made for. `plan` never replaces an existing file, and refuses to save a plan inside a backup.
 - If `apply` is killed between moving a file in and recording that, and I delete the file before applying again, it may be restored again.
