@@ -9,6 +9,7 @@ import unix { FileControl }
 import ./backups
 import ./drafts
 import ./history { Found, Version }
+import ./moves { is_at_or_below }
 import ./plans { Item, Plan }
 import ./restoring { Site }
 
@@ -76,10 +77,6 @@ fn apply_items(site: Site, root: io.Folder, plan: Plan, signals: sockets.SignalQ
   }
 
   tally
-}
-
-fn is_at_or_below(path: Str, folder: Str) -> Bool {
-  path == folder or path.starts_with("{folder}/")
 }
 
 // The backups needn't be where they were when the plan was made, so they may be in its way.

@@ -1,0 +1,44 @@
+// The moves that a person says were made, and the names that they give to paths.
+import error
+
+// `given` is the move as it was typed, for messages.
+pub data Move { from: Text, to: Text, given: Text }
+
+fn parse_side(side: Str, given: Str) -> Text {
+  if side.starts_with("/") {
+    fail error.other("--moved {given} has a path that isn't relative to the live folder")
+  }
+
+  path = side.trim_prefix("./").trim_suffix("/")
+  if path.split('/').any(part => part is "" | "." | "..") {
+    fail error.other("--moved {given} has a path with an empty, . or .. part")
+  }
+
+  path
+}
+
+pub fn parse(given: Str) -> Move {
+  [from, to] = given.split('=').list()
+    else fail error.other("--moved {given} needs exactly one =, as in OLD=NEW")
+
+  Move { from: parse_side(from, given), to: parse_side(to, given), given }
+}
+
+pub fn is_at_or_below(path: Str, folder: Str) -> Bool {
+  path.starts_with(folder) and (path.size == folder.size or path[folder.size] == '/')
+}
+
+// If a folder's contents went into a folder inside it, what was in that one already has stayed.
+pub fn Move.renames(self, path: Str) -> Bool {
+  is_at_or_below(path, @from) and not (is_at_or_below(@to, @from) and is_at_or_below(path, @to))
+}
+
+// Returns the name that the path has once each of the moves has been made in turn.
+pub fn new_name(path: Str, moves: [Move]) -> Text {
+  var name: Text = path
+  for move in moves {
+    if move.renames(name) { name = move.to + name[move.from.size..] }
+  }
+
+  name
+}

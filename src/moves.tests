@@ -1,0 +1,31 @@
+fn after(path: Str, given: Str) -> Text { new_name(path, given.words().map(parse)) }
+
+test "a leading ./ and a trailing / are ignored" {
+  given = each("a/b=c", "./a/b/=c", "a/b=./c/")
+  expect parse(given) == Move { from: "a/b", to: "c", given }
+}
+
+test "a move has just one =" {
+  expect parse(each("", "a", "a==b", "a=b=c", "a=b=")) fails error.Error { .. }
+}
+
+test "a side that's absolute, or has an empty, . or .. part, is refused" {
+  side =
+    each("/a", "/", "", ".", "./", "..", "../a", "a/..", "a/./b", "a//b", "a//", ".//a", "././a")
+  expect parse(each("{side}=b", "b={side}")) fails error.Error { .. }
+}
+
+test "a move renames what's at or below OLD, and nothing that only begins like it" {
+  expect after("a", "a=b/c") == "b/c" and after("a/x/y", "a=b/c") == "b/c/x/y"
+  expect after("ab/x", "a=b") == "ab/x" and after("x/a", "a=b") == "x/a"
+  expect after("a/b/b/x", "a/b=a") == "a/b/x"
+}
+
+test "what's in NEW stays if that's inside OLD" {
+  expect after("a/x", "a=a/b") == "a/b/x" and after("a/bc", "a=a/b") == "a/b/bc"
+  expect after("a/b/x", "a=a/b") == "a/b/x" and after("a/b", "a=a/b") == "a/b"
+}
+
+test "moves are made in turn" {
+  expect after("a/x", "a=b b=c") == "c/x" and after("a/x", "b=c a=b") == "b/x"
+}
