@@ -5,11 +5,16 @@ import error
 import io
 import ./decisions { Choice, Decision }
 import ./history { Accident, Backup, Found, History }
+import ./moves { Move }
 
-// What the backups hold, from the one at position `since` until the next change.
-pub data Change { since: Size, found: Found }
+// What the backups hold, from the one at position `since` until the next change. `old_name` is
+// the copy's path in them, if that isn't the item's.
+pub data Change { since: Size, found: Found, old_name: Text? = none }
 
 pub data Item { path: Text, changes: List<Change>, live: Found, choice: Choice? = none }
+
+// A path that the moves rename, but that's decided under its own name.
+pub data NotFollowed { path: Text, new_name: Text }
 
 // `live_folder` is the real path of the folder that the plan was made for, and `workspace` is the
 // name of the folder in it where displaced files go.
@@ -19,6 +24,8 @@ pub data Plan {
   accident: Accident,
   backups: List<Backup>,
   items: List<Item>,
+  moves: List<Move> = [],
+  not_followed: List<NotFollowed> = [],
 }
 
 pub Plan is Bytes { is_saved = true }
@@ -28,9 +35,14 @@ pub spec fn Item.holds(self, copies: [Found]) -> Bool {
   every at in 0..copies.size { @copy_in(at) == copies[at] }
 }
 
-pub fn Item.of(path: Str, copies: [Found], live: Found) -> Item {
+// `old_names` has an item for each backup, or is empty if no copy has another name.
+pub fn Item.of(path: Str, copies: [Found], live: Found, old_names: [Text?] = []) -> Item {
+  require old_names.is_empty() or old_names.size == copies.size
   claim result.path == path and result.live == live and result.choice is none
   claim result.holds(copies)
+  claim every at in 0..copies.size {
+    result.old_name_in(at) == if old_names.is_empty() { none } else { old_names[at] }
+  }
 
   var changes = List<Change>()
   for at, found in copies {
@@ -38,8 +50,14 @@ pub fn Item.of(path: Str, copies: [Found], live: Found) -> Item {
 
     // A new change only bears on later backups, so those so far are still given back.
     invariant every done in 0..at { found_in(changes, done) == copies[done] }
+    invariant every done in 0..at {
+      old_name_in(changes, done) == if old_names.is_empty() { none } else { old_names[done] }
+    }
 
-    if found != (changes.last()?.found else :nothing) { changes.push(Change { since: at, found }) }
+    old_name = if old_names.is_empty() { none } else { old_names[at] }
+    if found != (changes.last()?.found else :nothing) or old_name != changes.last()?.old_name {
+      changes.push(Change { since: at, found, old_name })
+    }
   }
 
   Item { path, changes, live }
@@ -49,7 +67,12 @@ fn found_in(changes: [Change], backup: Size) -> Found {
   changes.last_where(change => change.since <= backup)?.found else :nothing
 }
 
+fn old_name_in(changes: [Change], backup: Size) -> Text? {
+  changes.last_where(change => change.since <= backup)?.old_name
+}
+
 pub fn Item.copy_in(self, backup: Size) -> Found { found_in(@changes, backup) }
+pub fn Item.old_name_in(self, backup: Size) -> Text? { old_name_in(@changes, backup) }
 
 pub fn Plan.history(self, item: Item) -> History {
   copies = List.filled_by(@backups.size, at => item.copy_in(at))

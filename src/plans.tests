@@ -10,6 +10,15 @@ test "an item gives back what each backup held" (picks: List<u8>) {
   expect List.filled_by(copies.size, at => item.copy_in(at)) == copies
 }
 
+test "an item gives back each copy's name" (picks: List<(Bool, u8)>) {
+  names: List<Text?> = [none, "old", "older"]
+  copies = picks.map(((is_edited, _)) => file(if is_edited { "b" } else { "a" }, 1))
+  old_names = picks.map(((_, pick)) => names[pick % 3])
+  item = Item.of("path", copies, :nothing, old_names)
+  expect List.filled_by(picks.size, at => item.copy_in(at)) == copies
+  expect List.filled_by(picks.size, at => item.old_name_in(at)) == old_names
+}
+
 fn version_at(seconds: Int, nanos: Nanos, signs: List<Sign>) -> Found {
   contents = Contents { kind: :file, size: 3, digest: [7; 32] }
   :version(Version { contents, modified: Stamp { seconds, nanos }, signs })
@@ -52,6 +61,18 @@ const second_layout = """
   2e7365742d61736964652d31
   """
 
+// That with a move, which the second layout doesn't record.
+const third_layout = """
+  873407f609260e4716d44049549b5aa103610ab8159d4e4164416344632f3d64a1045f10b1c925d563ecc1e6e883ed82
+  a5c077de83503bf9acfcfac0a9fd58200707070707070707070707070707070707070707070707070707070707070707
+  0361c1f29d444f4f50536218960043642f78c1659300a203ab1c601faefa00c1e6e883ed82a5c077de83503bf9acfcfa
+  c0a9fd58200707070707070707070707070707070707070707070707070707070707070707036062201bffc99a3b4363
+  2f7801c1e6e883ed82a5c077de83503bf9acfcfac0a9fd58200707070707070707070707070707070707070707070707
+  0707070707070707070360620501e0a10280a2b1c943642f7943632f79a204df30044f2772ee76456669727374c07bc7
+  0100467365636f6e64c03cf1000183f60e938fcdde18320182241ff46118c81864472f7368617265644c2e7365742d61
+  736964652d31
+  """
+
 fn from_hex(lines: Str) -> List<u8> {
   codec.from_hex(lines.replace("\n", "")) else panic("it's hex")
 }
@@ -60,9 +81,18 @@ test "a plan that an earlier program saved reads the same, with no backup named 
   expect decode(from_hex(first_layout), "plan") == sample_plan()
 }
 
-test "a plan is saved with the backups that were named as incomplete" {
+test "a plan from before moves were followed reads the same, with none" {
   var plan = sample_plan()
   plan.backups[1].is_named_incomplete = true
-  expect bytes.encode(plan) == from_hex(second_layout)
   expect decode(from_hex(second_layout), "plan") == plan
+}
+
+test "a plan is saved with its moves, and the backups that were named as incomplete" {
+  var plan = sample_plan()
+  plan.backups[1].is_named_incomplete = true
+  plan.moves = [Move { from: "c", to: "d", given: "c/=d" }]
+  plan.items[0].changes[0].old_name = "c/x"
+  plan.not_followed = [NotFollowed { path: "c/y", new_name: "d/y" }]
+  expect bytes.encode(plan) == from_hex(third_layout)
+  expect decode(from_hex(third_layout), "plan") == plan
 }

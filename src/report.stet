@@ -44,14 +44,24 @@ fn backup_row(backup: Backup) -> List<Text> {
   [backup.name, "{backup.taken.name} the accident", completeness]
 }
 
+// Follows the name of a backup, if the copy has another name there.
+fn as_old_name(item: Item, backup: Size) -> Text {
+  name = item.old_name_in(backup) else return ""
+  " as {printf.replace_control_chars(name)}"
+}
+
+pub fn origin(plan: Plan, item: Item, backup: Size) -> Text {
+  plan.backups[backup].name + as_old_name(item, backup)
+}
+
 // What applying the plan does to a file, once any choice is taken into account.
 type Action = restore(backup: Text) | keep | ask(Question, good: Text) | leave(Reason)
 
 fn action(plan: Plan, item: Item) -> Action {
-  if plan.source(item) is some(at) { return :restore(plan.backups[at].name) }
+  if plan.source(item) is some(at) { return :restore(origin(plan, item, at)) }
   match plan.decision(item) {
     :leave(reason) => :leave(reason)
-    :ask(question, good) if item.choice is none => :ask(question, plan.backups[good].name)
+    :ask(question, good) if item.choice is none => :ask(question, origin(plan, item, good))
     :ask(_, _) | :restore(_) => :keep
   }
 }
@@ -85,7 +95,12 @@ pub fn summary(plan: Plan) -> Text {
     }
   }
 
-  if counts.is_empty() { text } else { "{text}\nLeave\n{columns(counts)}" }
+  if not counts.is_empty() { text += "\nLeave\n{columns(counts)}" }
+  text
+    + section(
+      "Not followed: its names may belong to different files",
+      plan.not_followed.map(file => [file.path, "to {file.new_name}"]),
+    )
 }
 
 fn history_row(place: Str, state: State, local: zone.Zone) -> List<Text> {
@@ -109,6 +124,11 @@ pub fn history(plan: Plan, item: Item, local: zone.Zone) -> Text {
   }
 
   rows.push(history_row("live", past.live, local))
+  var lines = ""
+  for at, line in columns(rows).lines() {
+    lines += if at < plan.backups.size { "{line}{as_old_name(item, at)}\n" } else { "{line}\n" }
+  }
+
   verdict = match action(plan, item) {
     :restore(backup) => "Restore from {backup}"
     :keep => "Leave, as chosen"
@@ -116,5 +136,5 @@ pub fn history(plan: Plan, item: Item, local: zone.Zone) -> Text {
     :leave(reason) => "Leave: {reason.text}"
   }
 
-  "{printf.replace_control_chars(item.path)}\n{columns(rows)}{columns([[verdict]])}"
+  "{printf.replace_control_chars(item.path)}\n{lines}{columns([[verdict]])}"
 }
