@@ -11,6 +11,7 @@ import ./drafts
 import ./history { Found, Version }
 import ./moves { is_at_or_below }
 import ./plans { Item, Plan }
+import ./report
 import ./restoring { Site }
 
 pub data Tally {
@@ -20,17 +21,25 @@ pub data Tally {
   stopped_by: unix.SignalKind? = none,
 }
 
-type Outcome = left | restored(backup: Text) | restored_earlier
+type Outcome = left | restored(origin: Text) | restored_earlier
 
-// Says that the plan picks this backup for the path, and saw `live` there and `wanted` in the
-// backup.
-pub spec fn picks(plan: Plan, path: Str, backup: Str, live: Found, wanted: Version) -> Bool {
+// Says that the plan picks this backup for the path, and saw `live` there and `wanted` at
+// `source` in the backup.
+pub spec fn picks(
+  plan: Plan,
+  path: Str,
+  backup: Str,
+  source: Str,
+  live: Found,
+  wanted: Version,
+) -> Bool {
   any item in plan.items {
     item.path == path
       and item.live == live
       and plan.source(item) is some(at)
       and at < plan.backups.size
       and plan.backups[at].name == backup
+      and item.path_in(at) == source
       and item.copy_in(at) == :version(wanted)
   }
 }
@@ -42,6 +51,12 @@ fn apply_item(site: Site, backups_root: io.Folder, plan: Plan, item: Item) -> Ou
   backup = plan.backups[at].name
   if site.restored_from(item.path) is some(earlier) {
     if earlier != backup {
+      first = plan.backups.find_where(one => one.name == earlier)
+      if first is some(position) and item.old_name_in(position) is not none {
+        origin = system.unquoted_line(report.origin(plan, item, position))
+        fail error.other("it has already been restored from {origin}")
+      }
+
       fail error.other("it has already been restored from {earlier}")
     }
 
@@ -50,8 +65,8 @@ fn apply_item(site: Site, backups_root: io.Folder, plan: Plan, item: Item) -> Ou
 
   :version(wanted) =
     item.copy_in(at) else panic("a file is only restored from a backup that has it")
-  site.restore(backups_root, backup, item.path, item.live, wanted)
-  :restored(backup)
+  site.restore(backups_root, backup, item.path_in(at), item.path, item.live, wanted)
+  :restored(report.origin(plan, item, at))
 }
 
 fn apply_items(site: Site, root: io.Folder, plan: Plan, signals: sockets.SignalQueue) -> Tally {
@@ -68,8 +83,8 @@ fn apply_items(site: Site, root: io.Folder, plan: Plan, signals: sockets.SignalQ
 
     match outcome {
       :left => {}
-      :restored(backup) => {
-        Console.print(printf.replace_control_chars("restored {item.path} from {backup}"))
+      :restored(origin) => {
+        Console.print(printf.replace_control_chars("restored {item.path} from {origin}"))
         tally.restored += 1
       }
       :restored_earlier => tally.restored_earlier += 1
@@ -237,8 +252,8 @@ pub fn apply(plan: Plan, live: Path, backups_root: Path) -> Tally {
   claim never uses io.Folder.create_new except [drafts.prepare_version]
   claim never uses FileControl.any_link_in except [drafts.prepare_version]
   claim never uses drafts.prepare_version except [Site.restore]
-  claim before Site.restore(_, from, backup, path, planned, wanted) {
-    picks(plan, path, backup, planned, wanted)
+  claim before Site.restore(_, from, backup, source, path, planned, wanted) {
+    picks(plan, path, backup, source, planned, wanted)
       and any io.Folder.open_to_read(opened) returned folder {
         opened == backups_root and from.name == folder.name
       }
@@ -252,7 +267,7 @@ pub fn apply(plan: Plan, live: Path, backups_root: Path) -> Tally {
   check_spares_backups(plan, live, backups_root)
   live_folder = io.Folder.open_to_edit(live)
   _lock = live_folder.lock()
-  site = Site.open(live_folder, plan.workspace)
+  site = Site.open(live_folder, plan.workspace, plan.moves)
 
   // A signal is only acted on between files, so that it never leaves one missing.
   tally =

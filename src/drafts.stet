@@ -37,8 +37,8 @@ pub data Prepared { contents: Contents, is_narrowed: Bool = false }
 
 // Someone may have changed who can use the file since the backup, so its live permissions win,
 // unless they let in people whom the backup's keep out.
-fn copy_file(places: Places, path: Str, modified: system.FileTime) -> Prepared {
-  original = places.backup.open(path)
+fn copy_file(places: Places, source: Str, path: Str, modified: system.FileTime) -> Prepared {
+  original = places.backup.open(source)
   displaced = file_details.metadata_in(places.live, path)
   is_replacement = displaced?.kind == :file
   withheld = permissions.withheld_by(original)
@@ -82,15 +82,16 @@ fn copy_link(places: Places, path: Str, modified: system.FileTime) -> Contents {
   versions.link_contents(target)
 }
 
-// Fails unless the backup still holds the contents that the plan was made from.
-pub fn prepare_version(places: Places, path: Str, wanted: Version) -> Prepared {
+// Fails unless the backup still holds the contents that the plan was made from. `source` is the
+// copy's path in the backup, and `path` is the file's in the live folder.
+pub fn prepare_version(places: Places, source: Str, path: Str, wanted: Version) -> Prepared {
   claim before io.Folder.open(folder, name_opened) {
-    folder.name == places.backup.name and name_opened == path
+    folder.name == places.backup.name and name_opened == source
   }
 
-  claim before versions.read_file(file, _, _) { file.name == places.backup.name_of(path) }
+  claim before versions.read_file(file, _, _) { file.name == places.backup.name_of(source) }
   claim before file_details.link_target_in(folder, link) {
-    folder.name == places.backup.name and link == path
+    folder.name == places.backup.name and link == source
   }
 
   claim if succeeds {
@@ -104,8 +105,8 @@ pub fn prepare_version(places: Places, path: Str, wanted: Version) -> Prepared {
 
   places.workspace.remove(name, durable: false)
   copied = match wanted.contents.kind {
-    :file => copy_file(places, path, wanted.modified.file_time())
-    :link => Prepared { contents: copy_link(places, path, wanted.modified.file_time()) }
+    :file => copy_file(places, source, path, wanted.modified.file_time())
+    :link => Prepared { contents: copy_link(places, source, wanted.modified.file_time()) }
   }
 
   if copied.contents != wanted.contents {

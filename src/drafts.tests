@@ -31,13 +31,13 @@ test "a draft has the backup's contents and time, and the live file's mode if th
   )
   with_places(places => {
     wanted = version_in(places.backup, "d/x")
-    _ = prepare_version(places, "d/x", wanted)
+    _ = prepare_version(places, "d/x", "d/x", wanted)
     expect version_in(places.workspace, name) == wanted
     expect draft_mode() == 0o754
 
     places.live.make_folders("d")
     places.live.save("d/x", "", mode: 0o640)
-    _ = prepare_version(places, "d/x", wanted)
+    _ = prepare_version(places, "d/x", "d/x", wanted)
     expect draft_mode() == 0o640
   })
 }
@@ -46,7 +46,7 @@ test "a link is copied as a link" {
   file_details.make_symlink("../elsewhere", "backup/link")
   with_places(places => {
     wanted = version_in(places.backup, "link")
-    _ = prepare_version(places, "link", wanted)
+    _ = prepare_version(places, "link", "moved", wanted)
     expect version_in(places.workspace, name) == wanted
   })
 }
@@ -55,7 +55,7 @@ test "a backup that has changed is refused" {
   with_places(places => {
     wanted = version_in(places.backup, "d/x")
     io.save("backup/d/x", "backup/d/y")
-    expect prepare_version(places, "d/x", wanted) fails error.Error { .. }
+    expect prepare_version(places, "d/x", "d/x", wanted) fails error.Error { .. }
   })
 }
 

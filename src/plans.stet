@@ -73,6 +73,7 @@ fn old_name_in(changes: [Change], backup: Size) -> Text? {
 
 pub fn Item.copy_in(self, backup: Size) -> Found { found_in(@changes, backup) }
 pub fn Item.old_name_in(self, backup: Size) -> Text? { old_name_in(@changes, backup) }
+pub fn Item.path_in(self, backup: Size) -> Text { @old_name_in(backup) else @path }
 
 pub fn Plan.history(self, item: Item) -> History {
   copies = List.filled_by(@backups.size, at => item.copy_in(at))

@@ -9,6 +9,7 @@ import io
 import sha256
 import ./drafts { Places }
 import ./history { Found, Version }
+import ./moves { Move }
 import ./survey { folder_above }
 import ./versions { Search }
 
@@ -16,14 +17,14 @@ import ./versions { Search }
 pub const workspace_prefix = ".set-aside-"
 
 // In the workspace, files/ has what was displaced, and done/ a receipt for each restored path.
-pub type Site { live: io.Folder, workspace: io.Folder }
+pub type Site { live: io.Folder, workspace: io.Folder, moves: List<Move> }
 
-pub fn Site.open(take live: io.Folder, workspace_name: Str) -> Site {
+pub fn Site.open(take live: io.Folder, workspace_name: Str, made: [Move]) -> Site {
   live.make_folders(workspace_name, mode: 0o700)
   workspace = live.subfolder(workspace_name)
   workspace.make_folders("files")
   workspace.make_folders("done")
-  Site { live, workspace }
+  Site { live, workspace, moves: made }
 }
 
 fn aside(path: Str) -> Text { "files/{path}" }
@@ -81,11 +82,30 @@ pub fn Site.recover(self, path: Str) {
   if current.is_same_file(displaced) { @workspace.remove(aside(path)) }
 }
 
-fn Site.make_folders_above(self, places: Places, path: Str) {
+// Returns the backup's folder that `folder` takes after, when it's made for the copy at `source`.
+fn Site.counterpart(self, backup: io.Folder, source: Str, folder: Str) -> Text {
+  var below = source
+  while folder_above(below) is some(above) {
+    if moves.new_name(above, @moves) == folder { return above }
+    below = above
+  }
+
+  // The file was moved into this folder, which has been removed since the plan.
+  if backup.stat(folder)?.kind == :folder { folder } else { folder_above(source) else "" }
+}
+
+fn Site.make_folders_above(self, places: Places, source: Str, path: Str) {
   for at, byte in path.bytes {
     if byte != '/' or @live.exists(path[..at]) { continue }
-    drafts.prepare_folder(places, path[..at])
-    @workspace.rename_new(drafts.name, path[..at], into: @live)
+    folder = path[..at]
+    original: Text = if source == path {
+      folder
+    } else {
+      @counterpart(places.backup, source, folder)
+    }
+
+    drafts.prepare_folder(places, original)
+    @workspace.rename_new(drafts.name, folder, into: @live)
   }
 }
 
@@ -96,7 +116,7 @@ fn Site.move_aside(self, path: Str) {
   @live.rename(path, aside(path), into: @workspace)
 }
 
-fn Site.replace(self, backup: io.Folder, path: Str, planned: Found, wanted: Version) {
+fn Site.replace(self, backup: io.Folder, source: Str, path: Str, planned: Found, wanted: Version) {
   claim before io.Folder.rename(_, _, _, _, _) { was_as_planned(@live, path, planned) }
   claim before io.Folder.rename_new(_, _, _, _, _) { was_as_planned(@live, path, planned) }
 
@@ -110,8 +130,8 @@ fn Site.replace(self, backup: io.Folder, path: Str, planned: Found, wanted: Vers
 
   places = Places { backup, live: @live, workspace: @workspace }
   check_untouched(@live, path, planned)
-  @make_folders_above(places, path)
-  draft = drafts.prepare_version(places, path, wanted)
+  @make_folders_above(places, source, path)
+  draft = drafts.prepare_version(places, source, path, wanted)
   if planned is :version(_) {
     @move_aside(path)
 
@@ -133,13 +153,17 @@ pub fn Site.restore(
   self,
   backups_root: io.Folder,
   backup: Str,
+  source: Str,
   path: Str,
   planned: Found,
   wanted: Version,
 ) {
-  // The draft is made from that path in that backup.
-  claim before drafts.prepare_version(places, from, version) {
-    places.backup.name == backups_root.name_of(backup) and from == path and version == wanted
+  // The draft is made from `source` in that backup.
+  claim before drafts.prepare_version(places, from, to, version) {
+    places.backup.name == backups_root.name_of(backup)
+      and from == source
+      and to == path
+      and version == wanted
   }
 
   // The old file only leaves its place once the new one is ready, and for a name that's free.
@@ -155,7 +179,7 @@ pub fn Site.restore(
   if look(@live, path) is :version(now) and now.contents == wanted.contents {
     @live.sync(folder_above(path) else "")  // The run that put it there may have been killed.
   } else {
-    @replace(backups_root.subfolder(backup), path, planned, wanted) catch failure {
+    @replace(backups_root.subfolder(backup), source, path, planned, wanted) catch failure {
       @recover(path) catch e {
         Log.line("{path} may still be set aside, so apply the plan again: {e}")
       }
