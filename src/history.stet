@@ -30,6 +30,9 @@ pub type Found =
   | unreadable  // A file is there, and couldn't be read.
   | unlisted    // A folder above it couldn't be read.
 
+// A link counts as a file.
+pub fn Found.is_file(self) -> Bool { self is :version(_) | :unreadable }
+
 // A `doubtful` copy may have been cut short by a backup that didn't finish.
 pub type Health = sound | damaged(Sign) | doubtful
 

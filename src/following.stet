@@ -1,0 +1,80 @@
+// Joins the paths that the moves give one name into one file, with one history.
+import ./history { Found }
+import ./moves { Move }
+import ./plans { Item, NotFollowed }
+
+fn is_same_contents(found: Found, other: Found) -> Bool {
+  found is :version(one) and other is :version(two) and one.contents == two.contents
+}
+
+// Returns the name whose finding in this backup stands for the file's. `own` is the new name.
+fn name_that_counts(own: Item, names: [Item], backup: Size) -> read Item {
+  if own.copy_in(backup).is_file() { return own }
+  if names.first_where(name => name.copy_in(backup).is_file()) is some(name) { return name }
+
+  // A backup only lacks the file if it lacks every name.
+  if names.first_where(name => name.copy_in(backup) is :unlisted) is some(name) { return name }
+  own
+}
+
+// `names` has an item for each path that ends up as `new_name`, in order. Returns none if they may
+// be different files.
+fn join(new_name: Str, names: [Item], backups: Size) -> Item? {
+  own = try names.first_where(name => name.path == new_name)  // Or else the moves rename it too.
+  if names.any(name => name.path != new_name and (name.live.is_file() or name.live is :unlisted)) {
+    return none
+  }
+
+  var copies = List<Found>(), old_names = List<Text?>()
+  for at in 0..backups {
+    counted = name_that_counts(own, names, at)
+    found = counted.copy_in(at)
+    for name in names {
+      other = name.copy_in(at)
+      if name.path != counted.path and other.is_file() and not is_same_contents(found, other) {
+        return none
+      }
+    }
+
+    copies.push(found)
+    old_names.push(if found.is_file() and counted.path != new_name { counted.path } else { none })
+  }
+
+  Item.of(new_name, copies, own.live, old_names)
+}
+
+fn was_seen(item: Item) -> Bool {
+  item.live.is_file() or item.changes.any(change => change.found.is_file())
+}
+
+pub data Followed { items: List<Item> = [], not_followed: List<NotFollowed> = [] }
+
+// `found` has an item for each path at which a file was seen, and for its other names, in order.
+pub fn follow(take found: List<Item>, made: [Move], backups: Size) -> Followed {
+  if made.is_empty() { return Followed { items: found } }
+
+  seen_paths = Set.of(found.filter_map(item => if was_seen(item) { item.path } else { none }))
+  var followed = Followed {}
+  for new_name, names in found.group_by(item => moves.new_name(item.path, made)) {
+    seen = names.filter(was_seen)
+    if seen.is_empty() { continue }
+    if join(new_name, names, backups) is some(file) {
+      followed.items.push(file)
+      continue
+    }
+
+    has_one_name = seen.size == 1 and not seen_paths.has(new_name)
+    for item in seen {
+      has_not_moved = has_one_name and item.live.is_file()
+      if item.path != new_name and not has_not_moved {
+        followed.not_followed.push(NotFollowed { path: item.path, new_name })
+      }
+    }
+
+    followed.items.append(seen)
+  }
+
+  followed.items.sort_by(item => item.path[..])
+  followed.not_followed.sort_by(file => file.path[..])
+  followed
+}
