@@ -10,6 +10,7 @@ import ./applying
 import ./backups { Completeness }
 import ./choosing { Answer }
 import ./history { Accident, Percent }
+import ./moves
 import ./periods { Period }
 import ./planning
 import ./plans
@@ -48,6 +49,9 @@ data PlanOptions {
   // backups that didn't finish, even if --complete names them: contents that
   // only one of these holds aren't restored unasked
   incomplete: List<Text>,
+  // a file or folder that was moved, relative to the live folder: give moves in
+  // the order that they happened
+  moved: List<Text>,
 }
 
 data ChooseOptions {
@@ -67,6 +71,7 @@ PlanOptions is cli.Cli {
   shrunk as "--shrunk PERCENT"
   complete as "--complete PATTERN"
   incomplete as "--incomplete PATTERN"
+  moved as "--moved OLD=NEW"
 }
 
 fn parse_time(text: Str, local: zone.Zone) -> Period {
@@ -76,7 +81,7 @@ fn parse_time(text: Str, local: zone.Zone) -> Period {
 
 fn plan(plan_file: Path, live: Path, backups_root: Path, options: PlanOptions) -> u8 {
   // The accident lasts from the start of --from to the end of --to, and no option is mixed up.
-  claim before planning.make_plan(folder, root, accident, search, completeness, time_zone) {
+  claim before planning.make_plan(folder, root, accident, search, completeness, made, time_zone) {
     folder == live
       and root == backups_root
       and periods.parse(options.from, time_zone)?.start == accident.period.start
@@ -88,11 +93,13 @@ fn plan(plan_file: Path, live: Path, backups_root: Path, options: PlanOptions) -
       and search.markers == options.contains
       and completeness.complete == options.complete
       and completeness.incomplete == options.incomplete
+      and made.size == options.moved.size
+      and every at, move in made { move.given == options.moved[at] }
   }
 
   claim before plans.Plan.save_new(saved, to) {
     to == plan_file
-      and any planning.make_plan(_, _, _, _, _, _) returned made { saved == made.plan }
+      and any planning.make_plan(_, _, _, _, _, _, _) returned made { saved == made.plan }
   }
 
   claim before plans.Plan.save_new(_, to) {
@@ -105,6 +112,7 @@ fn plan(plan_file: Path, live: Path, backups_root: Path, options: PlanOptions) -
   start = parse_time(options.from, local).start
   end = parse_time(options.to else options.from, local).end
   if end <= start { fail error.other("--to is before --from") }
+  moved = options.moved.map(given => moves.parse(given))
 
   // An earlier plan may hold someone's choices. This is found out now, and not after a long scan.
   if io.exists(plan_file) { fail io.error(plan_file, :exists) }
@@ -120,6 +128,7 @@ fn plan(plan_file: Path, live: Path, backups_root: Path, options: PlanOptions) -
     },
     Search { emptied: options.emptied, zeroed: options.zeroed, markers: options.contains },
     Completeness { complete: options.complete, incomplete: options.incomplete },
+    moved,
     local,
   )
 

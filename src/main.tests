@@ -821,6 +821,186 @@ test "Ctrl-C never leaves a file missing" with scenarios {
   })
 }
 
+// Each of the files has a time after the accident.
+fn put_in(folder: Str, files: [(Str, Str)]) {
+  for (path, contents) in files { put("{folder}/{path}", contents, thursday) }
+}
+
+fn plan_moves(options: Str) -> CommandResult {
+  run_command("{plan_missing} {afternoon} --emptied --complete * {options}")
+}
+
+// The folder clients/acme became clients/acme-ltd.
+fn with_acme(scene: fn()) {
+  scenarios.run(main, autostart: false, () => {
+    for day in ["2020-03-01", "2020-03-02"] {
+      put_in("backups/{day}/clients/acme", [
+        ("a.csv", "ann,10\n"),
+        ("b.csv", "bob,20\n"),
+        ("tax/c.csv", "cy,30\n"),
+        ("d.csv", "di,40\n"),
+      ])
+    }
+
+    put("backups/2020-03-01/clients/acme/gone.csv", "gone\n", thursday)
+    put_in("live/clients/acme-ltd", [("a.csv", "ann,10\n"), ("b.csv", ""), ("d.csv", "di,45\n")])
+    scene()
+  })
+}
+
+test "a renamed folder's files are decided and restored under its new name" with scenarios {
+  planned = """
+    Backups
+      2020-03-01  before the accident  complete
+      2020-03-02  before the accident  complete
+
+    Restore (1)
+      clients/acme-ltd/tax/c.csv  missing  from 2020-03-02 as clients/acme/tax/c.csv
+
+    Choose: it looks damaged, but its time is outside the accident (1)
+      clients/acme-ltd/b.csv  emptied  good in 2020-03-02 as clients/acme/b.csv
+
+    Leave
+      2  it's healthy, and was written after the accident
+      1  it was deleted before the accident
+    """
+
+  with_acme(() => {
+    main_host().run_function(() => file_details.chmod("backups/2020-03-02/clients/acme/tax", 0o710))
+    expect plan_moves("--moved ./clients/acme/=clients/acme-ltd")
+      == CommandResult { stdout: "{planned}\n" }
+    expect run_command("show plan") == CommandResult { stdout: "{planned}\n" }
+    expect run_command("show plan clients/acme") == refusal("the plan has nothing at clients/acme")
+    expect run_command("choose plan clients/acme-ltd --good")
+      == CommandResult { stdout: "1 chosen, 0 waiting for a choice\n" }
+
+    applied = run_command(apply_plan)
+    expect applied.exit_code == 0
+      and applied.stdout.lines()[..2] == [
+        "restored clients/acme-ltd/b.csv from 2020-03-02 as clients/acme/b.csv",
+        "restored clients/acme-ltd/tax/c.csv from 2020-03-02 as clients/acme/tax/c.csv",
+      ]
+    expect read_file("live/clients/acme-ltd/b.csv") == "bob,20\n"
+    expect read_file("live/clients/acme-ltd/tax/c.csv") == "cy,30\n"
+    expect mode_of("live/clients/acme-ltd/tax") == 0o710
+    expect set_aside("clients/acme-ltd/b.csv") == ""
+    expect mode_of("live/clients/acme") is none
+      and mode_of("live/clients/acme-ltd/gone.csv") is none
+
+    _ = run_command("choose plan clients/acme-ltd/b.csv --backup 2020-03-01")
+    expect run_command(apply_plan).stderr
+      .ends_with("already been restored from 2020-03-02 as clients/acme/b.csv\n")
+  })
+}
+
+test "a moved file that the script emptied is restored unasked, as private as its copy"
+    with scenarios {
+  with_acme(() => {
+    put("live/clients/acme-ltd/b.csv", "", "2020-03-03T14:10:00Z")
+    main_host()
+      .run_function(() => file_details.chmod("backups/2020-03-02/clients/acme/b.csv", 0o600))
+    expect plan_moves("--moved clients/acme=clients/acme-ltd").exit_code == 0
+    expect run_command(apply_plan).exit_code == 0
+    expect read_file("live/clients/acme-ltd/b.csv") == "bob,20\n"
+    expect mode_of("live/clients/acme-ltd/b.csv") == 0o600
+  })
+}
+
+test "every rule applies to a file that was moved twice" with scenarios {
+  expected = """
+    Backups
+      2020-03-01  before the accident  complete
+      2020-03-02  before the accident  may be incomplete
+      2020-03-04  after the accident   complete
+
+    Restore (1)
+      done/b.txt  missing  from 2020-03-02 as open/b.txt
+
+    Choose: it's missing, and nothing shows whether it was deleted on purpose (1)
+      done/d.txt  missing  good in 2020-03-01 as new/d.txt
+
+    {ask_if_cut} (1)
+      done/c.txt  missing  good in 2020-03-02 as open/c.txt
+
+    Leave
+      1  it's healthy, and was written after the accident
+      1  it was deleted after the accident
+    """
+
+  scenarios.run(main, autostart: false, () => {
+    for name in ["a", "b", "c", "d", "e"] {
+      put("backups/2020-03-01/new/{name}.txt", "{name}\n", thursday)
+    }
+
+    put_in("backups/2020-03-02/open", [
+      ("a.txt", "a\n"),
+      ("b.txt", "b\n"),
+      ("c.txt", "c\nmo"),
+      ("e.txt", "e\n"),
+    ])
+    put_in("backups/2020-03-04/open", [("a.txt", "a\n"), ("e.txt", "e\n")])
+    put("live/done/a.txt", "a\n", thursday)
+    expect plan_moves("--incomplete 2020-03-02 --moved new=open --moved open=done")
+      == CommandResult { stdout: "{expected}\n" }
+  })
+}
+
+test "names that may belong to different files are decided separately" with scenarios {
+  expected = """
+    Backups
+      2020-03-02  before the accident  complete
+
+    Restore (1)
+      draft.txt  missing  from 2020-03-02
+
+    Leave
+      3  it's healthy, and was written after the accident
+
+    Not followed: its names may belong to different files (2)
+      draft.txt  to final.txt
+      log.txt    to old.txt
+    """
+
+  scenarios.run(main, autostart: false, () => {
+    put_in("backups/2020-03-02", [
+      ("draft.txt", "second\n"),
+      ("final.txt", "first\n"),
+      ("log.txt", "monday\n"),
+    ])
+    put_in("live", [
+      ("final.txt", "third\n"),
+      ("log.txt", "friday\n"),
+      ("old.txt", "monday\ntuesday\n"),
+    ])
+    expect plan_moves("--moved draft.txt=final.txt --moved log.txt=old.txt")
+      == CommandResult { stdout: "{expected}\n" }
+    expect run_command("show plan") == CommandResult { stdout: "{expected}\n" }
+  })
+}
+
+test "some of a folder's files can be moved to a folder inside it" with scenarios {
+  expected = """
+    Backups
+      2020-03-02  before the accident  complete
+
+    Restore (3)
+      reports/2019/b.txt  missing  from 2020-03-02 as reports/b.txt
+      reports/2019/c.txt  missing  from 2020-03-02
+      reports2/z.txt      missing  from 2020-03-02
+
+    Leave
+      2  it's healthy, and was written after the accident
+    """
+
+  scenarios.run(main, autostart: false, () => {
+    put_in("backups/2020-03-02/reports", [("a.txt", "a\n"), ("b.txt", "b\n"), ("c.txt", "c\n")])
+    put_in("backups/2020-03-02/reports", [("2019/c.txt", "c\n"), ("index.txt", "index\n")])
+    put("backups/2020-03-02/reports2/z.txt", "z\n", thursday)
+    put_in("live/reports", [("2019/a.txt", "a\n"), ("index.txt", "index\n")])
+    expect plan_moves("--moved reports=reports/2019") == CommandResult { stdout: "{expected}\n" }
+  })
+}
+
 table Name | path: Str {
   a        | "a"
   b        | "b"

@@ -4,7 +4,9 @@ import cores
 import io
 import zone
 import ./backups { Completeness, Dated, is_named }
+import ./following
 import ./history { Accident, Backup }
+import ./moves { Move }
 import ./periods { Period }
 import ./plans { Item, Plan }
 import ./restoring { workspace_prefix }
@@ -116,12 +118,24 @@ fn examine_all(
   items
 }
 
+// Returns each path at which some tree has a file, and its new name, in order.
+fn paths_to_examine(trees: Survey, made: [Move]) -> List<Text> {
+  listed = trees.paths()
+  if made.is_empty() { return listed }
+
+  var paths = listed + listed.map(path => moves.new_name(path, made))
+  paths.sort()
+  paths.dedup()
+  paths
+}
+
 pub fn make_plan(
   live: Path,
   backups_root: Path,
   accident: Accident,
   search: Search,
   completeness: Completeness,
+  made: [Move],
   local: zone.Zone,
 ) -> Planned {
   claim never uses files except [files.read, io.Folder.lock]
@@ -197,14 +211,17 @@ pub fn make_plan(
 
   _ = trees.add_tree(live_folder, accident.period, path => is_ignored(path, nested_backups))
   var problems = copy trees.problems
-  items = examine_all(trees, trees.paths(), search, edit problems)
+  examined = examine_all(trees, paths_to_examine(trees, made), search, edit problems)
+  followed = following.follow(examined, made, described.size)
   Planned {
     plan: Plan {
       live_folder: io.real_path(live),
       workspace: new_workspace_name(local),
       accident,
       backups: described,
-      items,
+      items: followed.items,
+      moves: made,
+      not_followed: followed.not_followed,
     },
     problems,
   }
