@@ -906,6 +906,38 @@ test "a moved file that the script emptied is restored unasked, as private as it
   })
 }
 
+test "a move that can't be right is refused" with scenarios {
+  (given, reason) = each(
+    ("clients/acme", "needs exactly one =, as in OLD=NEW"),
+    ("clients/acme=/clients/acme-ltd", "has a path that isn't relative to the live folder"),
+    ("clients//acme=clients/acme-ltd", "has a path with an empty, . or .. part"),
+    ("clients/acm=clients/acme-ltd", "renames no backup's file"),
+    ("./clients/acme-ltd/=clients", "renames no backup's file"),
+    ("clients/acme=clients/acme-ldt", "leads to clients/acme-ldt, which isn't in the live folder"),
+    ("clients/acme=.set-aside-1/files", "leads to .set-aside-1/files, which scans ignore"),
+  )
+
+  with_acme(() => {
+    put("live/.set-aside-1/files/a.csv", "", thursday)
+    expect plan_moves("--moved {given}") == refusal("--moved \"{given}\" {reason}")
+    expect read_file("plan") is none
+  })
+}
+
+test "a NEW is looked for under the name that later moves give it" with scenarios {
+  with_acme(() => {
+    refused = plan_moves("--moved clients/acme=clients/acme-ltd --moved clients=customers")
+    expect refused.exit_code == 2
+    expect refused.stderr.contains(`"clients/acme=clients/acme-ltd" leads to customers/acme-ltd,`)
+    expect refused.stderr.contains(`"clients=customers" leads to customers,`)
+
+    // Only where it ends up counts.
+    expect plan_moves(
+      "--moved clients/acme=.set-aside-1 --moved .set-aside-1=clients/acme-ltd"
+    ).exit_code == 0
+  })
+}
+
 test "every rule applies to a file that was moved twice" with scenarios {
   expected = """
     Backups

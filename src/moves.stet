@@ -1,25 +1,32 @@
 // The moves that a person says were made, and the names that they give to paths.
 import error
+import system
 
 // `given` is the move as it was typed, for messages.
 pub data Move { from: Text, to: Text, given: Text }
 
+// Takes each move as it was given, and what's wrong with it.
+pub fn refusal(faults: [(Text, Text)]) -> error.Error {
+  sentences = faults.map(((given, fault)) => "--moved \"{given}\" {fault}")
+  error.other(system.unquoted_line(sentences.join("; ")))
+}
+
 fn parse_side(side: Str, given: Str) -> Text {
   if side.starts_with("/") {
-    fail error.other("--moved {given} has a path that isn't relative to the live folder")
+    fail refusal([(given, "has a path that isn't relative to the live folder")])
   }
 
   path = side.trim_prefix("./").trim_suffix("/")
   if path.split('/').any(part => part is "" | "." | "..") {
-    fail error.other("--moved {given} has a path with an empty, . or .. part")
+    fail refusal([(given, "has a path with an empty, . or .. part")])
   }
 
   path
 }
 
 pub fn parse(given: Str) -> Move {
-  [from, to] = given.split('=').list()
-    else fail error.other("--moved {given} needs exactly one =, as in OLD=NEW")
+  [from, to] =
+    given.split('=').list() else fail refusal([(given, "needs exactly one =, as in OLD=NEW")])
 
   Move { from: parse_side(from, given), to: parse_side(to, given), given }
 }
@@ -33,12 +40,27 @@ pub fn Move.renames(self, path: Str) -> Bool {
   is_at_or_below(path, @from) and not (is_at_or_below(@to, @from) and is_at_or_below(path, @to))
 }
 
+fn Move.rename(self, path: Str) -> Text { @to + path[@from.size..] }
+
 // Returns the name that the path has once each of the moves has been made in turn.
 pub fn new_name(path: Str, moves: [Move]) -> Text {
   var name: Text = path
   for move in moves {
-    if move.renames(name) { name = move.to + name[move.from.size..] }
+    if move.renames(name) { name = move.rename(name) }
   }
 
   name
+}
+
+// Returns the moves that, in their turn, rename none of the paths.
+pub fn without_effect(moves: [Move], take paths: List<Text>) -> List<Move> {
+  var idle = List<Move>()
+  for move in moves {
+    if not paths.any(path => move.renames(path)) { idle.push(move) }
+    for edit path in paths {
+      if move.renames(path) { path = move.rename(path) }
+    }
+  }
+
+  idle
 }

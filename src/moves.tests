@@ -29,3 +29,8 @@ test "what's in NEW stays if that's inside OLD" {
 test "moves are made in turn" {
   expect after("a/x", "a=b b=c") == "c/x" and after("a/x", "b=c a=b") == "b/x"
 }
+
+test "a move's effect is judged in its turn" {
+  made = "b=c a=b a=d b=b b/x=e".words().map(parse)
+  expect without_effect(made, ["a/x"]).map(move => move.given) == ["b=c", "a=d", "b=b"]
+}

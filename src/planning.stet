@@ -6,7 +6,7 @@ import zone
 import ./backups { Completeness, Dated, is_named }
 import ./following
 import ./history { Accident, Backup }
-import ./moves { Move }
+import ./moves { Move, is_at_or_below }
 import ./periods { Period }
 import ./plans { Item, Plan }
 import ./restoring { workspace_prefix }
@@ -17,7 +17,8 @@ import ./versions { Search }
 pub data Planned { plan: Plan, problems: List<io.Error> }
 
 fn is_ignored(path: Str, nested_backups: Text?) -> Bool {
-  path.starts_with(workspace_prefix) or nested_backups == path
+  path.starts_with(workspace_prefix)
+    or (nested_backups is some(folder) and is_at_or_below(path, folder))
 }
 
 fn new_workspace_name(local: zone.Zone) -> Text {
@@ -118,6 +119,28 @@ fn examine_all(
   items
 }
 
+// A mistyped move would otherwise restore files to the wrong place. One slip can spoil several
+// moves, so each is named. `live` is the live folder's position, which is after the backups'.
+fn check_moves(trees: Survey, live: Size, made: [Move], nested_backups: Text?) {
+  if made.is_empty() { return }
+
+  var faults = List<(Text, Text)>()
+  for move in moves.without_effect(made, trees.paths_in_first(live)) {
+    faults.push((move.given, "renames no backup's file"))
+  }
+
+  for at, move in made {
+    end = moves.new_name(move.to, made[at + 1..])
+    if is_ignored(end, nested_backups) {
+      faults.push((move.given, "leads to {end}, which scans ignore"))
+    } else if trees.lacks(end, live) {
+      faults.push((move.given, "leads to {end}, which isn't in the live folder"))
+    }
+  }
+
+  if not faults.is_empty() { fail moves.refusal(faults) }
+}
+
 // Returns each path at which some tree has a file, and its new name, in order.
 fn paths_to_examine(trees: Survey, made: [Move]) -> List<Text> {
   listed = trees.paths()
@@ -210,6 +233,7 @@ pub fn make_plan(
   }
 
   _ = trees.add_tree(live_folder, accident.period, path => is_ignored(path, nested_backups))
+  check_moves(trees, described.size, made, nested_backups)
   var problems = copy trees.problems
   examined = examine_all(trees, paths_to_examine(trees, made), search, edit problems)
   followed = following.follow(examined, made, described.size)

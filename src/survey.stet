@@ -78,10 +78,12 @@ pub fn Survey.add_tree(
 }
 
 // Returns each path at which some tree has a file or a link, in order.
-pub fn Survey.paths(self) -> List<Text> {
+pub fn Survey.paths(self) -> List<Text> { @paths_in_first(@trees.size) }
+
+pub fn Survey.paths_in_first(self, trees: Size) -> List<Text> {
   var paths = List<Text>()
   for path, stats in @stats {
-    if stats.any(stat => stat?.kind is some(:file | :link)) { paths.push(path) }
+    if stats.first_items(trees).any(stat => stat?.kind is some(:file | :link)) { paths.push(path) }
   }
 
   paths.sort()
@@ -106,6 +108,11 @@ fn Survey.explain_absence(self, path: Str, tree: Size) -> Found {
   }
 
   :nothing
+}
+
+// Whether the tree is known to have nothing of any kind at the path.
+pub fn Survey.lacks(self, path: Str, tree: Size) -> Bool {
+  @stat(path, tree) is none and @explain_absence(path, tree) is not :unlisted
 }
 
 // `found` has an item for each tree, in the order that they were added.
