@@ -1,6 +1,6 @@
 // Joins the paths that the moves give one name into one file, with one history.
 import ./history { Found }
-import ./moves { Move }
+import ./moves { Move, is_at_or_below }
 import ./plans { Item, NotFollowed }
 
 fn is_same_contents(found: Found, other: Found) -> Bool {
@@ -10,18 +10,16 @@ fn is_same_contents(found: Found, other: Found) -> Bool {
 // Returns the name whose finding in this backup stands for the file's. `own` is the new name.
 fn name_that_counts(own: Item, names: [Item], backup: Size) -> read Item {
   if own.copy_in(backup).is_file() { return own }
-  if names.first_where(name => name.copy_in(backup).is_file()) is some(name) { return name }
-
-  // A backup only lacks the file if it lacks every name.
-  if names.first_where(name => name.copy_in(backup) is :unlisted) is some(name) { return name }
-  own
+  names.first_where(name => name.copy_in(backup).is_file()) else own
 }
 
-// `names` has an item for each path that ends up as `new_name`, in order. Returns none if they may
-// be different files.
-fn join(new_name: Str, names: [Item], backups: Size) -> Item? {
+// `names` has an item for each path that ends up as `new_name`, in order. `is_hidden` says for each
+// backup, and then the live folder, whether it can't be read at an old name. Returns none if they
+// may be different files.
+fn join(new_name: Str, names: [Item], is_hidden: [Bool]) -> Item? {
   own = try names.first_where(name => name.path == new_name)  // Or else the moves rename it too.
-  if names.any(name => name.path != new_name and (name.live.is_file() or name.live is :unlisted)) {
+  backups = is_hidden.size - 1
+  if is_hidden[backups] or names.any(name => name.path != new_name and name.live.is_file()) {
     return none
   }
 
@@ -36,8 +34,8 @@ fn join(new_name: Str, names: [Item], backups: Size) -> Item? {
       }
     }
 
-    copies.push(found)
-    old_names.push(if found.is_file() and counted.path != new_name { counted.path } else { none })
+    copies.push(if is_hidden[at] and not found.is_file() { :unlisted } else { found })
+    old_names.push(if counted.path == new_name { none } else { counted.path })
   }
 
   Item.of(new_name, copies, own.live, old_names)
@@ -49,16 +47,20 @@ fn was_seen(item: Item) -> Bool {
 
 pub data Followed { items: List<Item> = [], not_followed: List<NotFollowed> = [] }
 
-// `found` has an item for each path at which a file was seen, and for its other names, in order.
-pub fn follow(take found: List<Item>, made: [Move], backups: Size) -> Followed {
+// `found` has an item for each path at which a file was seen, and for its new name, in order.
+// `unlisted` has the folders that couldn't be read in each backup, and then in the live folder.
+pub fn follow(take found: List<Item>, made: [Move], unlisted: [List<Text>]) -> Followed {
   if made.is_empty() { return Followed { items: found } }
 
+  // Such a folder may hide a file under a name that no scan saw, as between two moves.
+  hidden = unlisted.map(folders => folders.flat_map(folder => moves.destinations(folder, made)))
   seen_paths = Set.of(found.filter_map(item => if was_seen(item) { item.path } else { none }))
   var followed = Followed {}
   for new_name, names in found.group_by(item => moves.new_name(item.path, made)) {
     seen = names.filter(was_seen)
     if seen.is_empty() { continue }
-    if join(new_name, names, backups) is some(file) {
+    is_hidden = hidden.map(places => places.any(place => is_at_or_below(new_name, place)))
+    if join(new_name, names, is_hidden) is some(file) {
       followed.items.push(file)
       continue
     }

@@ -1,7 +1,7 @@
 import ./samples { file }
 
-fn follow_given(given: Str, found: [Item]) -> Followed {
-  follow(found, given.words().map(moves.parse), 2)
+fn follow_given(given: Str, found: [Item], unlisted: [List<Text>] = [[], [], []]) -> Followed {
+  follow(found, given.words().map(moves.parse), unlisted)
 }
 
 fn lacking(path: Str, live: Found = :nothing) -> Item { Item.of(path, [:nothing, :nothing], live) }
@@ -36,19 +36,19 @@ test "of equal copies, the new name's counts, or else the first by path" {
 
 test "a backup doesn't lack a file if it can't be read at one of its names" {
   found = [
-    Item.of("a", [:unreadable, :unlisted], :nothing),
-    Item.of("b", [:unlisted, :nothing], :nothing),
+    Item.of("d/a", [:unreadable, :unlisted], :nothing),
+    Item.of("e/b", [:unlisted, :nothing], :nothing),
   ]
 
-  expect follow_given("a=b", found).items
-    == [Item.of("b", [:unreadable, :unlisted], :nothing, ["a", none])]
+  expect follow_given("d/a=e/b", found, [["e"], ["d"], []]).items
+    == [Item.of("e/b", [:unreadable, :unlisted], :nothing, ["d/a", none])]
 }
 
 test "a file isn't followed if the live folder may have one at an old name" {
   live = each(file("1", 250), :unreadable, :unlisted)
-  found = [Item.of("a", [file("1", 1), :nothing], live), lacking("b", file("", 150))]
-  followed = follow_given("a=b", found)
-  expect followed.items == found and listed(followed) == ["a to b"]
+  found = [Item.of("a/x", [file("1", 1), :nothing], live), lacking("b/x", file("", 150))]
+  followed = follow_given("a=b", found, [[], [], if live is :unlisted { ["a"] } else { [] }])
+  expect followed.items == found and listed(followed) == ["a/x to b/x"]
 }
 
 test "nor if a backup has two that aren't known to be the same" {
@@ -72,9 +72,9 @@ test "nor if the moves would rename its new name too" {
 }
 
 test "a live file that was never seen under another name isn't listed" {
-  stayed = Item.of("a", [file("1", 1), :nothing], each(file("1", 1), :unreadable))
-  expect follow_given("a=b", [stayed, lacking("b")]) == Followed { items: [stayed] }
+  stayed = Item.of("a/x", [file("1", 1), :nothing], each(file("1", 1), :unreadable))
+  expect follow_given("a=b", [stayed, lacking("b/x")]) == Followed { items: [stayed] }
 
   hidden = Item { ..stayed, live: :unlisted }
-  expect listed(follow_given("a=b", [hidden, lacking("b")])) == ["a to b"]
+  expect listed(follow_given("a=b", [hidden, lacking("b/x")], [[], [], ["a"]])) == ["a/x to b/x"]
 }

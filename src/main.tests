@@ -1033,6 +1033,31 @@ test "some of a folder's files can be moved to a folder inside it" with scenario
   })
 }
 
+test "a folder that can't be read may hide a file under a name that no scan saw" with scenarios {
+  (unread, expected) = each(
+    ("backups/2020-03-02/open", "  done/x  missing  good in 2020-03-01 as new/x\n"),
+    ("live/open", "different files (1)\n  new/x  to done/x\n"),
+  )
+
+  scenarios.run(main, autostart: false, () => {
+    for path in ["backups/2020-03-01/new/x", "backups/2020-03-02/y", "live/done/z", "{unread}/x"] {
+      put(path, path, thursday)
+    }
+
+    main_host().run_function(() => file_details.chmod(system.any_path(unread), 0))
+    planned = plan_moves("--moved new=open --moved open=done")
+    expect planned.exit_code == 1 and planned.stdout.contains(expected)
+  })
+}
+
+test "a NEW isn't taken to be absent from a folder that can't be read" with scenarios {
+  with_acme(() => {
+    main_host().run_function(() => file_details.chmod("live/clients/acme-ltd", 0))
+    planned = plan_moves("--moved clients/acme=clients/acme-ltd/2020")
+    expect planned.exit_code == 1 and planned.stdout.contains("it can't be read (5)")
+  })
+}
+
 table Name | path: Str {
   a        | "a"
   b        | "b"

@@ -40,6 +40,14 @@ pub fn Move.renames(self, path: Str) -> Bool {
   is_at_or_below(path, @from) and not (is_at_or_below(@to, @from) and is_at_or_below(path, @to))
 }
 
+fn Move.takes_part_of(self, folder: Str) -> Bool {
+  @from != folder and is_at_or_below(@from, folder)
+}
+
+fn Move.leaves_part_of(self, folder: Str) -> Bool {
+  @renames(folder) and is_at_or_below(@to, folder)
+}
+
 fn Move.rename(self, path: Str) -> Text { @to + path[@from.size..] }
 
 // Returns the name that the path has once each of the moves has been made in turn.
@@ -63,4 +71,28 @@ pub fn without_effect(moves: [Move], take paths: List<Text>) -> List<Move> {
   }
 
   idle
+}
+
+// Returns places such that whatever the moves rename, from at or below `folder`, ends up at or
+// below one of them.
+pub fn destinations(folder: Str, moves: [Move]) -> List<Text> {
+  var places = List<Text>(), unmoved: Text? = folder
+  for move in moves {
+    var gains_new = places.any(place => move.takes_part_of(place) or move.leaves_part_of(place))
+    for edit place in places {
+      if move.renames(place) { place = move.rename(place) }
+    }
+
+    if unmoved is some(place) {
+      if move.takes_part_of(place) { gains_new = true }
+      if move.renames(place) {
+        places.push(move.rename(place))
+        unmoved = if move.leaves_part_of(place) { move.to } else { none }
+      }
+    }
+
+    if gains_new { places.push(move.to) }
+  }
+
+  places
 }

@@ -34,3 +34,26 @@ test "a move's effect is judged in its turn" {
   made = "b=c a=b a=d b=b b/x=e".words().map(parse)
   expect without_effect(made, ["a/x"]).map(move => move.given) == ["b=c", "a=d", "b=b"]
 }
+
+test "a folder's contents are traced, whether all or part of them move" {
+  made = "a/x=b a=c/d c=e a=f".words().map(parse)
+  expect destinations("a", made) == ["b", "e/d"]
+  expect destinations("a/x/y", made) == ["b/y"] and destinations("b", made) == []
+
+  // The first move leaves what's in a/b/a for the second.
+  expect destinations("a/b", "a=a/b/a a=c".words().map(parse)) == ["c/b/a/b", "c/b/a"]
+}
+
+const few_paths: List<Text> = ["a", "b", "a/a", "a/b", "b/a", "b/b", "a/b/a", "b/a/b"]
+
+test "nothing that's moved out of a folder misses its destinations" (picks: List<(u8, u8)>) {
+  made = picks.map(((from, to)) => parse("{few_paths[from % 8]}={few_paths[to % 8]}"))
+  for folder in few_paths {
+    places = destinations(folder, made)
+    for below in few_paths {
+      path = "{folder}/{below}"
+      name = new_name(path, made)
+      expect name == path or places.any(place => is_at_or_below(name, place))
+    }
+  }
+}

@@ -236,7 +236,7 @@ pub fn make_plan(
   check_moves(trees, described.size, made, nested_backups)
   var problems = copy trees.problems
   examined = examine_all(trees, paths_to_examine(trees, made), search, edit problems)
-  followed = following.follow(examined, made, described.size)
+  followed = following.follow(examined, made, trees.unlisted())
   Planned {
     plan: Plan {
       live_folder: io.real_path(live),

@@ -110,6 +110,13 @@ fn Survey.explain_absence(self, path: Str, tree: Size) -> Found {
   :nothing
 }
 
+// Returns the folders that couldn't be read in each tree.
+pub fn Survey.unlisted(self) -> List<List<Text>> {
+  claim result.size == @names().size
+
+  @trees.map(tree => tree.unlisted.keys())
+}
+
 // Whether the tree is known to have nothing of any kind at the path.
 pub fn Survey.lacks(self, path: Str, tree: Size) -> Bool {
   @stat(path, tree) is none and @explain_absence(path, tree) is not :unlisted
