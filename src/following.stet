@@ -45,11 +45,20 @@ fn was_seen(item: Item) -> Bool {
   item.live.is_file() or item.changes.any(change => change.found.is_file())
 }
 
+pub fn is_among(path: Str, nested_backups: Text?) -> Bool {
+  nested_backups is some(folder) and is_at_or_below(path, folder)
+}
+
 pub data Followed { items: List<Item> = [], not_followed: List<NotFollowed> = [] }
 
 // `found` has an item for each path at which a file was seen, and for its new name, in order.
 // `unlisted` has the folders that couldn't be read in each backup, and then in the live folder.
-pub fn follow(take found: List<Item>, made: [Move], unlisted: [List<Text>]) -> Followed {
+pub fn follow(
+  take found: List<Item>,
+  made: [Move],
+  unlisted: [List<Text>],
+  nested_backups: Text?,
+) -> Followed {
   if made.is_empty() { return Followed { items: found } }
 
   // Such a folder may hide a file under a name that no scan saw, as between two moves.
@@ -61,7 +70,8 @@ pub fn follow(take found: List<Item>, made: [Move], unlisted: [List<Text>]) -> F
     if seen.is_empty() { continue }
     is_hidden = hidden.map(places => places.any(place => is_at_or_below(new_name, place)))
     if join(new_name, names, is_hidden) is some(file) {
-      followed.items.push(file)
+      // Scans would have ignored it if it had always been among the backups.
+      if not is_among(new_name, nested_backups) { followed.items.push(file) }
       continue
     }
 

@@ -1,7 +1,7 @@
 import ./samples { file }
 
 fn follow_given(given: Str, found: [Item], unlisted: [List<Text>] = [[], [], []]) -> Followed {
-  follow(found, given.words().map(moves.parse), unlisted)
+  follow(found, given.words().map(moves.parse), unlisted, none)
 }
 
 fn lacking(path: Str, live: Found = :nothing) -> Item { Item.of(path, [:nothing, :nothing], live) }

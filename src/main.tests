@@ -1058,6 +1058,21 @@ test "a NEW isn't taken to be absent from a folder that can't be read" with scen
   })
 }
 
+test "no move leads a file in among backups that are inside the live folder" with scenarios {
+  scenarios.run(main, autostart: false, () => {
+    // The folder that holds the backups was renamed, and they have copies of earlier ones.
+    put_in("live/new/backups/2020-03-02/old", [("x", "x"), ("backups/2020-03-01/old/x", "x")])
+    command = "plan plan live live/new/backups --missing {afternoon}"
+    expect run_command("{command} --moved old=new/backups/2020-03-02").stderr
+      .ends_with("which scans ignore\n")
+
+    expect run_command("{command} --moved old=new").stdout
+      .ends_with("Restore (1)\n  new/x  missing  from 2020-03-02 as old/x\n")
+    expect run_command("apply plan live live/new/backups").exit_code == 0
+    expect read_file("live/new/x") == "x"
+  })
+}
+
 table Name | path: Str {
   a        | "a"
   b        | "b"

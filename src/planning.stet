@@ -6,7 +6,7 @@ import zone
 import ./backups { Completeness, Dated, is_named }
 import ./following
 import ./history { Accident, Backup }
-import ./moves { Move, is_at_or_below }
+import ./moves { Move }
 import ./periods { Period }
 import ./plans { Item, Plan }
 import ./restoring { workspace_prefix }
@@ -17,8 +17,7 @@ import ./versions { Search }
 pub data Planned { plan: Plan, problems: List<io.Error> }
 
 fn is_ignored(path: Str, nested_backups: Text?) -> Bool {
-  path.starts_with(workspace_prefix)
-    or (nested_backups is some(folder) and is_at_or_below(path, folder))
+  path.starts_with(workspace_prefix) or following.is_among(path, nested_backups)
 }
 
 fn new_workspace_name(local: zone.Zone) -> Text {
@@ -236,7 +235,7 @@ pub fn make_plan(
   check_moves(trees, described.size, made, nested_backups)
   var problems = copy trees.problems
   examined = examine_all(trees, paths_to_examine(trees, made), search, edit problems)
-  followed = following.follow(examined, made, trees.unlisted())
+  followed = following.follow(examined, made, trees.unlisted(), nested_backups)
   Planned {
     plan: Plan {
       live_folder: io.real_path(live),
