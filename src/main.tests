@@ -1073,6 +1073,46 @@ test "no move leads a file in among backups that are inside the live folder" wit
   })
 }
 
+test "moves are suggested, and then those that are left once one is given" with scenarios {
+  expected = """
+    Backups
+      2020-03-01  before the accident  complete
+      2020-03-02  before the accident  complete
+      2020-03-04  after the accident   complete
+
+    Leave
+      7  it's healthy, and was written after the accident
+      1  it was deleted before the accident
+      4  it was deleted after the accident
+
+    Possible moves: plan again with --moved if they're right (2)
+      clients/acme=clients/acme-ltd  2 files
+      inbox/x.txt=done/x.txt         1 file
+    """
+
+  scenarios.run(main, autostart: false, () => {
+    for day in ["2020-03-01", "2020-03-02", "2020-03-04"] {
+      put_in("backups/{day}/clients/acme", [("a.csv", "ann\n"), ("tax/c.csv", "cy\n")])
+      put_in("backups/{day}", [
+        ("inbox/x.txt", "x\n"),
+        ("inbox/y.txt", "y\n"),
+        ("form.txt", "form\n"),
+      ])
+    }
+
+    put("backups/2020-03-01/early.txt", "early\n", thursday)
+    put_in("live/clients/acme-ltd", [("a.csv", "ann\n"), ("tax/c.csv", "cy\n")])
+    put_in("live", [("done/x.txt", "x\n"), ("inbox/y.txt", "y\n"), ("late.txt", "early\n")])
+    put_in("live", [("form1.txt", "form\n"), ("form2.txt", "form\n")])
+    expect plan_moves("") == CommandResult { stdout: "{expected}\n" }
+    expect run_command("show plan") == CommandResult { stdout: "{expected}\n" }
+
+    remove_file("plan")
+    expect plan_moves("--moved clients/acme=clients/acme-ltd").stdout
+      .ends_with("if they're right (1)\n  inbox/x.txt=done/x.txt  1 file\n")
+  })
+}
+
 table Name | path: Str {
   a        | "a"
   b        | "b"

@@ -6,6 +6,7 @@ import zone
 import ./decisions { Question, Reason }
 import ./history { Backup, Sign, State }
 import ./plans { Item, Plan }
+import ./suggestions { Suggestion }
 
 // Lines up the rows in columns, indented. Control characters in names are replaced.
 fn columns(rows: [List<Text>]) -> Text {
@@ -42,6 +43,10 @@ fn condition(state: State) -> Text {
 fn backup_row(backup: Backup) -> List<Text> {
   completeness = if backup.is_complete { "complete" } else { "may be incomplete" }
   [backup.name, "{backup.taken.name} the accident", completeness]
+}
+
+fn suggestion_row(suggestion: Suggestion) -> List<Text> {
+  [suggestion.option, if suggestion.files == 1 { "1 file" } else { "{suggestion.files} files" }]
 }
 
 // Follows the name of a backup, if the copy has another name there.
@@ -96,11 +101,15 @@ pub fn summary(plan: Plan) -> Text {
   }
 
   if not counts.is_empty() { text += "\nLeave\n{columns(counts)}" }
+  text += section(
+    "Not followed: its names may belong to different files",
+    plan.not_followed.map(file => [file.path, "to {file.new_name}"]),
+  )
+  text += section(
+    "Possible moves: plan again with --moved if they're right",
+    suggestions.suggest(plan).map(suggestion_row),
+  )
   text
-    + section(
-      "Not followed: its names may belong to different files",
-      plan.not_followed.map(file => [file.path, "to {file.new_name}"]),
-    )
 }
 
 fn history_row(place: Str, state: State, local: zone.Zone) -> List<Text> {
