@@ -703,6 +703,25 @@ test "whatever fails, nothing is lost, and applying again finishes the work" wit
   })
 }
 
+test "whatever fails, applying again restores moved files, and only under their new names"
+    with scenarios {
+  set_time_limit(120s)
+  scenarios.run(main, autostart: false, () => {
+    put("backups/2027-01-04/old/a", "good a", monday)
+    put("backups/2027-01-04/old/e/b", "good b", monday)
+    put("live/new/a", "OOPS", during)
+    expect run_command("{make_plan} --missing --contains OOPS --moved old=new").exit_code == 0
+    main_host().run_function(() => io.sync_tree("."))
+    _ = simulate(() => run_command(apply_plan))
+    expect read_file("live/new/a") == "OOPS" or set_aside("new/a") == "OOPS"
+
+    expect run_command(apply_plan).exit_code == 0
+    power_loss()
+    expect read_file("live/new/a") == "good a" and set_aside("new/a") == "OOPS"
+    expect read_file("live/new/e/b") == "good b" and mode_of("live/old") is none
+  })
+}
+
 test "after a crash, a change of mind puts the old file back" with scenarios {
   with_small_plan(() => {
     _ = simulate(() => run_command(apply_plan))
@@ -1131,6 +1150,13 @@ data Tuesday { coverage: Coverage, is_after_script: Bool }
 
 data Written { text: Text, time: Text }
 
+// Everything is in a folder that's moved twice. These are about how many backups see it in its
+// first place and its second.
+data Moving { first: Few, second: Few }
+type Few = Int where 0 <= it <= 3
+
+const moved_top = "last/in/"
+
 // What really happened, which the program has to work out from the folders.
 type Truth {
   minute: Int = 0,
@@ -1147,6 +1173,15 @@ type Truth {
   // The backups that took each text. No two edits write the same one.
   holders: Map<Text, List<Coverage>> = Map(),
   has_suspect_backup: Bool = false,
+  moving: Moving? = none,
+  backups_made: Size = 0,
+}
+
+// The folder that the files are in now, with a slash.
+fn Truth.top(self) -> Str {
+  moving = @moving else return ""
+  if @backups_made <= moving.first { return "first/" }
+  if @backups_made <= moving.first + moving.second { "second/" } else { moved_top }
 }
 
 fn Truth.back_up(edit self, dated: Str, coverage: Coverage, listed: Era) {
@@ -1157,11 +1192,12 @@ fn Truth.back_up(edit self, dated: Str, coverage: Coverage, listed: Era) {
   }
 
   if coverage is :suspect { @has_suspect_backup = true }
-  folder = "backups/{dated}{suffix}"
-  put("{folder}/filler", "text", sunday)
+  folder = "backups/{dated}{suffix}/{@top()}"
+  @backups_made += 1
+  put("{folder}filler", "text", sunday)
   for name in Name.all {
     if coverage != :losing(name) and @files.get(name) is some(file) {
-      put("{folder}/{name.path}", file.text, file.time)
+      put("{folder}{name.path}", file.text, file.time)
       @holders.get_or_insert(file.text, []).push(coverage)
       if file.time < during {
         @last_copy[name] = file.text
@@ -1238,8 +1274,9 @@ fn check_week(
   harms: [Harm; 3],
   after: [Event],
   with_missing: Bool,
+  moving: Moving? = none,
 ) {
-  var truth = Truth {}
+  var truth = Truth { moving }
   truth.play("2027-01-04", [:edit_file(:a), :edit_file(:b), :back_up(:complete)])
   truth.play("2027-01-04", before)
   if tuesday is some(Tuesday { coverage, is_after_script: false }) {
@@ -1252,17 +1289,23 @@ fn check_week(
   }
 
   truth.play("2027-01-07", after)
-  put("live/filler", "text", sunday)
-  for name, file in truth.files { put("live/{name.path}", file.text, file.time) }
+  (top, moved) = if moving is none {
+    ("", "")
+  } else {
+    (moved_top, " --moved first=second --moved second={moved_top}")
+  }
+
+  put("live/{top}filler", "text", sunday)
+  for name, file in truth.files { put("live/{top}{name.path}", file.text, file.time) }
   (backups_before, live_before) = (snapshot("backups"), snapshot("live"))
 
   missing = if with_missing { " --missing" } else { "" }
   incomplete = if truth.has_suspect_backup { " --incomplete *.died" } else { "" }
-  expect run_command("{make_plan} --complete *.full{incomplete}{missing}").exit_code == 0
+  expect run_command("{make_plan} --complete *.full{incomplete}{missing}{moved}").exit_code == 0
   expect snapshot("live") == live_before
   expect run_command(apply_plan).exit_code == 0
   for name in Name.all {
-    expect read_file("live/{name.path}") == truth.unasked(name, with_missing)
+    expect read_file("live/{top}{name.path}") == truth.unasked(name, with_missing)
   }
 
   // Saying yes to every question undoes all that the script did, whichever backups lost the file.
@@ -1270,7 +1313,7 @@ fn check_week(
   expect run_command("choose plan . --good --all").exit_code == 0
   expect run_command(apply_plan).exit_code == 0
   for name in Name.all {
-    (text, now) = (truth.files.get(name)?.text, read_file("live/{name.path}"))
+    (text, now) = (truth.files.get(name)?.text, read_file("live/{top}{name.path}"))
     outlived_healthy = truth.outlived_as.get(name) is some(held) and held != ""
     if truth.harmed.has(name) {
       expect now == (truth.last_copy.get(name) else text)
@@ -1278,10 +1321,11 @@ fn check_week(
       expect now == text
     }
 
-    expect set_aside(name.path) == if now == text { none } else { text }
+    expect set_aside("{top}{name.path}") == if now == text { none } else { text }
   }
 
   expect snapshot("backups") == backups_before
+  expect mode_of("live/first") is none and mode_of("live/second") is none
 }
 
 test "any week ends as its true story says it should" (
@@ -1295,6 +1339,21 @@ test "any week ends as its true story says it should" (
     main,
     autostart: false,
     () => check_week(before, tuesday, harms, after, with_missing),
+  )
+}
+
+test "it ends just the same if the files were moved on the way" (
+  before: Events,
+  tuesday: Tuesday?,
+  harms: [Harm; 3],
+  after: Events,
+  moving: Moving,
+) with scenarios {
+  with_missing = each(false, true)
+  scenarios.run(
+    main,
+    autostart: false,
+    () => check_week(before, tuesday, harms, after, with_missing, moving),
   )
 }
 

@@ -23,3 +23,18 @@ grep -qF 'Restore (501)' out
 "$PROGRAM" apply large.plan live backups > out
 grep -qF '501 restored, 0 restored earlier, 0 failed' out
 diff -r -x '.set-aside-*' backups/2020-03-01 live
+
+# Every folder is then moved, and one of them turns out to have been emptied too.
+mkdir live/moved
+for folder in $(seq 40); do mv "live/$folder" live/moved; done
+truncate -s 0 live/moved/2/*
+touch -d 2020-03-10T14:10 live/moved/2/*
+
+"$PROGRAM" plan guess.plan live backups --from 2020-03-10 --emptied > out
+grep -qF "Possible moves: plan again with --moved if they're right (39)" out
+options=$(sed -n 's/^  \([^ ]*=[^ ]*\)  *500 files$/--moved \1/p' out)
+"$PROGRAM" plan moved.plan live backups --from 2020-03-10 --emptied $options --moved 2=moved/2 > out
+"$PROGRAM" apply moved.plan live backups > out
+grep -qF '500 restored, 0 restored earlier, 0 failed, 0 waiting' out
+diff -r -x large backups/2020-03-01 live/moved
+test ! -e live/2
