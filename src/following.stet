@@ -19,9 +19,12 @@ fn name_that_counts(own: Item, names: [Item], backup: Size) -> read Item {
 fn join(new_name: Str, names: [Item], is_hidden: [Bool]) -> Item? {
   own = try names.first_where(name => name.path == new_name)  // Or else the moves rename it too.
   backups = is_hidden.size - 1
-  if is_hidden[backups] or names.any(name => name.path != new_name and name.live.is_file()) {
+  if names.any(name => name.path != new_name and (name.live.is_file() or name.live is :unlisted)) {
     return none
   }
+
+  // If the new name can't be read, that may be all that's hidden, and the file is left anyway.
+  if is_hidden[backups] and own.live is not :unlisted { return none }
 
   var copies = List<Found>(), old_names = List<Text?>()
   for at in 0..backups {

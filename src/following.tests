@@ -78,3 +78,9 @@ test "a live file that was never seen under another name isn't listed" {
   hidden = Item { ..stayed, live: :unlisted }
   expect listed(follow_given("a=b", [hidden, lacking("b/x")], [[], [], ["a"]])) == ["a/x to b/x"]
 }
+
+test "a folder that was renamed and back is followed, even if it can't be read now" {
+  found = [lacking("a/x", :unlisted), Item.of("b/x", [file("1", 1), :nothing], :nothing)]
+  expect follow_given("a=b b=a", found, [[], [], ["a"]])
+    == Followed { items: [Item.of("a/x", [file("1", 1), :nothing], :unlisted, ["b/x", none])] }
+}
