@@ -13,10 +13,36 @@ fn name_that_counts(own: Item, names: [Item], backup: Size) -> read Item {
   names.first_where(name => name.copy_in(backup).is_file()) else own
 }
 
+// Says that `held` is what this backup has at `path`, which is one of the names, and that any file
+// under another of them has the same contents. It may also say that the backup can't be read there.
+spec fn stands_for(held: Found, path: Str, names: [Item], backup: Size) -> Bool {
+  any name in names {
+    name.path == path and (name.copy_in(backup) == held or held is :unlisted)
+  }
+    and every name in names {
+      if name.copy_in(backup).is_file() {
+        held.is_file() and (name.path == path or is_same_contents(held, name.copy_in(backup)))
+      }
+    }
+}
+
+// Says that the file's history is made of its names', and that it's only live under the new one.
+spec fn is_made_of(file: Item, names: [Item], backups: Size) -> Bool {
+  file.choice is none
+    and any own in names { own.path == file.path and own.live == file.live }
+    and every name in names { name.path == file.path or not name.live.is_file() }
+    and every at in 0..backups { stands_for(file.copy_in(at), file.path_in(at), names, at) }
+}
+
 // `names` has an item for each path that ends up as `new_name`, in order. `is_hidden` says for each
 // backup, and then the live folder, whether it can't be read at an old name. Returns none if they
 // may be different files.
 fn join(new_name: Str, names: [Item], is_hidden: [Bool]) -> Item? {
+  require not is_hidden.is_empty()
+  claim if result is some(file) {
+    file.path == new_name and is_made_of(file, names, is_hidden.size - 1)
+  }
+
   own = try names.first_where(name => name.path == new_name)  // Or else the moves rename it too.
   backups = is_hidden.size - 1
   if names.any(name => name.path != new_name and (name.live.is_file() or name.live is :unlisted)) {
@@ -28,6 +54,11 @@ fn join(new_name: Str, names: [Item], is_hidden: [Bool]) -> Item? {
 
   var copies = List<Found>(), old_names = List<Text?>()
   for at in 0..backups {
+    invariant copies.size == at and old_names.size == at
+    invariant every done in 0..at {
+      stands_for(copies[done], old_names[done] else new_name, names, done)
+    }
+
     counted = name_that_counts(own, names, at)
     found = counted.copy_in(at)
     for name in names {
@@ -48,8 +79,71 @@ fn was_seen(item: Item) -> Bool {
   item.live.is_file() or item.changes.any(change => change.found.is_file())
 }
 
+// Returns the old names to tell a person about. A live file with no other name just didn't move.
+fn to_list(seen: [Item], new_name: Str, was_new_name_seen: Bool) -> List<NotFollowed> {
+  if seen is [only] and only.live.is_file() and not was_new_name_seen { return [] }
+  seen.filter(item => item.path != new_name).map(item => NotFollowed { path: item.path, new_name })
+}
+
 pub fn is_among(path: Str, nested_backups: Text?) -> Bool {
   nested_backups is some(folder) and is_at_or_below(path, folder)
+}
+
+// Says that the file is made of all the paths that the moves lead to its name, and of no others.
+spec fn is_joined(file: Item, found: [Item], made: [Move], backups: Size) -> Bool {
+  is_made_of(file, found.filter(item => moves.new_name(item.path, made) == file.path), backups)
+}
+
+// Says that the moves leave the file's name as it is, and lead no other item's path to it.
+spec fn is_alone(file: Item, items: [Item], made: [Move]) -> Bool {
+  moves.new_name(file.path, made) == file.path and every other in items {
+    if moves.new_name(other.path, made) == file.path { other.path == file.path }
+  }
+}
+
+// Says that a file which was seen has its own item, is part of a followed one, or is moved in among
+// the backups.
+spec fn is_accounted_for(
+  item: Item,
+  items: [Item],
+  found: [Item],
+  made: [Move],
+  backups: Size,
+  nested_backups: Text?,
+) -> Bool {
+  name = moves.new_name(item.path, made)
+  not was_seen(item)
+    or is_among(name, nested_backups)
+    or items.has(item)
+    or any file in items { file.path == name and is_joined(file, found, made, backups) }
+}
+
+// What holds of the items so far isn't undone by those that end up with another name.
+proof fn adding_a_group(
+  before: [Item],
+  added: [Item],
+  name: Str,
+  found: [Item],
+  made: [Move],
+  backups: Size,
+  nested_backups: Text?,
+) {
+  require every file in before { moves.new_name(file.path, made) != name }
+  require every file in added { moves.new_name(file.path, made) == name }
+  claim every file in before {
+    if is_alone(file, before, made) { is_alone(file, before + added, made) }
+  }
+
+  claim every file in added {
+    if is_alone(file, added, made) { is_alone(file, before + added, made) }
+  }
+
+  claim every item in found {
+    if is_accounted_for(item, before, found, made, backups, nested_backups)
+        or is_accounted_for(item, added, found, made, backups, nested_backups) {
+      is_accounted_for(item, before + added, found, made, backups, nested_backups)
+    }
+  }
 }
 
 pub data Followed { items: List<Item> = [], not_followed: List<NotFollowed> = [] }
@@ -62,31 +156,70 @@ pub fn follow(
   unlisted: [List<Text>],
   nested_backups: Text?,
 ) -> Followed {
+  require not unlisted.is_empty()
+  spec backups = unlisted.size - 1
+  claim if made.is_empty() { result.items == old found }
+
+  // No file has what was found at a path that the moves don't lead to it from.
+  claim every file in result.items {
+    (old found).has(file) or is_joined(file, old found, made, backups)
+  }
+
+  // A followed file has no item under an old name, so nothing can be restored there.
+  claim every file in result.items { (old found).has(file) or is_alone(file, result.items, made) }
+
+  // No file is lost.
+  claim every item in old found {
+    is_accounted_for(item, result.items, old found, made, backups, nested_backups)
+  }
+
   if made.is_empty() { return Followed { items: found } }
 
   // Such a folder may hide a file under a name that no scan saw, as between two moves.
   hidden = unlisted.map(folders => folders.flat_map(folder => moves.destinations(folder, made)))
   seen_paths = Set.of(found.filter_map(item => if was_seen(item) { item.path } else { none }))
+  groups = found.group_by(item => moves.new_name(item.path, made))
   var followed = Followed {}
-  for new_name, names in found.group_by(item => moves.new_name(item.path, made)) {
+  for new_name, names in groups {
+    // Each item so far is from a group that's done, and is the only one from it if it was joined.
+    invariant every file in followed.items { not _rest.has(moves.new_name(file.path, made)) }
+    invariant every file in followed.items {
+      found.has(file) or is_alone(file, followed.items, made)
+    }
+
+    invariant every item in found {
+      _rest.has(moves.new_name(item.path, made))
+        or is_accounted_for(item, followed.items, found, made, backups, nested_backups)
+    }
+
+    prove every item in names {
+      found.has(item) and moves.new_name(item.path, made) == new_name
+    }
+
+    prove every item in found {
+      if moves.new_name(item.path, made) == new_name { names.has(item) }
+    }
+
     seen = names.filter(was_seen)
     if seen.is_empty() { continue }
     is_hidden = hidden.map(places => places.any(place => is_at_or_below(new_name, place)))
-    if join(new_name, names, is_hidden) is some(file) {
+    added: List<Item> = match join(new_name, names, is_hidden) {
       // Scans would have ignored it if it had always been among the backups.
-      if not is_among(new_name, nested_backups) { followed.items.push(file) }
-      continue
-    }
-
-    has_one_name = seen.size == 1 and not seen_paths.has(new_name)
-    for item in seen {
-      has_not_moved = has_one_name and item.live.is_file()
-      if item.path != new_name and not has_not_moved {
-        followed.not_followed.push(NotFollowed { path: item.path, new_name })
+      some(file) => if is_among(new_name, nested_backups) { [] } else { [file] }
+      none => {
+        followed.not_followed.append(to_list(seen, new_name, seen_paths.has(new_name)))
+        seen
       }
     }
 
-    followed.items.append(seen)
+    prove every file in added { moves.new_name(file.path, made) == new_name }
+    prove every file in added { found.has(file) or is_alone(file, added, made) }
+    prove every item in names {
+      is_accounted_for(item, added, found, made, backups, nested_backups)
+    }
+
+    proof adding_a_group(followed.items, added, new_name, found, made, backups, nested_backups)
+    followed.items.append(added)
   }
 
   followed.items.sort_by(item => item.path[..])

@@ -94,7 +94,7 @@ fn plan(plan_file: Path, live: Path, backups_root: Path, options: PlanOptions) -
       and completeness.complete == options.complete
       and completeness.incomplete == options.incomplete
       and made.size == options.moved.size
-      and every at, move in made { move.given == options.moved[at] }
+      and every at, move in made { moves.parse(options.moved[at]) == move }
   }
 
   claim before plans.Plan.save_new(saved, to) {

@@ -83,6 +83,7 @@ spec fn is_as_found(item: Item, search: Search) -> Bool {
         and sought == search
         and findings.found.last() == item.live
         and item.holds(findings.found[..findings.found.size - 1])
+        and every at in 0..findings.found.size - 1 { item.old_name_in(at) is none }
     }
 }
 
@@ -142,6 +143,10 @@ fn check_moves(trees: Survey, live: Size, made: [Move], nested_backups: Text?) {
 
 // Returns each path at which some tree has a file, and its new name, in order.
 fn paths_to_examine(trees: Survey, made: [Move]) -> List<Text> {
+  claim any Survey.paths(_) returned listed {
+    every path in listed { result.has(path) } and if made.is_empty() { result == listed }
+  }
+
   listed = trees.paths()
   if made.is_empty() { return listed }
 
@@ -195,8 +200,24 @@ pub fn make_plan(
     }
   }
 
-  // There's an item for each path, and it holds what was found there in each tree.
+  // Each path is examined, and the plan has what following these moves makes of the findings.
   claim if succeeds {
+    result.plan.moves == made
+      and any following.follow(found, given, unlisted, _) returned followed {
+        given == made
+          and unlisted.size == result.plan.backups.size + 1
+          and result.plan.items == followed.items
+          and every item in found { is_as_found(item, search) }
+          and any Survey.paths(_) returned listed {
+            every path in listed {
+              any item in found { item.path == path }
+            }
+          }
+      }
+  }
+
+  // With no moves, there's an item for each path, and it holds what was found there in each tree.
+  claim if succeeds and made.is_empty() {
     any Survey.paths(_) returned listed {
       result.plan.items.size == listed.size and every at, item in result.plan.items {
         item.path == listed[at] and is_as_found(item, search)
