@@ -33,7 +33,7 @@
 - A healthy file that was edited on top of the damage is left, and pointed out.
 - A file that was deleted after a backup saw it damaged is put to a person, unless that copy's time is before the accident or no copy is healthy.
 - A move is only followed if `--moved` gives it. Otherwise the old name is missing and the new one is new.
-- A followed file's names are all the paths that the moves lead to its new one, even those that no scan saw. So a backup doesn't lack it if a folder above any of them can't be read, and it isn't followed if that's so of an old name in the live folder. Only old names that were seen are listed as not followed.
+- A followed file's names are all the paths that the moves lead to its new one, even those that no scan saw. So a backup doesn't lack it if a folder above any of them can't be read, and it isn't followed if that's so of an old name in the live folder. The exception is a live file that can't be read under its new name either, where only the old names that were seen count. Only old names that were seen are listed as not followed.
 - To `--moved` and its suggestions, a link is a file. A folder or a special file at an old name doesn't keep a file from being followed.
 - A NEW below a live folder that can't be read isn't refused, since it may be there.
 - A folder that `apply` makes for a moved file takes after the nearest folder above the copy that the moves give that name. Failing that, it takes after the backup's folder of the same name, or else the one that the copy is in.
