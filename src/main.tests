@@ -722,6 +722,20 @@ test "whatever fails, applying again restores moved files, and only under their 
   })
 }
 
+test "a folder that a killed run made below another survives a later power cut" with scenarios {
+  set_time_limit(120s)
+  scenarios.run(main, autostart: false, () => {
+    put("backups/2027-01-04/d/e/b", "good b", monday)
+    put("live/d/other", "", thursday)
+    expect run_command("{make_plan} --missing").exit_code == 0
+    main_host().run_function(() => io.sync_tree("."))
+    _ = simulate(only: [:crash], () => run_command(apply_plan))
+    expect run_command(apply_plan).exit_code == 0
+    power_loss()
+    expect read_file("live/d/e/b") == "good b"
+  })
+}
+
 test "after a crash, a change of mind puts the old file back" with scenarios {
   with_small_plan(() => {
     _ = simulate(() => run_command(apply_plan))

@@ -94,6 +94,16 @@ fn Site.counterpart(self, backup: io.Folder, source: Str, folder: Str) -> Text {
   if backup.stat(folder)?.kind == :folder { folder } else { folder_above(source) else "" }
 }
 
+// A run that was killed may have made the nearest folder above the path. If its name hasn't reached
+// the disk, a power cut would take with it whatever is restored below.
+fn Site.sync_nearest_folder(self, path: Str) {
+  var below = path
+  while folder_above(below) is some(above) {
+    if @live.exists(above) { return @live.sync(folder_above(above) else "") }
+    below = above
+  }
+}
+
 fn Site.make_folders_above(self, places: Places, source: Str, path: Str) {
   for at, byte in path.bytes {
     if byte != '/' or @live.exists(path[..at]) { continue }
@@ -130,6 +140,7 @@ fn Site.replace(self, backup: io.Folder, source: Str, path: Str, planned: Found,
 
   places = Places { backup, live: @live, workspace: @workspace }
   check_untouched(@live, path, planned)
+  if planned is :nothing { @sync_nearest_folder(path) }
   @make_folders_above(places, source, path)
   draft = drafts.prepare_version(places, source, path, wanted)
   if planned is :version(_) {
