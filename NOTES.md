@@ -1,7 +1,7 @@
 # Notes
 
 ## Open questions about the spec
-- **Files that a move takes somewhere that scans ignore.** If the folder that holds the backups was renamed, NEW itself is scanned, but some of the files below it aren't. Those are left out of the plan, as they would be if they'd always had their new names. Should they be listed instead?
+- **A missing file whose last good copy is older than a skipped backup.** `--skip` is meant to decide files from the other backups, and then `--missing` would restore this one unasked. But I may have deleted it before the skipped backup was made, and rule 7 forbids that. So it's put to a person, unless the skipped backup is from after the accident. That means a question for every such file that the script deleted. Should rule 7 leave out skipped backups instead?
 
 ## Rules that must always hold
 1. A healthy file that I edited after the accident is never rolled back, even if I edit it after the plan is made.
@@ -10,12 +10,13 @@
 4. What's restored without asking me is the file's last good version, byte for byte.
 5. Nothing that a restore displaces is lost, even if the program is killed or the power fails.
 6. Backups are never changed, and my folder only changes when I apply a plan. The plan's own file is the exception: I may save it inside my folder, and `choose` edits whichever plan I name, even a copy in a backup.
-7. A missing file that I deleted never comes back unasked if a backup was made between that and the accident.
-8. A missing file that only backups after the accident lack is restored by `--missing`, unless it outlived the accident or its good version is in doubt.
+7. A missing file that I deleted never comes back unasked if a backup was made between that and the accident, even one that I skipped.
+8. A missing file that only backups after the accident lack is restored by `--missing`, unless it outlived the accident or its good version is in doubt. A skipped backup may lack any file.
 9. Contents that only one backup holds are never restored unasked if I named that backup with `--incomplete`.
 10. Contents that the backup's copy keeps from others, or from both group and others, are never open to them in the restored file, even for a moment.
 11. A followed file is decided just as if it had always had its new name, and nothing is restored under its old ones.
 12. A file never gets another path's contents unless my `--moved` options lead from that path to it.
+13. Nothing is ever restored from a backup that I skipped.
 
 ## Other rules
 - No choice overrules "never rolled back" or "stays deleted".
@@ -25,7 +26,10 @@
 - A plan saves what was found and what was chosen. Its decisions are worked out again each time, by the rules of the program that reads it.
 - "During the accident" goes by a file's modification time. `--to` includes all of the day, minute or second that it names.
 - A backup counts as from before the accident only if all the time that its name covers is, and nothing in it was modified during the accident.
-- Two backups whose names don't say which is earlier are refused. Undated folders and links among the backups are skipped with a warning.
+- Two backups whose names don't say which is earlier are refused, unless `--skip` names either. Undated folders and links among the backups are passed over with a warning, and no pattern matches them.
+- Nothing inside a skipped backup is read. It's never complete or named as incomplete, and none of its copies is a version of any file, so it can't show that a file was deleted or outlived the accident.
+- A skipped backup counts as later than another, and as made before the accident ended, unless the names rule that out. The question that this raises is only asked of a missing file that would otherwise be restored unasked.
+- A skipped backup is still a backup to rule 6, so neither the plan nor the live folder can be inside it. `choose --backup` refuses it whatever the path, even if there's nothing to choose.
 - A clock may be followed by a fraction of a second, which is ignored, by AM or PM, and by an offset: `Z`, `UTC`, `GMT`, or whole quarter hours from -12 to +14, as in `+01`, `-0500` or `UTC+05:30`. Anything else in a backup's name is passed over, and the time is local. That includes `CET`, and `-05` straight after a clock with no colons, where it may be a counter. A name whose clock can't be read, such as `T01Z`, stands for its whole local day.
 - A backup that isn't known to be complete may have cut a file short. If its copy is smaller than the good one before it, a person chooses, unless the next copy agrees and isn't empty.
 - The question about a version that's only in an incomplete backup never takes the place of another, and is asked of links too. Any other backup with the same contents, under any of the file's names, removes it, even one that `--incomplete` also names.
@@ -35,6 +39,7 @@
 - A move is only followed if `--moved` gives it. Otherwise the old name is missing and the new one is new.
 - A followed file's names are all the paths that the moves lead to its new one, even those that no scan saw. So a backup doesn't lack it if a folder above any of them can't be read, and it isn't followed if that's so of an old name in the live folder. The exception is a live file that can't be read under its new name either, where only the old names that were seen count. Only old names that were seen are listed as not followed.
 - To `--moved` and its suggestions, a link is a file. A folder or a special file at an old name doesn't keep a file from being followed.
+- Files that a move takes in among the backups are left out of the plan.
 - A NEW below a live folder that can't be read isn't refused, since it may be there.
 - A folder that `apply` makes for a moved file takes after the nearest folder above the copy that the moves give that name. Failing that, it takes after the backup's folder of the same name, or else the one that the copy is in.
 - Suggestions are worked out each time that a plan is printed, so an older plan has them too. A backup that may be incomplete can lack a live file, but one that can't be read there doesn't.
