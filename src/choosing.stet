@@ -41,6 +41,10 @@ spec fn has_same_evidence(plan: Plan, other: Plan) -> Bool {
 fn choose(edit plan: Plan, path: Str, answer: Answer, everything: Bool) -> Size {
   claim has_same_evidence(plan, old plan)
 
+  if answer is :backup(name) and plan.skipped.has(name) {
+    fail error.other("the backup {name} was skipped, so nothing can be restored from it")
+  }
+
   selected = plan.select(path)
   targets = selected.filter(at => {
     item = plan.items[at]

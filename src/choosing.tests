@@ -45,3 +45,21 @@ test "a choice settles the file that it names and the open questions below it, a
   expect plan.items.map(item => item.choice) == expected
   expect chosen == expected.count(choice => choice == :keep)
 }
+
+test "a skipped backup is refused by name, even if there's nothing to choose" {
+  var plan = Plan {
+    live_folder: "/live",
+    workspace: "aside",
+    accident: accident(),
+    backups: [Backup { name: "Sunday", taken: :before, is_complete: true }],
+    items: [item_at("d/x", each(Standing.all))],
+    skipped: ["Monday"],
+  }
+
+  var message = ""
+  _ = choose(edit plan, each("d/x", "d", "stray"), :backup("Monday"), each(false, true)) catch e {
+    message = "{e}"
+  }
+
+  expect message == "the backup Monday was skipped, so nothing can be restored from it"
+}

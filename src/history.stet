@@ -8,8 +8,15 @@ pub type Percent = Int where 1 <= it <= 99
 pub data Accident { period: Period, shrunk_by: Percent? = none, deleted_files: Bool = false }
 
 // A backup that's neither known to be complete nor named as incomplete may be either.
-pub data Backup { name: Text, taken: Era, is_complete: Bool, is_named_incomplete: Bool = false }
-  where not (is_complete and is_named_incomplete)
+// `may_precede_skipped` means that a skipped backup may have been made after this one, and before
+// the accident ended.
+pub data Backup {
+  name: Text,
+  taken: Era,
+  is_complete: Bool,
+  is_named_incomplete: Bool = false,
+  may_precede_skipped: Bool = false,
+} where not (is_complete and is_named_incomplete)
 
 pub type Kind = file | link
 

@@ -17,7 +17,8 @@ pub data Item { path: Text, changes: List<Change>, live: Found, choice: Choice? 
 pub data NotFollowed { path: Text, new_name: Text }
 
 // `live_folder` is the real path of the folder that the plan was made for, and `workspace` is the
-// name of the folder in it where displaced files go.
+// name of the folder in it where displaced files go. `skipped` has the names of the backups that
+// weren't read, in order. They aren't among `backups`, so nothing can be picked from them.
 pub data Plan {
   live_folder: Text,
   workspace: Text,
@@ -26,6 +27,7 @@ pub data Plan {
   items: List<Item>,
   moves: List<Move> = [],
   not_followed: List<NotFollowed> = [],
+  skipped: List<Text> = [],
 }
 
 pub Plan is Bytes { is_saved = true }

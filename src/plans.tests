@@ -73,6 +73,18 @@ const third_layout = """
   736964652d31
   """
 
+// That with a skipped backup, which the third layout doesn't record.
+const fourth_layout = """
+  883407f609260e4716d44049549b5a99cba103610ab8159d4e4164416344632f3d64a1045f10b1c925d563ecc1e6e883
+  ed82a5c077de83503bf9acfcfac0a9fd5820070707070707070707070707070707070707070707070707070707070707
+  07070361c1f29d444f4f50536218960043642f78c1659300a203ab1c601faefa00c1e6e883ed82a5c077de83503bf9ac
+  fcfac0a9fd58200707070707070707070707070707070707070707070707070707070707070707036062201bffc99a3b
+  43632f7801c1e6e883ed82a5c077de83503bf9acfcfac0a9fd5820070707070707070707070707070707070707070707
+  07070707070707070707070360620501e0a10280a2b1c943642f7943632f79a205df30044f2772ee769efd4566697273
+  74c07bc7010001467365636f6e64c03cf100010083f60e938fcdde18320182241ff46118c81864472f7368617265644c
+  2e7365742d61736964652d3161446a756e6b
+  """
+
 fn from_hex(lines: Str) -> List<u8> {
   codec.from_hex(lines.replace("\n", "")) else panic("it's hex")
 }
@@ -87,12 +99,23 @@ test "a plan from before moves were followed reads the same, with none" {
   expect decode(from_hex(second_layout), "plan") == plan
 }
 
-test "a plan is saved with its moves, and the backups that were named as incomplete" {
+fn plan_with_move() -> Plan {
   var plan = sample_plan()
   plan.backups[1].is_named_incomplete = true
   plan.moves = [Move { from: "c", to: "d", given: "c/=d" }]
   plan.items[0].changes[0].old_name = "c/x"
   plan.not_followed = [NotFollowed { path: "c/y", new_name: "d/y" }]
-  expect bytes.encode(plan) == from_hex(third_layout)
-  expect decode(from_hex(third_layout), "plan") == plan
+  plan
+}
+
+test "a plan from before backups could be skipped reads the same, with none" {
+  expect decode(from_hex(third_layout), "plan") == plan_with_move()
+}
+
+test "a plan is saved with its moves, and the backups that were skipped or named as incomplete" {
+  var plan = plan_with_move()
+  plan.skipped = ["junk"]
+  plan.backups[0].may_precede_skipped = true
+  expect bytes.encode(plan) == from_hex(fourth_layout)
+  expect decode(from_hex(fourth_layout), "plan") == plan
 }

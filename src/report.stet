@@ -85,6 +85,7 @@ pub fn summary(plan: Plan) -> Text {
   }
 
   var text = "Backups\n{columns(plan.backups.map(backup_row))}"
+  text += section("Skipped", plan.skipped.map(name => [name]))
   text += section("Restore", restored) + section("Leave, as chosen", kept)
   for question in Question.all {
     if asked.get(question) is some(rows) { text += section("Choose: {question.text}", rows) }

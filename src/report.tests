@@ -43,3 +43,14 @@ test "what isn't followed comes after the files that are left" {
     "after the accident\n\nNot followed: its names may belong to different files (1)\n  draft  to final\n"
   )
 }
+
+test "skipped backups come straight after the others, and have no line in a history" {
+  plain = plan_with(file("", 150))
+  plan = Plan { ..plain, skipped: ["Monday-retry", "Tues\nday"] }
+  listed = "\nSkipped (2)\n  Monday-retry\n  Tues\u{fffd}day\n"
+  expect summary(plan) == summary(plain).replace("\nRestore (1)", "{listed}\nRestore (1)")
+  expect summary(plan).contains("complete\n{listed}") and not summary(plain).contains("Skipped")
+
+  utc = zone.Zone.new_utc()
+  expect history(plan, plan.items[0], utc) == history(plain, plain.items[0], utc)
+}
