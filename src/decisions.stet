@@ -186,7 +186,7 @@ pub fn decide(past: History, accident: Accident) -> Decision {
   }
 
   // If the script deleted files, a good copy that only backups after the accident lack is restored,
-  // unless it may be cut short.
+  // unless it may be cut short, or may have been deleted before a backup that was skipped.
   claim every last in 0..past.entries.size {
     if accident.deleted_files
         and past.live is :absent
@@ -196,8 +196,13 @@ pub fn decide(past: History, accident: Accident) -> Decision {
         and every later in last + 1..past.entries.size {
           past.entries[later] is Entry { taken: :after, state: :absent | :unknown, .. }
         } {
-      result
-        == if may_be_cut(past.entries, last) { :ask(:may_be_cut, last) } else { :restore(last) }
+      if may_be_cut(past.entries, last) {
+        result == :ask(:may_be_cut, last)
+      } else if past.entries[last].may_precede_skipped {
+        result == :ask(:vanished, last)
+      } else {
+        result == :restore(last)
+      }
     }
   }
 
@@ -210,9 +215,13 @@ pub fn decide(past: History, accident: Accident) -> Decision {
     :unreadable | :unknown => :leave(:unreadable)
   }
 
-  // This comes last, so that it doesn't take the place of another question.
-  if decision is :restore(good) and may_be_cut(past.entries, good) {
-    return :ask(:may_be_cut, good)
+  // These come last, so that they don't take the place of another question.
+  :restore(good) = decision else return decision
+  if may_be_cut(past.entries, good) { return :ask(:may_be_cut, good) }
+
+  // A skipped backup isn't read, so it may lack a file that someone deleted before the accident.
+  if past.live is :absent and past.entries[good].may_precede_skipped {
+    return :ask(:vanished, good)
   }
 
   decision

@@ -1,4 +1,4 @@
-import ./history { Found }
+import ./history { Backup, Found }
 import ./samples { Held, accident, complete, died, file, partial, past }
 
 fn decided(held: [Held], live: Found, deleted_files: Bool = false) -> Decision {
@@ -166,6 +166,29 @@ test "a copy that may be cut short changes no other question, nor what's left" {
   expect decided([only], file("edit", 150)) == :ask(:changed_during, 0)
   expect decided([only], file("edit", 250)) == :leave(:edited_since)
   expect decided([only], :obstacle, true) == :leave(:blocked)
+}
+
+fn then_skipped(held: Held) -> Held {
+  Held { ..held, backup: Backup { ..held.backup, may_precede_skipped: true } }
+}
+
+test "a person decides about a missing file that a skipped backup may lack" {
+  older = then_skipped(sunday())
+  expect decided([older], :nothing, true) == :ask(:vanished, 0)
+  expect decided([older, complete(:after, :nothing)], :nothing, true) == :ask(:vanished, 0)
+  expect decided([older, complete(:during, emptied())], :nothing, true) == :ask(:vanished, 0)
+  expect decided([older, monday()], :nothing, true) == :restore(1)
+}
+
+test "a skipped backup changes no other decision" {
+  older = then_skipped(sunday())
+  expect decided([older], emptied(), each(false, true)) == :restore(0)
+  expect decided([older], :obstacle, true) == :leave(:blocked)
+  expect decided([older, complete(:before, :nothing)], :nothing, true) == :leave(:deleted_before)
+  expect decided([older, complete(:during, file("edit", 120))], :nothing, true)
+    == :ask(:later_copy, 0)
+  expect decided([then_skipped(died(:before, file("first", 1)))], :nothing, true)
+    == :ask(:may_be_cut, 0)
 }
 
 test "what can't be restored is pointed out" {

@@ -136,11 +136,20 @@ pub proof fn nothing_returns_unasked_from_before_a_gap(evidence: Evidence, gap: 
   claim if source(evidence.history(), evidence.accident, none) is some(at) { at > gap }
 }
 
+// Nothing is known of what a skipped backup holds, so it may be such a gap.
+pub proof fn nothing_missing_returns_unasked_from_before_a_skipped_backup(evidence: Evidence) {
+  require evidence.live is not :version(_)
+  claim if source(evidence.history(), evidence.accident, none) is some(at) {
+    not evidence.backups[at].may_precede_skipped
+  }
+}
+
 // Those would also hold if --missing restored nothing.
 pub proof fn a_file_that_only_later_backups_lack_is_restored(evidence: Evidence, last: Size) {
   require evidence.accident.deleted_files and evidence.live is :nothing
   require last < evidence.backups.size and evidence.copies[last] is :version(_)
   require evidence.backups[last] is Backup { taken: :before, is_complete: true, .. }
+  require not evidence.backups[last].may_precede_skipped
   require every later in last + 1..evidence.backups.size {
     evidence.backups[later].taken is :after and evidence.copies[later] is :nothing
   }

@@ -48,7 +48,7 @@ pub data Sighting { version: Version, written: Era, health: Health }
 // `absent` is evidence that there was no such file, and `unknown` is evidence of nothing.
 pub type State = present(Sighting) | absent | unreadable | unknown
 
-pub data Entry { taken: Era, is_named_incomplete: Bool, state: State }
+pub data Entry { taken: Era, is_named_incomplete: Bool, may_precede_skipped: Bool, state: State }
 
 // There's an entry for each backup, oldest first. `is_blocked` means that the live folder has an
 // obstacle at this path.
@@ -142,17 +142,20 @@ fn Earlier.add(edit self, entry: Entry) {
 
 // Says that `entry` reports just what was found in `backup`.
 pub spec fn Entry.reports(self, backup: Backup, found: Found) -> Bool {
-  @taken == backup.taken and @is_named_incomplete == backup.is_named_incomplete and match @state {
-    :present(seen) => found is :version(version)
-      and version == seen.version
-      and if backup.taken is :before {
-        seen.written is :before
-          and (seen.health is :sound or (seen.health is :doubtful and not backup.is_complete))
-      }
-    :absent => found is :nothing | :obstacle and backup.is_complete
-    :unreadable => found is :unreadable
-    :unknown => found is :unlisted or (found is :nothing | :obstacle and not backup.is_complete)
-  }
+  @taken == backup.taken
+    and @is_named_incomplete == backup.is_named_incomplete
+    and @may_precede_skipped == backup.may_precede_skipped
+    and match @state {
+      :present(seen) => found is :version(version)
+        and version == seen.version
+        and if backup.taken is :before {
+          seen.written is :before
+            and (seen.health is :sound or (seen.health is :doubtful and not backup.is_complete))
+        }
+      :absent => found is :nothing | :obstacle and backup.is_complete
+      :unreadable => found is :unreadable
+      :unknown => found is :unlisted or (found is :nothing | :obstacle and not backup.is_complete)
+    }
 }
 
 // Says that `version` shows no sign of damage, whichever of the copies it's compared with.
@@ -242,7 +245,13 @@ pub fn History.of(backups: [Backup], copies: [Found], live: Found, accident: Acc
       :unlisted => :unknown
     }
 
-    entry = Entry { taken: backup.taken, is_named_incomplete: backup.is_named_incomplete, state }
+    entry = Entry {
+      taken: backup.taken,
+      is_named_incomplete: backup.is_named_incomplete,
+      may_precede_skipped: backup.may_precede_skipped,
+      state,
+    }
+
     earlier.add(entry)
     entries.push(entry)
   }
