@@ -23,8 +23,8 @@ spec fn covers(backups: [Dated], entries: [io.Entry], local: zone.Zone) -> Bool 
   }
 }
 
-pub fn list(root: io.Folder, local: zone.Zone) -> List<Dated> {
-  claim if succeeds { are_in_order(result) }
+// Returns the backups in the order of their names.
+fn find_all(root: io.Folder, local: zone.Zone) -> List<Dated> {
   claim if succeeds {
     every backup in result { periods.find_in(backup.name, local) == backup.taken }
   }
@@ -54,18 +54,42 @@ pub fn list(root: io.Folder, local: zone.Zone) -> List<Dated> {
     fail error.other("{root.name} has no folder with a date in its name")
   }
 
-  found.sort_by(backup => backup.taken.start)
-  for at in 1..found.size {
-    // Comparing neighbors is enough to put every pair in order.
-    invariant are_in_order(found[..at])
+  found
+}
 
-    (first, second) = (found[at - 1], found[at])
+// `used` is in the order of the backups' dates, and `skipped` in that of their names.
+pub data Listing { used: List<Dated>, skipped: List<Dated> }
+
+// `skip` has shell patterns for the names of the backups to leave out.
+pub fn list(root: io.Folder, skip: [Text], local: zone.Zone) -> Listing {
+  claim if succeeds { are_in_order(result.used) }
+
+  found = find_all(root, local)
+  check_matches(skip, found)
+  skipped = found.filter(backup => matches_any(backup.name, skip))
+  var used = found.filter(backup => not matches_any(backup.name, skip))
+  if used.is_empty() { fail error.other("--skip leaves no backup to restore from") }
+
+  used.sort_by(backup => backup.taken.start)
+  for at in 1..used.size {
+    // Comparing neighbors is enough to put every pair in order.
+    invariant are_in_order(used[..at])
+
+    (first, second) = (used[at - 1], used[at])
     if first.taken.end > second.taken.start {
       fail error.other("the names {first.name} and {second.name} don't say which backup is earlier")
     }
   }
 
-  found
+  Listing { used, skipped }
+}
+
+// Whether the names leave it open that one of `others` was made after `backup`, and before the
+// accident ended.
+pub fn may_precede(backup: Dated, others: [Dated], accident: Period) -> Bool {
+  others.any(other => {
+    other.taken.end > backup.taken.start and accident.era_of(other.taken) is not :after
+  })
 }
 
 // Returns where the backups are inside the live folder, as in ".snapshots", if they're there.
@@ -95,21 +119,27 @@ pub spec fn is_named(name: Str, patterns: [Text]) -> Bool {
   any pattern in patterns { glob.matches_wildcard(pattern, name) }
 }
 
+fn matches_any(name: Str, patterns: [Text]) -> Bool {
+  claim result == is_named(name, patterns)
+
+  patterns.any(pattern => glob.matches_wildcard(pattern, name))
+}
+
 pub fn Completeness.is_named_incomplete(self, name: Str) -> Bool {
   claim result == is_named(name, @incomplete)
 
-  @incomplete.any(pattern => glob.matches_wildcard(pattern, name))
+  matches_any(name, @incomplete)
 }
 
 pub fn Completeness.is_complete(self, name: Str) -> Bool {
   claim result == (is_named(name, @complete) and not is_named(name, @incomplete))
 
-  @complete.any(pattern => glob.matches_wildcard(pattern, name)) and not @is_named_incomplete(name)
+  matches_any(name, @complete) and not @is_named_incomplete(name)
 }
 
-// A mistyped --incomplete would otherwise let a backup pass for complete.
-pub fn Completeness.check_matches(self, backups: [Dated]) {
-  for pattern in @complete + @incomplete {
+// A mistyped --incomplete or --skip would otherwise let a bad backup be trusted.
+pub fn check_matches(patterns: [Text], backups: [Dated]) {
+  for pattern in patterns {
     if not backups.any(backup => glob.matches_wildcard(pattern, backup.name)) {
       fail error.other("no backup's name matches {pattern}")
     }

@@ -49,6 +49,10 @@ data PlanOptions {
   // backups that didn't finish, even if --complete names them: contents that
   // only one of these holds aren't restored unasked
   incomplete: List<Text>,
+  // backups that aren't to be read or restored from, whatever else names them: a
+  // missing file isn't restored unasked if one may have been made between its
+  // last good copy and the accident's end
+  skip: List<Text>,
   // a file or folder that was moved, relative to the live folder: give moves in
   // the order that they happened
   moved: List<Text>,
@@ -71,6 +75,7 @@ PlanOptions is cli.Cli {
   shrunk as "--shrunk PERCENT"
   complete as "--complete PATTERN"
   incomplete as "--incomplete PATTERN"
+  skip as "--skip PATTERN"
   moved as "--moved OLD=NEW"
 }
 
@@ -81,7 +86,9 @@ fn parse_time(text: Str, local: zone.Zone) -> Period {
 
 fn plan(plan_file: Path, live: Path, backups_root: Path, options: PlanOptions) -> u8 {
   // The accident lasts from the start of --from to the end of --to, and no option is mixed up.
-  claim before planning.make_plan(folder, root, accident, search, completeness, made, time_zone) {
+  claim before planning.make_plan(
+    folder, root, accident, search, completeness, skip, made, time_zone,
+  ) {
     folder == live
       and root == backups_root
       and periods.parse(options.from, time_zone)?.start == accident.period.start
@@ -93,13 +100,14 @@ fn plan(plan_file: Path, live: Path, backups_root: Path, options: PlanOptions) -
       and search.markers == options.contains
       and completeness.complete == options.complete
       and completeness.incomplete == options.incomplete
+      and skip == options.skip
       and made.size == options.moved.size
       and every at, move in made { moves.parse(options.moved[at]) == move }
   }
 
   claim before plans.Plan.save_new(saved, to) {
     to == plan_file
-      and any planning.make_plan(_, _, _, _, _, _, _) returned made { saved == made.plan }
+      and any planning.make_plan(_, _, _, _, _, _, _, _) returned made { saved == made.plan }
   }
 
   claim before plans.Plan.save_new(_, to) {
@@ -128,6 +136,7 @@ fn plan(plan_file: Path, live: Path, backups_root: Path, options: PlanOptions) -
     },
     Search { emptied: options.emptied, zeroed: options.zeroed, markers: options.contains },
     Completeness { complete: options.complete, incomplete: options.incomplete },
+    options.skip,
     moved,
     local,
   )

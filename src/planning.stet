@@ -3,7 +3,7 @@ import codec
 import cores
 import io
 import zone
-import ./backups { Completeness, Dated, is_named }
+import ./backups { Completeness, Dated, Listing, is_named }
 import ./following
 import ./history { Accident, Backup }
 import ./moves { Move }
@@ -47,6 +47,7 @@ fn add_backup(
   backup: Dated,
   period: Period,
   completeness: Completeness,
+  skipped: [Dated],
   nested_backups: Text?,
 ) -> Backup {
   claim if succeeds { is_listed(result, backup, period, completeness) }
@@ -72,6 +73,7 @@ fn add_backup(
     taken: if named is :before and ran_into_accident { :during } else { named },
     is_complete: completeness.is_complete(backup.name),
     is_named_incomplete: completeness.is_named_incomplete(backup.name),
+    may_precede_skipped: backups.may_precede(backup, skipped, period),
   }
 }
 
@@ -162,21 +164,25 @@ pub fn make_plan(
   accident: Accident,
   search: Search,
   completeness: Completeness,
+  skip: [Text],
   made: [Move],
   local: zone.Zone,
 ) -> Planned {
   claim never uses files except [files.read, io.Folder.lock]
   claim if succeeds { result.plan.accident == accident }
 
-  // The plan has the dated folders in order, each as `add_backup` described it.
+  // The plan has the dated folders that aren't skipped in order, each as `add_backup` described it.
   claim if succeeds {
-    any backups.list(_, zone_used) returned found {
-      zone_used == local and result.plan.backups.size == found.size and every at in 0..found.size {
-        is_listed(result.plan.backups[at], found[at], accident.period, completeness)
-          and any add_backup(_, _, scanned, period, _, _) returned listed {
-            scanned == found[at] and period == accident.period and listed == result.plan.backups[at]
-          }
-      }
+    any backups.list(_, patterns, zone_used) returned found {
+      patterns == skip
+        and zone_used == local
+        and result.plan.backups.size == found.used.size
+        and every at, backup in found.used {
+          is_listed(result.plan.backups[at], backup, accident.period, completeness)
+            and any add_backup(_, _, scanned, period, _, _, _) returned listed {
+              scanned == backup and period == accident.period and listed == result.plan.backups[at]
+            }
+        }
     }
   }
 
@@ -191,9 +197,9 @@ pub fn make_plan(
 
   // The trees that are examined are the backups' folders, in that order, and then the live folder.
   claim before examine_all(survey, _, _, _) {
-    any backups.list(top, _) returned found {
-      survey.names().size == found.size + 1
-        and every at, backup in found { survey.names()[at] == top.name_of(backup.name) }
+    any backups.list(top, _, _) returned found {
+      survey.names().size == found.used.size + 1
+        and every at, backup in found.used { survey.names()[at] == top.name_of(backup.name) }
         and any io.Folder.open_to_read(path) returned opened {
           path == live and survey.names().last() == opened.name
         }
@@ -228,27 +234,27 @@ pub fn make_plan(
   live_folder = io.Folder.open_to_read(live)
   _lock = live_folder.lock(shared: true)  // While a plan is applied, files are briefly missing.
   root = io.Folder.open_to_read(backups_root)
-  dated = backups.list(root, local)
-  completeness.check_matches(dated)
+  Listing { used, skipped } = backups.list(root, skip, local)
+  backups.check_matches(completeness.complete + completeness.incomplete, used + skipped)
   nested_backups = backups.path_below(live, backups_root)
   backups.check_outside(live, "the live folder", backups_root)
 
   var trees = Survey.new(), described = List<Backup>()
-  for at, backup in dated {
+  for at, backup in used {
     invariant described.size == at and trees.names().size == at
-    invariant every done in 0..at { trees.names()[done] == root.name_of(dated[done].name) }
+    invariant every done in 0..at { trees.names()[done] == root.name_of(used[done].name) }
     invariant every done in 0..at {
-      is_listed(described[done], dated[done], accident.period, completeness)
+      is_listed(described[done], used[done], accident.period, completeness)
     }
 
     invariant every done in 0..at {
-      any add_backup(_, _, scanned, period, _, _) returned listed {
-        scanned == dated[done] and period == accident.period and listed == described[done]
+      any add_backup(_, _, scanned, period, _, _, _) returned listed {
+        scanned == used[done] and period == accident.period and listed == described[done]
       }
     }
 
     described.push(
-      add_backup(edit trees, root, backup, accident.period, completeness, nested_backups)
+      add_backup(edit trees, root, backup, accident.period, completeness, skipped, nested_backups)
     )
   }
 
@@ -266,6 +272,7 @@ pub fn make_plan(
       items: followed.items,
       moves: made,
       not_followed: followed.not_followed,
+      skipped: skipped.map(backup => backup.name),
     },
     problems,
   }
