@@ -1328,8 +1328,9 @@ table Name | path: Str {
 }
 
 // Only a `complete` backup is named by --complete, and only a `suspect` one by --incomplete. That
-// and an `unvouched` one have every file all the same.
-type Coverage = complete | unvouched | suspect | losing(Name)
+// and an `unvouched` one have every file all the same. A `junk` one has rubbish under every name,
+// and is named by --skip.
+type Coverage = complete | unvouched | suspect | losing(Name) | junk
 type Event = edit_file(Name) | delete(Name) | back_up(Coverage)
 type Events = List<Event> where it.size <= 8
 type Harm = spared | emptied | deleted
@@ -1353,7 +1354,8 @@ type Truth {
   // The latest good contents that a backup took, unless a complete one then saw the file was gone.
   last_copy: Map<Name, Text> = Map(),
   seen_deleted: Set<Name> = Set(),
-  // Since its last good copy, a backup that may be from before the accident has lacked it.
+  // Since its last good copy, a backup that may be from before the accident has lacked it, or was
+  // junk.
   in_doubt: Set<Name> = Set(),
   // What the latest backup after the accident to have a copy took.
   outlived_as: Map<Name, Text> = Map(),
@@ -1362,6 +1364,7 @@ type Truth {
   // The backups that took each text. No two edits write the same one.
   holders: Map<Text, List<Coverage>> = Map(),
   has_suspect_backup: Bool = false,
+  has_junk_backup: Bool = false,
   moving: Moving? = none,
   backups_made: Size = 0,
 }
@@ -1377,15 +1380,20 @@ fn Truth.back_up(edit self, dated: Str, coverage: Coverage, listed: Era) {
   suffix = match coverage {
     :complete => ".full"
     :suspect => ".died"
+    :junk => ".junk"
     :unvouched | :losing(_) => ""
   }
 
   if coverage is :suspect { @has_suspect_backup = true }
+  if coverage is :junk { @has_junk_backup = true }
   folder = "backups/{dated}{suffix}/{@top()}"
   @backups_made += 1
   put("{folder}filler", "text", sunday)
   for name in Name.all {
-    if coverage != :losing(name) and @files.get(name) is some(file) {
+    if coverage is :junk {
+      put("{folder}{name.path}", "rubbish", sunday)
+      if listed is not :after { @in_doubt.add(name) }
+    } else if coverage != :losing(name) and @files.get(name) is some(file) {
       put("{folder}{name.path}", file.text, file.time)
       @holders.get_or_insert(file.text, []).push(coverage)
       if file.time < during {
@@ -1490,7 +1498,9 @@ fn check_week(
 
   missing = if with_missing { " --missing" } else { "" }
   incomplete = if truth.has_suspect_backup { " --incomplete *.died" } else { "" }
-  expect run_command("{make_plan} --complete *.full{incomplete}{missing}{moved}").exit_code == 0
+  skip = if truth.has_junk_backup { " --skip *.junk" } else { "" }
+  expect run_command("{make_plan} --complete *.full{incomplete}{skip}{missing}{moved}").exit_code
+    == 0
   expect snapshot("live") == live_before
   expect run_command(apply_plan).exit_code == 0
   for name in Name.all {
@@ -1557,45 +1567,60 @@ test "a file that a backup lost looks just like one that was deleted and made ag
 // `ran_late` means that something in the backup has a time within the accident.
 data Nightly { is_named_with_time: Bool, is_complete: Bool, ran_late: Bool }
 
-// Backups are made at 02:00 from Sunday to Wednesday, though some nights may have none. Someone
-// deletes a file at noon on Sunday, Monday and Tuesday, and then the script deletes one.
+// Someone deletes a file at noon on Sunday, Monday and Tuesday, and then the script deletes one.
+const deletions: List<(Text, Text)> = [
+  ("sunday", "2027-01-03T12:00"),
+  ("monday", "2027-01-04T12:00"),
+  ("tuesday", "2027-01-05T12:00"),
+  ("script", during),
+]
+
+// Backups are made at 02:00 from Sunday to Wednesday, though some nights may have none.
+fn check_deletions(nights: [Nightly?; 4], is_whole_day: Bool, is_skipped: [Bool; 4]) {
+  var command: Text = plan_missing, last_made_before = "2027-01-02T02:00", is_last_skipped = false
+  for (name, _) in deletions {
+    put("backups/2027-01-02/{name}", name, "2027-01-01T10:00:00Z")
+  }
+
+  for at, night in nights {
+    backup = night else continue
+    day = "2027-01-0{at + 3}"
+    made = "{day}T02:00"
+    folder = if backup.is_named_with_time { made } else { day }
+    put("backups/{folder}/filler", "text", if backup.ran_late { during } else { sunday })
+    for (name, deleted) in deletions {
+      if made < deleted { put("backups/{folder}/{name}", name, "2027-01-01T10:00:00Z") }
+    }
+
+    if backup.is_complete { command += " --complete {folder}" }
+    if is_skipped[at] { command += " --skip {folder}" }
+    if made < during {
+      last_made_before = made
+      is_last_skipped = is_skipped[at]
+    }
+  }
+
+  put("live/filler", "text", sunday)
+  period = if is_whole_day { "2027-01-05" } else { "2027-01-05T14:00 --to 2027-01-05T14:30" }
+  expect run_command("{command} --from {period}").exit_code == 0
+  expect run_command(apply_plan).exit_code == 0
+  for (name, deleted) in deletions {
+    is_restored = last_made_before < deleted and not is_last_skipped
+    expect read_file("live/{name}") == if is_restored { name } else { none }
+  }
+}
+
 test "--missing restores just the files that the last backup made before the accident had" (
   nights: [Nightly?; 4],
   is_whole_day: Bool,
 ) with scenarios {
-  deletions = [
-    ("sunday", "2027-01-03T12:00"),
-    ("monday", "2027-01-04T12:00"),
-    ("tuesday", "2027-01-05T12:00"),
-    ("script", during),
-  ]
+  scenarios.run(main, autostart: false, () => check_deletions(nights, is_whole_day, [false; 4]))
+}
 
-  scenarios.run(main, autostart: false, () => {
-    var command: Text = plan_missing, last_made_before = "2027-01-02T02:00"
-    for (name, _) in deletions {
-      put("backups/2027-01-02/{name}", name, "2027-01-01T10:00:00Z")
-    }
-
-    for at, night in nights {
-      backup = night else continue
-      day = "2027-01-0{at + 3}"
-      made = "{day}T02:00"
-      folder = if backup.is_named_with_time { made } else { day }
-      put("backups/{folder}/filler", "text", if backup.ran_late { during } else { sunday })
-      for (name, deleted) in deletions {
-        if made < deleted { put("backups/{folder}/{name}", name, "2027-01-01T10:00:00Z") }
-      }
-
-      if backup.is_complete { command += " --complete {folder}" }
-      if made < during { last_made_before = made }
-    }
-
-    put("live/filler", "text", sunday)
-    period = if is_whole_day { "2027-01-05" } else { "2027-01-05T14:00 --to 2027-01-05T14:30" }
-    expect run_command("{command} --from {period}").exit_code == 0
-    expect run_command(apply_plan).exit_code == 0
-    for (name, deleted) in deletions {
-      expect read_file("live/{name}") == if last_made_before < deleted { name } else { none }
-    }
-  })
+test "it restores none of them if that backup is skipped, and skipping others changes nothing" (
+  nights: [Nightly?; 4],
+  is_whole_day: Bool,
+  is_skipped: [Bool; 4],
+) with scenarios {
+  scenarios.run(main, autostart: false, () => check_deletions(nights, is_whole_day, is_skipped))
 }

@@ -38,3 +38,14 @@ options=$(sed -n 's/^  \([^ ]*=[^ ]*\)  *500 files$/--moved \1/p' out)
 grep -qF '500 restored, 0 restored earlier, 0 failed, 0 waiting' out
 diff -r -x large backups/2020-03-01 live/moved
 test ! -e live/2
+
+# The newest backup is then found to be junk, and another folder to have been emptied.
+rm -r backups/2020-03-06/3
+cp -a backups/2020-03-01/4 backups/2020-03-06/3
+truncate -s 0 live/moved/3/*
+touch -d 2020-03-10T14:10 live/moved/3/*
+
+"$PROGRAM" plan skip.plan live backups --from 2020-03-10 --emptied --moved 3=moved/3 --skip '*-06' > out
+"$PROGRAM" apply skip.plan live backups > out
+grep -qF '500 restored, 0 restored earlier, 0 failed' out
+diff -r -x large backups/2020-03-01 live/moved
