@@ -63,6 +63,26 @@ pub data Listing { used: List<Dated>, skipped: List<Dated> }
 // `skip` has shell patterns for the names of the backups to leave out.
 pub fn list(root: io.Folder, skip: [Text], local: zone.Zone) -> Listing {
   claim if succeeds { are_in_order(result.used) }
+  claim if succeeds {
+    every backup in result.used {
+      periods.find_in(backup.name, local) == backup.taken and not is_named(backup.name, skip)
+    }
+  }
+
+  claim if succeeds {
+    every backup in result.skipped {
+      periods.find_in(backup.name, local) == backup.taken and is_named(backup.name, skip)
+    }
+  }
+
+  // No dated folder is left out of both.
+  claim if succeeds {
+    any io.Folder.list(folder, path) returned listed {
+      folder.name == root.name
+        and path == ""
+        and covers(result.used + result.skipped, listed, local)
+    }
+  }
 
   found = find_all(root, local)
   check_matches(skip, found)
@@ -84,9 +104,17 @@ pub fn list(root: io.Folder, skip: [Text], local: zone.Zone) -> Listing {
   Listing { used, skipped }
 }
 
-// Whether the names leave it open that one of `others` was made after `backup`, and before the
+// Says that the names leave it open that one of `others` was made after `backup`, and before the
 // accident ended.
+pub spec fn leaves_room(backup: Dated, others: [Dated], accident: Period) -> Bool {
+  any other in others {
+    backup.taken.start < other.taken.end and other.taken.start < accident.end
+  }
+}
+
 pub fn may_precede(backup: Dated, others: [Dated], accident: Period) -> Bool {
+  claim result == leaves_room(backup, others, accident)
+
   others.any(other => {
     other.taken.end > backup.taken.start and accident.era_of(other.taken) is not :after
   })

@@ -30,6 +30,7 @@ spec fn is_listed(
   dated: Dated,
   period: Period,
   completeness: Completeness,
+  skipped: [Dated],
 ) -> Bool {
   backup.name == dated.name
     and (backup.taken is :after) == (dated.taken.start >= period.end)
@@ -38,6 +39,7 @@ spec fn is_listed(
       == (is_named(dated.name, completeness.complete)
         and not is_named(dated.name, completeness.incomplete))
     and backup.is_named_incomplete == is_named(dated.name, completeness.incomplete)
+    and backup.may_precede_skipped == backups.leaves_room(dated, skipped, period)
 }
 
 // Lists a backup's files, and says how it counts as evidence.
@@ -50,7 +52,7 @@ fn add_backup(
   skipped: [Dated],
   nested_backups: Text?,
 ) -> Backup {
-  claim if succeeds { is_listed(result, backup, period, completeness) }
+  claim if succeeds { is_listed(result, backup, period, completeness, skipped) }
   claim if succeeds {
     trees.names() == (old trees).names() + [root.name_of(backup.name)]
   }
@@ -176,14 +178,21 @@ pub fn make_plan(
     any backups.list(_, patterns, zone_used) returned found {
       patterns == skip
         and zone_used == local
+        and result.plan.skipped == found.skipped.map(backup => backup.name)
         and result.plan.backups.size == found.used.size
         and every at, backup in found.used {
-          is_listed(result.plan.backups[at], backup, accident.period, completeness)
+          is_listed(result.plan.backups[at], backup, accident.period, completeness, found.skipped)
             and any add_backup(_, _, scanned, period, _, _, _) returned listed {
               scanned == backup and period == accident.period and listed == result.plan.backups[at]
             }
         }
     }
+  }
+
+  // A skipped backup isn't opened. Nor is it among the plan's, which are all that `apply` can use.
+  claim before io.Folder.subfolder(_, name) { not is_named(name, skip) }
+  claim if succeeds {
+    every backup in result.plan.backups { not is_named(backup.name, skip) }
   }
 
   // Once a backup is listed as after the accident, so is every later one.
@@ -244,7 +253,7 @@ pub fn make_plan(
     invariant described.size == at and trees.names().size == at
     invariant every done in 0..at { trees.names()[done] == root.name_of(used[done].name) }
     invariant every done in 0..at {
-      is_listed(described[done], used[done], accident.period, completeness)
+      is_listed(described[done], used[done], accident.period, completeness, skipped)
     }
 
     invariant every done in 0..at {
