@@ -189,7 +189,7 @@ pub fn make_plan(
     }
   }
 
-  // A skipped backup isn't opened. Nor is it among the plan's, which are all that `apply` can use.
+  // A skipped backup isn't scanned. Nor is it among the plan's, which are all that `apply` can use.
   claim before io.Folder.subfolder(_, name) { not is_named(name, skip) }
   claim if succeeds {
     every backup in result.plan.backups { not is_named(backup.name, skip) }
