@@ -48,3 +48,57 @@ I saw each of these. Most are documented, but they could hurt.
 - **Removing the set-aside folder makes a plan forget what it restored.** Applying it again brings back a restored file that has since been deleted on purpose.
 - **A backup named like `20200302020000` is passed over** as having no date. There's a warning, but the exit code is 0 and older copies are restored unasked.
 - **A sparse file is restored in full.** One that took a few KB in the backup took 1 GB in the live folder.
+
+## 2027-01-07, second review, at de208c3
+The code is the same as above, so that review's findings stand and aren't repeated. I read the code again, and tried the built program on:
+- 90,000 random file histories, compared with what really happened. They mixed cut copies, `cp -r` backups, damage under an old time and whole-day accidents.
+- Appending to files, mapping them and running `choose` during `apply`, 40 `choose`s at once, and renaming a folder after the plan or after a kill.
+- Up to 4,000 backups, a path of 6,000 bytes, one restored folder inside another, and a name that was a file and then a folder.
+- Extended attributes, set-group-ID folders, forms of `TZ`, a limit on file size, and errors while listing a folder, which strace imitated.
+
+I didn't try an ordinary user's account, a full disk or a network disk either. The folders, times and plan command below are those of the first review.
+
+### Bugs, worst first
+**1. Work that's done during `apply` can end up set aside, though the file is reported as not restored.**
+- Input: `b/2020-03-01/a` is `ann,10`, and `s/a` is emptied. Plan with `--emptied`, and apply under `strace -f -e inject=renameat:delay_enter=2s:delay_exit=2s`. Run `echo bob,20 >> s/a` after 1 s, and `echo cy,30 >> s/a` after 3 s.
+- Right: `s/a` has both lines. README.md says that a file which has changed since the plan is left alone, and rule 1 covers edits after the plan. Failing that, the user has to be told that this file was set aside.
+- Got: `s/a` is only `cy,30`, and `bob,20` is only in the set-aside folder. The message is "can't restore a: it has changed since the plan", just as for a file that was left alone. Applying again changes nothing.
+- A large file needs no strace. I took a log of 450 MB that `--contains` marks, and appended a line every 0.1 s once the draft appeared. In all three tries, the live log ended up under 50 bytes.
+
+**2. A healthy file that the script never touched is called damaged, and its cut copy is called good.**
+- Input: `b/2020-03-01/a` is `ann,10\n`. `s/a` is `ann,10\nbob,20\n` (time 03-01T10:00), and so is `b/2020-03-04/a`. The backup between died, so `b/2020-03-02/a` is `ann,10\nbo` (time 03-02T02:00). Plan with `--emptied --complete '*' --incomplete 2020-03-02`.
+- Right: left, as README.md says of a file that's healthy and was written before the accident. The only evidence against it is a copy that the user said may be cut short.
+- Got: "it looks damaged", "changed under an old time", "good in 2020-03-02". Nothing says that this copy may be cut. After `choose p . --good`, `apply` replaces the whole file with the cut one, and exits with 0.
+
+**3. `choose --keep` is accepted and then ignored, if `apply` has started.**
+- Input: `b/2020-03-01/a` is `good`, and `s/a` is emptied. Plan with `--emptied`. Start `flock -s s sleep 3`, which holds the lock as a running `plan` does, and then `apply`, which waits. Meanwhile run `choose p a --keep`. It's the same without the lock, for the last of 2,001 files while `apply` is on the first ones.
+- Right: the file is kept, or `choose` waits or says that it's too late. README.md says that "a file that you choose to keep is never picked".
+- Got: "1 chosen" and exit code 0 while the file was still untouched, and then "restored a". `show` goes on saying "Leave, as chosen", and applying again doesn't mention the file.
+
+**4. An emptied file isn't named and can't be restored, if its only healthy copy has a time within the accident and the file doesn't.** Plan these with `--from 2020-03-03 --emptied --complete '*'` and no `--to`. `b/2020-03-01` is an empty folder.
+- Input: `cp -r` made `b/2020-03-03_0200/a`, which is `ann,10` (time 03-03T02:00). The script emptied `s/a` and kept its time, 03-02T17:00.
+- Or, without `cp -r`: `b/2020-03-03_1200/a` is `ann,10` (time 03-03T10:00). The script ran past midnight, so `s/a` is empty with the time 03-04T00:05.
+- Right: a question. README.md says that you choose if a file "looks damaged but was written at another time". In the first case, `show p a` itself lists a healthy copy and an emptied live file.
+- Got: the file is only counted, under "the accident didn't change it" or "it's new since the accident began". `choose p a --backup` with that backup is refused.
+
+**5. Years of nightly backups take minutes and many GB, if files come and go.**
+- Input: 1,095 nightly backups, each with the same 100 files and 300 small ones that no other backup has, as in a mail or spool folder. The live folder has the 100, emptied. Plan with `--emptied --complete '*'`.
+- Right: seconds. The same 328,600 paths in 9 backups take 3.5 s and 409 MB to plan, and 0.7 s to show.
+- Got: `plan` took 72 s and 11 GB, `show` 54 s, and one `choose` 14 s. A year's backups with 1,000 lasting files and 500 others each took 15 s and 2.5 GB to plan.
+
+**6. An edit on top of the damage isn't always pointed out.** Plan these with `--emptied --complete '*'`. `s/a` is `bob,20` (time 03-05).
+- Input: `b/2020-03-01/a` is `ann,10`. The script kept the file's time, so `b/2020-03-04/a` is empty with the time 2020-02-01.
+- Or: `b/2020-03-01` lacks `a`, and `b/2020-03-04/a` is emptied.
+- Right: "it was damaged and then edited". NOTES.md says that such a file "is left, and pointed out", and `show p a` lists the 03-04 copy as emptied.
+- Got: the file is only counted, under "it's healthy, and was written after the accident". Nobody learns that it lost its earlier contents.
+
+### For the owner to decide
+I saw each of these.
+- **"Good in" can name a cut copy.** A file changed during the accident with no sign, and an `--incomplete` backup after it cut its copy short. The plan says "good in" that backup, so `--good` passes over the complete one from before.
+- **"Good in" can hide a newer copy.** Without `--complete` or `--missing`, a missing file whose last edit made it smaller is offered in its older version. The question doesn't mention the later copy, and `--good` restores the older.
+- **A stale copy that the script put back can go unseen.** If it has its old time, and the edit that it undid made the file smaller and is in only one backup, which isn't known to be complete, it's counted as unharmed. `choose` refuses the newer copy.
+- **Two `--incomplete` backups vouch for each other's empty copies.** If a full disk cut a new file to nothing on both nights, `--missing` restores it empty, unasked.
+- **A zeroed copy in an `--incomplete` backup hides a zeroed live file** of the same size. It's counted as unharmed, and the good copy in an earlier backup can't be chosen.
+- **`--missing` undoes a deletion between the accident and the next backup.** Rule 8 says so, but README.md's limit only warns of deletions before the accident, or of skipped backups.
+- **An old file can block a folder of the same name.** If `r` was a file and then a folder, and is now missing, `choose p . --good` picks both. `apply` restores the file, and then fails for everything in the folder.
+- **Renaming a folder before `apply` is done isn't noticed.** After the plan, a missing file is restored under the folder's old name. After a kill, a file can stay set aside, and applying again only says "no such file or folder".
