@@ -776,6 +776,85 @@ test "a file that's saved at any moment of a restore keeps that work" with scena
   })
 }
 
+// A `disguised` write keeps the file's size and time.
+type Write = appended | disguised
+
+// Has apply restore a log of this size again and again, with a write before each of its file
+// operations in turn. Returns how many of those writes left the log set aside.
+fn count_moments_at_risk(size: Size, write: Write) -> Size {
+  (good, damaged, mine) = ("good".pad_end(size), "OOPS".pad_end(size), "mine".pad_end(size))
+  put("backups/2027-01-04/log", good, monday)
+  var at_risk = 0, operation = 0
+  loop {
+    operation += 1
+    main_host().run_function(() => io.remove_tree("live"))
+    remove_file("plan")
+    put("live/log", damaged, during)
+    expect run_command("{make_plan} --contains OOPS").exit_code == 0
+    (applied, written) = sim.pause_at_file_operation(
+      operation,
+      1m,
+      () => run_command(apply_plan),
+      _ => match write {
+        :appended => put("live/log", (read_file("live/log") else "") + "more", thursday)
+        :disguised => put("live/log", mine, during)
+      },
+    )
+
+    if written is none { return at_risk }
+    (live, aside) = (read_file("live/log"), set_aside("log"))
+    if applied.exit_code == 0 {
+      expect live == (if write is :appended { good + "more" } else { mine }) and aside == damaged
+    } else if aside is none {
+      expect live == if write is :appended { damaged + "more" } else { mine }
+      expect applied.stderr == "restore-live: can't restore log: it has changed since the plan\n"
+    } else {
+      at_risk += 1
+      expect if write is :appended {
+        live == "more" and aside == damaged
+      } else {
+        (live == mine and aside == damaged) or (live == good and aside == mine)
+      }
+
+      expect_said_to_be_set_aside("log", applied)
+      expect_said_to_be_set_aside("log", run_command(apply_plan))
+      expect run_command("choose plan log --keep").exit_code == 0
+      expect_said_to_be_set_aside("log", run_command(apply_plan))
+      expect (read_file("live/log"), set_aside("log")) == (live, aside)
+    }
+  }
+}
+
+fn says_set_aside(path: Str, applied: CommandResult) -> Bool {
+  workspace = main_host().run_function(() => plans.load("plan").workspace)
+  applied.stderr.contains("set aside as /here/live/{workspace}/files/{path}\n")
+}
+
+fn expect_said_to_be_set_aside(path: Str, applied: CommandResult) {
+  expect applied.exit_code == 1 and says_set_aside(path, applied)
+}
+
+test "a write leaves a file whole, or every run says where it's set aside, whatever its size"
+    with scenarios {
+  set_time_limit(120s)
+  write = each(Write.all)
+  scenarios.run(main, autostart: false, () => {
+    // The larger one is read in several pieces.
+    expect count_moments_at_risk(4, write) == count_moments_at_risk(140_000, write)
+  })
+}
+
+test "whatever fails, a run that ends with a file set aside and not restored says where it is"
+    with scenarios {
+  set_time_limit(120s)
+  with_small_plan(() => {
+    applied = simulate(except: [:crash], () => run_command(apply_plan))
+    if applied.exit_code == 1 and read_file("live/d/a") is none {
+      expect says_set_aside("d/a", applied)
+    }
+  })
+}
+
 // Has the inode and mode of each file in the live folder, including those that are set aside.
 fn live_modes() -> List<(Int, Int)> {
   main_host().run_function(() => {

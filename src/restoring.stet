@@ -138,6 +138,9 @@ fn Site.replace(self, backup: io.Folder, source: Str, path: Str, planned: Found,
     }
   }
 
+  // While the file is out of its place, no time goes on reading it or any other.
+  claim before versions.read_file(_, _, _) { io.Folder.rename never called }
+
   places = Places { backup, live: @live, workspace: @workspace }
   check_untouched(@live, path, planned)
   if planned is :nothing { @sync_nearest_folder(path) }
