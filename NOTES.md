@@ -4,7 +4,7 @@
 - **A missing file whose last good copy is older than a skipped backup.** `--skip` is meant to decide files from the other backups, and then `--missing` would restore this one unasked. But I may have deleted it before the skipped backup was made, and rule 7 forbids that. So it's put to a person, unless the skipped backup is from after the accident. That means a question for every such file that the script deleted. Should rule 7 leave out skipped backups instead?
 
 ## Rules that must always hold
-1. A healthy file that I edited after the accident is never rolled back, even if I edit it after the plan is made.
+1. A healthy file that I edited after the accident is never rolled back, even if I edit it after the plan is made. Only a write at the very instant of replacement can leave it set aside, and a large file makes that no likelier.
 2. A file that I deleted before the accident stays deleted. There are two exceptions. `--missing` may bring back a deletion that no backup could have seen. And if the script made a damaged file under the deleted one's name, which is still there, the old contents are restored unasked if no complete backup saw it gone.
 3. My file is never written off as deleted because an incomplete backup lacks it.
 4. What's restored without asking me is the file's last good version, byte for byte.
@@ -17,6 +17,7 @@
 11. A followed file is decided just as if it had always had its new name, and nothing is restored under its old ones.
 12. A file never gets another path's contents unless my `--moved` options lead from that path to it.
 13. Nothing is ever restored from a backup that I skipped.
+14. `apply` never reports a file as merely left alone when it has set that file aside.
 
 ## Other rules
 - No choice overrules "never rolled back" or "stays deleted".
@@ -50,6 +51,8 @@
 - A file that a program has open for writing isn't replaced. Linux can only tell on a local disk, and for the file's owner or root. Otherwise later writes go to the copy that was set aside.
 - A plan doesn't restore a path again once it has recorded doing so, and only restores into the folder that it was made for. `plan` never replaces an existing file, and refuses to save a plan inside a backup.
 - If `apply` is killed between moving a file in and recording that, and I delete the file before applying again, it may be restored again.
+- If it's killed there and I then choose to keep the file, the next run says that it was restored and where the old one is set aside. That's only a failure if either has changed.
+- A change of a file's owner, permissions or links while `apply` makes its last check counts as a change since the plan.
 - `apply` refuses to start if the backups that it's given hold the live folder, are in the plan's set-aside folder, or hold a path that the plan could restore.
 - The plan and the set-aside folder are private to whoever made them. Scans ignore `.set-aside-*` at the top of a tree, and the backups if they're inside the live folder.
 - A file on another file system that's mounted inside the live folder can't be moved aside, so it's reported and left.

@@ -44,10 +44,37 @@ pub spec fn picks(
   }
 }
 
+fn place_aside(plan: Plan, path: Str) -> Text {
+  "{plan.live_folder}/{plan.workspace}/{restoring.aside(path)}"
+}
+
+// The reason alone would mean that the file was left as it was.
+fn log_failure(site: Site, plan: Plan, path: Str, reason: LogLine) {
+  failure: LogLine = "restore-live: can't restore {path}: {reason}"
+  is_set_aside = site.is_set_aside(path) catch _ {
+    return Log.line("{failure}; the old file may be set aside as {place_aside(plan, path)}")
+  }
+
+  if not is_set_aside { return Log.line(failure) }
+  Log.line("{failure}; the old file is set aside as {place_aside(plan, path)}")
+}
+
+// A file isn't to be restored, but it may be too late to leave it.
+fn check_left(site: Site, plan: Plan, item: Item) {
+  if not site.is_set_aside(item.path) { return }
+  site.check_replaced(item.path, item.live, item.changes.map(change => change.found))
+  place = place_aside(plan, item.path)
+  Log.line("restore-live: {item.path} was restored earlier; the old file is set aside as {place}")
+}
+
 fn apply_item(site: Site, backups_root: io.Folder, plan: Plan, item: Item) -> Outcome {
   // This comes first, since the choice may have been changed after a run was cut short.
   site.recover(item.path)
-  at = plan.source(item) else return :left
+  at = plan.source(item) else {
+    check_left(site, plan, item)
+    return :left
+  }
+
   backup = plan.backups[at].name
   if site.restored_from(item.path) is some(earlier) {
     if earlier != backup {
@@ -76,7 +103,7 @@ fn apply_items(site: Site, root: io.Folder, plan: Plan, signals: sockets.SignalQ
     tally.stopped_by = signals.next(wait: 0s)
     if tally.stopped_by is not none { break }
     outcome = apply_item(site, root, plan, item) catch e {
-      Log.line("restore-live: can't restore {item.path}: {e}")
+      log_failure(site, plan, item.path, "{e}")
       tally.failed += 1
       continue
     }

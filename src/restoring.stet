@@ -3,10 +3,14 @@
 // Nothing in the live folder is ever overwritten or removed. The old file is moved aside in one
 // step, and the draft is moved in only if the name is still free. That works on network disks too,
 // which can't swap two files. If a run ends between the two, `recover` undoes the first.
+// A write between them makes a new file, which keeps the old one out, so nothing slow happens
+// there.
 import codec
 import error
+import file_details
 import io
 import sha256
+import unix { Metadata }
 import ./drafts { Places }
 import ./history { Found, Version }
 import ./moves { Move }
@@ -27,7 +31,7 @@ pub fn Site.open(take live: io.Folder, workspace_name: Str, made: [Move]) -> Sit
   Site { live, workspace, moves: made }
 }
 
-fn aside(path: Str) -> Text { "files/{path}" }
+pub fn aside(path: Str) -> Text { "files/{path}" }
 fn receipt(path: Str) -> Text { "done/{codec.hex(sha256.sha256(path))}" }
 
 // Returns the name of the backup that this plan has restored the path from, if it has.
@@ -35,9 +39,20 @@ pub fn Site.restored_from(self, path: Str) -> Text? {
   @workspace.read_text(receipt(path)) catch io.Error { reason: :missing, .. } { none }
 }
 
+// Whether the path's file was set aside by a restore that hasn't finished.
+pub fn Site.is_set_aside(self, path: Str) -> Bool {
+  @workspace.exists(aside(path)) and @restored_from(path) is none
+}
+
+fn changed() -> error.Error { error.other("it has changed since the plan") }
+
 fn look(folder: io.Folder, path: Str) -> Found {
   stat = folder.stat(path) else return :nothing
-  :version(versions.read(folder, path, stat, Search {}) else return :obstacle)
+  version = versions.read(folder, path, stat, Search {}) catch io.Error { reason: :changed, .. } {
+    fail changed()
+  }
+
+  :version(version else return :obstacle)
 }
 
 fn is_same(found: Found, planned: Found) -> Bool {
@@ -61,12 +76,33 @@ spec fn was_as_planned(folder: io.Folder, path: Str, planned: Found) -> Bool {
   }
 }
 
-fn check_untouched(folder: io.Folder, path: Str, planned: Found) {
+fn check_closed(folder: io.Folder, path: Str) {
   if folder.is_open_for_writing(path) == true {
     fail error.other("a program has it open for writing")
   }
+}
 
-  if not is_same(look(folder, path), planned) { fail error.other("it has changed since the plan") }
+// Fails if the file shows any sign of a write since `seen`. It takes no longer for a large file.
+fn check_unwritten(folder: io.Folder, path: Str, seen: Metadata) -> Metadata {
+  check_closed(folder, path)
+  now = file_details.metadata_in(folder, path) else fail changed()
+  if now.size != seen.size or now.modified != seen.modified { fail changed() }
+  now
+}
+
+// Only its contents show a write that kept a file's size and time, and came just as it was moved.
+fn Site.check_displaced(self, path: Str, planned: Found) {
+  if @workspace.exists(aside(path)) and not is_same(look(@workspace, aside(path)), planned) {
+    fail error.other("it was written to just as it was replaced")
+  }
+}
+
+// Fails unless a file that's set aside was replaced by one of `copies`, in a run that was killed
+// before it could record that.
+pub fn Site.check_replaced(self, path: Str, planned: Found, copies: [Found]) {
+  found = look(@live, path)
+  if not copies.any(one => is_same(found, one)) { fail error.other("another file has its name") }
+  @check_displaced(path, planned)
 }
 
 // Puts back a file that was set aside and never replaced.
@@ -120,13 +156,31 @@ fn Site.make_folders_above(self, places: Places, source: Str, path: Str) {
 }
 
 // A plain rename takes whatever has the name at that moment, so a save can't slip through.
-fn Site.move_aside(self, path: Str) {
+fn Site.move_aside(self, path: Str, planned: Found) {
   if folder_above(path) is some(folder) { @workspace.make_folders(aside(folder)) }
   if @workspace.exists(aside(path)) { fail @workspace.error(aside(path), :exists) }
+  seen = file_details.metadata_in(@live, path) else fail changed()
+  if seen.kind is :file { @live.sync(path) }  // Or else the rename would, after the last check.
+  if not is_same(look(@live, path), planned) { fail changed() }
+
+  // Nobody can put back the time of a file's last change, but a rename counts as one.
+  now = check_unwritten(@live, path, seen)
+  if now.changed != seen.changed or not now.is_same_file(seen) { fail changed() }
   @live.rename(path, aside(path), into: @workspace)
+
+  // Someone may have saved the file since that check. Here, nobody else can open it.
+  _ = check_unwritten(@workspace, aside(path), seen)
 }
 
-fn Site.replace(self, backup: io.Folder, source: Str, path: Str, planned: Found, wanted: Version) {
+fn Site.replace(
+  self,
+  backups_root: io.Folder,
+  backup: Str,
+  source: Str,
+  path: Str,
+  planned: Found,
+  wanted: Version,
+) {
   claim before io.Folder.rename(_, _, _, _, _) { was_as_planned(@live, path, planned) }
   claim before io.Folder.rename_new(_, _, _, _, _) { was_as_planned(@live, path, planned) }
 
@@ -134,25 +188,29 @@ fn Site.replace(self, backup: io.Folder, source: Str, path: Str, planned: Found,
   claim before io.Folder.rename_new(_, _, to, _, _) {
     if to == path {
       drafts.prepare_version returned _
-        and (planned is :nothing or was_as_planned(@workspace, aside(path), planned))
+        and (planned is :nothing or any check_unwritten(folder, name, _) returned _ {
+          identical(folder, @workspace) and name == aside(path)
+        })
     }
   }
 
   // While the file is out of its place, no time goes on reading it or any other.
   claim before versions.read_file(_, _, _) { io.Folder.rename never called }
 
-  places = Places { backup, live: @live, workspace: @workspace }
-  check_untouched(@live, path, planned)
-  if planned is :nothing { @sync_nearest_folder(path) }
-  @make_folders_above(places, source, path)
-  draft = drafts.prepare_version(places, source, path, wanted)
-  if planned is :version(_) {
-    @move_aside(path)
-
-    // Someone may have saved the file since the first check. Here, nobody else can open it.
-    check_untouched(@workspace, aside(path), planned)
+  found = look(@live, path)
+  if found is :version(now) and now.contents == wanted.contents {
+    // The run that put it there may have been killed.
+    return @live.sync(folder_above(path) else "")
   }
 
+  check_closed(@live, path)
+  if not is_same(found, planned) { fail changed() }
+  if planned is :nothing { @sync_nearest_folder(path) }
+  backup_folder = backups_root.subfolder(backup)
+  places = Places { backup: backup_folder, live: @live, workspace: @workspace }
+  @make_folders_above(places, source, path)
+  draft = drafts.prepare_version(places, source, path, wanted)
+  if planned is :version(_) { @move_aside(path, planned) }
   @workspace.rename_new(drafts.name, path, into: @live)
   if draft.is_narrowed {
     Log.line(
@@ -162,7 +220,8 @@ fn Site.replace(self, backup: io.Folder, source: Str, path: Str, planned: Found,
 }
 
 // `planned` is what the live folder held when the plan was made. If it holds anything else, this
-// fails and leaves it. The receipt keeps a later run from undoing what people do next.
+// fails, and leaves it unless `is_set_aside` says otherwise. The receipt keeps a later run from
+// undoing what people do next.
 pub fn Site.restore(
   self,
   backups_root: io.Folder,
@@ -190,18 +249,23 @@ pub fn Site.restore(
       }
   }
 
-  if look(@live, path) is :version(now) and now.contents == wanted.contents {
-    @live.sync(folder_above(path) else "")  // The run that put it there may have been killed.
-  } else {
-    @replace(backups_root.subfolder(backup), source, path, planned, wanted) catch failure {
-      @recover(path) catch e {
-        Log.line("{path} may still be set aside, so apply the plan again: {e}")
-      }
-
-      fail failure
-    }
+  // A restore is only recorded once what it displaced has been read, and found to be as planned.
+  claim before io.Folder.save(_, _, _, _, _) {
+    was_as_planned(@workspace, aside(path), planned)
+      or (last io.Folder.exists(folder, name) returned false
+        and identical(folder, @workspace)
+        and name == aside(path))
   }
 
+  @replace(backups_root, backup, source, path, planned, wanted) catch failure {
+    @recover(path) catch e {
+      Log.line("{path} may still be set aside, so apply the plan again: {e}")
+    }
+
+    fail failure
+  }
+
+  @check_displaced(path, planned)
   @workspace.save(receipt(path), backup)
 }
 
