@@ -623,6 +623,76 @@ test "--incomplete works alone, and its question follows the others" with scenar
   })
 }
 
+fn plan_died() -> CommandResult { plan_emptied("--complete * --incomplete 2020-03-02") }
+
+const february = "2020-02-01T00:00:00Z"
+
+// The second backup died while copying the file, which has had the same contents since.
+fn with_grown_file(modified: Str, scene: fn()) {
+  scenarios.run(main, autostart: false, () => {
+    put("backups/2020-03-01/a", "ann,10\n", february)
+    put("backups/2020-03-02/a", "ann,10\nbo", "2020-03-02T02:00:00Z")
+    for folder in ["backups/2020-03-04", "live"] { put("{folder}/a", "ann,10\nbob,20\n", modified) }
+    scene()
+  })
+}
+
+test "a cut copy doesn't make a healthy file look damaged" with scenarios {
+  with_grown_file("2020-03-01T10:00:00Z", () => {
+    expect plan_died().stdout.ends_with("complete\n\nLeave\n  1  the accident didn't change it\n")
+    expect run_command("choose plan . --good").exit_code == 2
+    expect run_command(apply_plan).exit_code == 0 and read_file("live/a") == "ann,10\nbob,20\n"
+  })
+}
+
+test "another copy can still show that it changed under an old time" with scenarios {
+  with_grown_file(february, () => {
+    expect plan_died().stdout.contains("outside the accident (1)\n  a  changed under an old time")
+  })
+}
+
+test "a file whose only copy is cut short is left, and that copy can't be chosen" with scenarios {
+  expected = """
+    Backups
+      2020-03-01  before the accident  complete
+      2020-03-02  before the accident  may be incomplete
+
+    Leave
+      2  the accident didn't change it
+    """
+
+  scenarios.run(main, autostart: false, () => {
+    put_in("live", [("a.csv", "ann,10\nbob,20\n"), ("b.csv", "cy,30\n")])
+    put_in("backups/2020-03-01", [("b.csv", "cy,30\n")])
+    put_in("backups/2020-03-02", [("a.csv", "ann,10\nbo"), ("b.csv", "cy,30\n")])
+    expect run_command(plan_far_ahead) == CommandResult { stdout: "{expected}\n" }
+    expect run_command("choose plan a.csv --good")
+      == refusal("a.csv has to be left as it is: the accident didn't change it")
+    expect run_command("show plan") == CommandResult { stdout: "{expected}\n" }
+    expect run_command(apply_plan).exit_code == 0 and read_file("live/a.csv") == "ann,10\nbob,20\n"
+  })
+}
+
+const plan_far_ahead = "plan plan live backups --from 2090-03-03T14:00 --to 2090-03-03T14:30"
+  + " --emptied --complete * --incomplete 2020-03-02"
+
+test "an incomplete backup's copy is still offered for a file that was emptied" with scenarios {
+  expected = """
+    Backups
+      2020-03-01  before the accident  complete
+      2020-03-02  before the accident  may be incomplete
+
+    Choose: it looks damaged, but its time is outside the accident (1)
+      a.csv  emptied  good in 2020-03-02
+    """
+
+  scenarios.run(main, autostart: false, () => {
+    put("live/a.csv", "", thursday)
+    for day in ["2020-03-01", "2020-03-02"] { put("backups/{day}/a.csv", "ann,10\n", thursday) }
+    expect run_command(plan_far_ahead) == CommandResult { stdout: "{expected}\n" }
+  })
+}
+
 // The script replaced pay.csv with an empty file.
 fn with_pay(backup_mode: Int, live_mode: Int, scene: fn()) {
   scenarios.run(main, autostart: false, () => {
