@@ -168,6 +168,44 @@ test "a copy that may be cut short changes no other question, nor what's left" {
   expect decided([only], :obstacle, true) == :leave(:blocked)
 }
 
+// The file may have grown by a line that day. A backup that `dies` stops in the last line, and one
+// that `restamps` gives its copy the time of copying.
+data Night { has_grown: Bool, dies: Bool, restamps: Bool }
+type Nights = List<Night> where it.size <= 6
+
+// Returns what the backups before the accident hold, and the file as it is after them.
+fn grow(nights: [Night]) -> (List<Held>, Found) {
+  var held = List<Held>(), text = "first line", modified = 0
+  for at, night in nights {
+    if night.has_grown {
+      text += "later line"
+      modified = at * 10 + 1
+    }
+
+    stamp = if night.restamps { at * 10 + 2 } else { modified }
+    held.push(
+      if night.dies {
+        died(:before, file(text[..text.size - 9 + at], stamp))  // No two stop at the same byte.
+      } else {
+        complete(:before, file(text, stamp))
+      }
+    )
+  }
+
+  (held, file(text, modified))
+}
+
+test "a file that only grew is never taken for damaged, nor is a whole copy of it" (
+  nights: Nights,
+) {
+  (held, whole) = grow(nights)
+  expect decided(held, whole) == :leave(:unharmed)
+
+  with_whole = held + [complete(each(:during, :after), whole)]
+  expect decided(with_whole, whole) == :leave(:unharmed)
+  expect decided(with_whole, emptied()) == :restore(held.size)
+}
+
 fn then_skipped(held: Held) -> Held {
   Held { ..held, backup: Backup { ..held.backup, may_precede_skipped: true } }
 }

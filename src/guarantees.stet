@@ -40,6 +40,22 @@ pub proof fn healthy_later_work_is_kept(evidence: Evidence, live: Version, choic
   claim source(evidence.history(), evidence.accident, choice) is none
 }
 
+// Older work is left too, unless a copy with other contents is no older. Even that doesn't count if
+// a backup that didn't finish may have made it by cutting the file short.
+pub proof fn healthy_earlier_work_is_kept(evidence: Evidence, live: Version) {
+  require evidence.live == :version(live) and live.modified.seconds < evidence.accident.period.start
+  require live.looks_healthy(evidence.copies, evidence.accident)
+  require every at, found in evidence.copies {
+    if found is :version(held) and held.contents != live.contents and held.modified >= live.modified {
+      evidence.backups[at].is_named_incomplete
+        and evidence.is_only_copy(at)
+        and held.contents.size < live.contents.size
+    }
+  }
+
+  claim decide(evidence.history(), evidence.accident) is :leave(:unharmed)
+}
+
 pub proof fn nothing_is_picked_against_a_choice(evidence: Evidence, choice: Choice) {
   claim if source(evidence.history(), evidence.accident, choice) is some(at) { choice == :use(at) }
 }
