@@ -34,7 +34,7 @@
 - A clock may be followed by a fraction of a second, which is ignored, by AM or PM, and by an offset: `Z`, `UTC`, `GMT`, or whole quarter hours from -12 to +14, as in `+01`, `-0500` or `UTC+05:30`. Anything else in a backup's name is passed over, and the time is local. That includes `CET`, and `-05` straight after a clock with no colons, where it may be a counter. A name whose clock can't be read, such as `T01Z`, stands for its whole local day.
 - A backup that isn't known to be complete may have cut a file short. If its copy is smaller than the good one before it, a person chooses, unless the next copy agrees and isn't empty.
 - The question about a version that's only in an incomplete backup never takes the place of another, and is asked of links too. Any other backup with the same contents, under any of the file's names, removes it, even one that `--incomplete` also names.
-- New contents under a time that's before the accident, and no later than the last good version's, are always a sign of damage. A person chooses.
+- New contents under a time that's before the accident, and no later than the last good version's, are a sign of damage, and a person chooses. If that version is smaller, and only in a backup that `--incomplete` names, the good one before it decides in its place. It's still the one that's offered as good.
 - A healthy file that was edited on top of the damage is left, and pointed out.
 - A file that was deleted after a backup saw it damaged is put to a person, unless that copy's time is before the accident or no copy is healthy.
 - A move is only followed if `--moved` gives it. Otherwise the old name is missing and the new one is new.

@@ -149,17 +149,6 @@ fn decide_missing(entries: [Entry], accident: Accident) -> Decision {
   if decision is :restore(_) and has_gap { :ask(:vanished, good) } else { decision }
 }
 
-fn contents_in(entry: Entry) -> Contents? {
-  if entry.state is :present(seen) { seen.version.contents } else { none }
-}
-
-// A file that grew may have been cut short and still be no smaller than it was. Only another backup
-// with the same contents speaks against that.
-fn may_be_cut(entries: [Entry], at: Size) -> Bool {
-  entries[at].is_named_incomplete
-    and entries.count(entry => contents_in(entry) == contents_in(entries[at])) == 1
-}
-
 pub fn decide(past: History, accident: Accident) -> Decision {
   // A restore is of a healthy version from before the accident, and every later copy is damaged.
   claim if result is :restore(good) {
@@ -196,7 +185,7 @@ pub fn decide(past: History, accident: Accident) -> Decision {
         and every later in last + 1..past.entries.size {
           past.entries[later] is Entry { taken: :after, state: :absent | :unknown, .. }
         } {
-      if may_be_cut(past.entries, last) {
+      if past.entries[last].may_be_cut {
         result == :ask(:may_be_cut, last)
       } else if past.entries[last].may_precede_skipped {
         result == :ask(:vanished, last)
@@ -217,7 +206,7 @@ pub fn decide(past: History, accident: Accident) -> Decision {
 
   // These come last, so that they don't take the place of another question.
   :restore(good) = decision else return decision
-  if may_be_cut(past.entries, good) { return :ask(:may_be_cut, good) }
+  if past.entries[good].may_be_cut { return :ask(:may_be_cut, good) }
 
   // A skipped backup isn't read, so it may lack a file that someone deleted before the accident.
   if past.live is :absent and past.entries[good].may_precede_skipped {

@@ -46,7 +46,9 @@ pub proof fn healthy_earlier_work_is_kept(evidence: Evidence, live: Version) {
   require evidence.live == :version(live) and live.modified.seconds < evidence.accident.period.start
   require live.looks_healthy(evidence.copies, evidence.accident)
   require every at, found in evidence.copies {
-    if found is :version(held) and held.contents != live.contents and held.modified >= live.modified {
+    if found is :version(held)
+        and held.contents != live.contents
+        and held.modified >= live.modified {
       evidence.backups[at].is_named_incomplete
         and evidence.is_only_copy(at)
         and held.contents.size < live.contents.size

@@ -48,23 +48,46 @@ pub data Sighting { version: Version, written: Era, health: Health }
 // `absent` is evidence that there was no such file, and `unknown` is evidence of nothing.
 pub type State = present(Sighting) | absent | unreadable | unknown
 
-pub data Entry { taken: Era, is_named_incomplete: Bool, may_precede_skipped: Bool, state: State }
+// `may_be_cut` means that the backup is named as incomplete, and no other has its copy's contents.
+pub data Entry { taken: Era, may_be_cut: Bool, may_precede_skipped: Bool, state: State }
 
 // There's an entry for each backup, oldest first. `is_blocked` means that the live folder has an
 // obstacle at this path.
 pub data History { entries: List<Entry>, live: State, is_blocked: Bool }
 
-// The earlier versions that a later one is compared with. `good` is the latest sound one from
-// before the accident, and `previous` is the latest of any kind.
-type Earlier { good: Version? = none, previous: Contents? = none }
+// A sound version from before the accident.
+data Good { version: Version, may_be_cut: Bool }
+
+// The earlier versions that a later one is compared with. `goods` goes back to the latest that
+// can't have been cut short, and `previous` is the latest of any kind.
+type Earlier { goods: List<Good> = [], previous: Contents? = none }
+
+fn Earlier.good(self) -> read Version? { @goods.last()?.version }
+
+fn is_backdated(version: Version, base: Version) -> Bool {
+  version.contents != base.contents and version.modified <= base.modified
+}
+
+// Returns the good version that shows `version` to have changed under an old time. A copy that was
+// cut short has other contents than its file, and may have the time at which the backup died.
+fn Earlier.witness(self, version: Version) -> read Version? {
+  for good in reverse @goods {
+    if not is_backdated(version, good.version) { return none }
+    if not (good.may_be_cut and good.version.contents.size < version.contents.size) {
+      return good.version
+    }
+  }
+
+  none
+}
 
 fn has_shrunk(size: Size, from: Size, percent: Percent) -> Bool {
   size < from and (from - size) * 100 >= from * percent
 }
 
 // A sign only counts if it's new, since a file that has always been empty isn't damaged.
-fn new_sign(version: Version, written: Era, good: Version?, accident: Accident) -> Sign? {
-  base = good else return version.signs.first()
+fn new_sign(version: Version, written: Era, earlier: Earlier, accident: Accident) -> Sign? {
+  base = earlier.good() else return version.signs.first()
   if version.contents == base.contents { return none }
   if version.signs.first_where(sign => not base.signs.has(sign)) is some(sign) { return sign }
   if accident.shrunk_by is some(percent)
@@ -72,12 +95,12 @@ fn new_sign(version: Version, written: Era, good: Version?, accident: Accident) 
     return :shrunk
   }
 
-  if written is :before and version.modified <= base.modified { :backdated } else { none }
+  if written is :before and earlier.witness(version) is not none { :backdated } else { none }
 }
 
 // Two backups are unlikely to stop at the same byte, except that a full disk leaves empty files.
 fn may_be_cut_short(contents: Contents, earlier: Earlier) -> Bool {
-  good = earlier.good else return false
+  good = earlier.good() else return false
   contents.size < good.contents.size and (contents.size == 0 or earlier.previous != contents)
 }
 
@@ -101,7 +124,7 @@ fn judge_copy(
   accident: Accident,
 ) -> Sighting {
   written = era_written(version, backup, live, accident.period)
-  sign = new_sign(version, written, earlier.good, accident)
+  sign = new_sign(version, written, earlier, accident)
   health: Health = if backup.taken is not :before and sign is some(damage) {
     :damaged(damage)
   } else if written is :before
@@ -115,11 +138,11 @@ fn judge_copy(
   Sighting { version, written, health }
 }
 
-fn judge_live(live: Found, good: Version?, accident: Accident) -> State {
+fn judge_live(live: Found, earlier: Earlier, accident: Accident) -> State {
   match live {
     :version(version) => {
       written = accident.period.era_of_second(version.modified.seconds)
-      sign = new_sign(version, written, good, accident)
+      sign = new_sign(version, written, earlier, accident)
       health: Health = if sign is some(damage) { :damaged(damage) } else { :sound }
       :present(Sighting { version, written, health })
     }
@@ -136,26 +159,34 @@ fn Earlier.add(edit self, entry: Entry) {
   if entry.shows_deletion() { self = Earlier {} }
   if entry.state is :present(seen) {
     @previous = seen.version.contents
-    if seen.written is :before and seen.health is :sound { @good = seen.version }
+    if seen.written is :before and seen.health is :sound {
+      if not entry.may_be_cut { @goods.clear() }
+      @goods.push(Good { version: seen.version, may_be_cut: entry.may_be_cut })
+    }
   }
+}
+
+// A file that grew may have been cut short and still be no smaller than it was. Only another backup
+// with the same contents speaks against that.
+fn may_be_cut(backups: [Backup], copies: [Found], at: Size) -> Bool {
+  backups[at].is_named_incomplete
+    and copies[at] is :version(held)
+    and copies.count(found => found is :version(other) and other.contents == held.contents) == 1
 }
 
 // Says that `entry` reports just what was found in `backup`.
 pub spec fn Entry.reports(self, backup: Backup, found: Found) -> Bool {
-  @taken == backup.taken
-    and @is_named_incomplete == backup.is_named_incomplete
-    and @may_precede_skipped == backup.may_precede_skipped
-    and match @state {
-      :present(seen) => found is :version(version)
-        and version == seen.version
-        and if backup.taken is :before {
-          seen.written is :before
-            and (seen.health is :sound or (seen.health is :doubtful and not backup.is_complete))
-        }
-      :absent => found is :nothing | :obstacle and backup.is_complete
-      :unreadable => found is :unreadable
-      :unknown => found is :unlisted or (found is :nothing | :obstacle and not backup.is_complete)
-    }
+  @taken == backup.taken and @may_precede_skipped == backup.may_precede_skipped and match @state {
+    :present(seen) => found is :version(version)
+      and version == seen.version
+      and if backup.taken is :before {
+        seen.written is :before
+          and (seen.health is :sound or (seen.health is :doubtful and not backup.is_complete))
+      }
+    :absent => found is :nothing | :obstacle and backup.is_complete
+    :unreadable => found is :unreadable
+    :unknown => found is :unlisted or (found is :nothing | :obstacle and not backup.is_complete)
+  }
 }
 
 // Says that `version` shows no sign of damage, whichever of the copies it's compared with.
@@ -196,6 +227,10 @@ pub fn History.of(backups: [Backup], copies: [Found], live: Found, accident: Acc
   require copies.size == backups.size
   claim result.entries.size == backups.size
   claim every at in 0..backups.size { result.entries[at].reports(backups[at], copies[at]) }
+  claim every at in 0..backups.size {
+    result.entries[at].may_be_cut == may_be_cut(backups, copies, at)
+  }
+
   claim every at in 0..backups.size { result.entries[at].spares_healthy(copies, accident) }
   claim every at in 0..backups.size { result.entries[at].heeds_time(accident.period) }
   claim if live is not :version(_) { result.live is not :present(_) }
@@ -207,6 +242,17 @@ pub fn History.of(backups: [Backup], copies: [Found], live: Found, accident: Acc
       and if seen.written is :after and version.looks_healthy(copies, accident) {
         seen.health is :sound
       }
+  }
+
+  // A file from before the accident is only taken for damaged if a copy can show that.
+  claim if result.live is :present(seen)
+      and seen.health is :damaged(_)
+      and seen.version.looks_healthy(copies, accident) {
+    any at in 0..copies.size {
+      copies[at] is :version(held)
+        and is_backdated(seen.version, held)
+        and not (result.entries[at].may_be_cut and held.contents.size < seen.version.contents.size)
+    }
   }
 
   // The plainest case of damage is noticed.
@@ -228,12 +274,18 @@ pub fn History.of(backups: [Backup], copies: [Found], live: Found, accident: Acc
     // What's claimed of every entry holds of those so far.
     invariant every done in 0..at { entries[done].reports(backups[done], copies[done]) }
     invariant every done in 0..at { entries[done].spares_healthy(copies, accident) }
-    invariant if earlier.good is some(good) {
-      any done in 0..at { copies[done] == :version(good) }
+    invariant every done in 0..at {
+      entries[done].may_be_cut == may_be_cut(backups, copies, done)
+    }
+
+    invariant every good in earlier.goods {
+      any done in 0..at {
+        copies[done] == :version(good.version) and entries[done].may_be_cut == good.may_be_cut
+      }
     }
 
     invariant if at > 0 and ends_with_clean_copy(backups[..at], copies[..at]) {
-      earlier.good is some(good)
+      earlier.good() is some(good)
         and copies[at - 1] == :version(good)
         and entries[at - 1].state is :present(Sighting { health: :sound, written: :before, .. })
     }
@@ -247,7 +299,7 @@ pub fn History.of(backups: [Backup], copies: [Found], live: Found, accident: Acc
 
     entry = Entry {
       taken: backup.taken,
-      is_named_incomplete: backup.is_named_incomplete,
+      may_be_cut: may_be_cut(backups, copies, at),
       may_precede_skipped: backup.may_precede_skipped,
       state,
     }
@@ -256,5 +308,5 @@ pub fn History.of(backups: [Backup], copies: [Found], live: Found, accident: Acc
     entries.push(entry)
   }
 
-  History { entries, live: judge_live(live, earlier.good, accident), is_blocked: live is :obstacle }
+  History { entries, live: judge_live(live, earlier, accident), is_blocked: live is :obstacle }
 }

@@ -640,7 +640,7 @@ fn with_grown_file(modified: Str, scene: fn()) {
 test "a cut copy doesn't make a healthy file look damaged" with scenarios {
   with_grown_file("2020-03-01T10:00:00Z", () => {
     expect plan_died().stdout.ends_with("complete\n\nLeave\n  1  the accident didn't change it\n")
-    expect run_command("choose plan . --good").exit_code == 2
+    expect run_command("choose plan . --good").stdout == "0 chosen, 0 waiting for a choice\n"
     expect run_command(apply_plan).exit_code == 0 and read_file("live/a") == "ann,10\nbob,20\n"
   })
 }
@@ -667,7 +667,7 @@ test "a file whose only copy is cut short is left, and that copy can't be chosen
     put_in("backups/2020-03-02", [("a.csv", "ann,10\nbo"), ("b.csv", "cy,30\n")])
     expect run_command(plan_far_ahead) == CommandResult { stdout: "{expected}\n" }
     expect run_command("choose plan a.csv --good")
-      == refusal("a.csv has to be left as it is: the accident didn't change it")
+      == refusal(`"a.csv" has to be left as it is: the accident didn't change it`)
     expect run_command("show plan") == CommandResult { stdout: "{expected}\n" }
     expect run_command(apply_plan).exit_code == 0 and read_file("live/a.csv") == "ann,10\nbob,20\n"
   })
