@@ -96,10 +96,16 @@ fn apply_item(site: Site, backups_root: io.Folder, plan: Plan, item: Item) -> Ou
   :restored(report.origin(plan, item, at))
 }
 
+// A file that has a choice may have been set aside by an earlier program, whose rules asked about
+// it.
+fn may_change(plan: Plan, item: Item) -> Bool {
+  item.choice is not none or plan.decision(item) is not :leave(_)
+}
+
 fn apply_items(site: Site, root: io.Folder, plan: Plan, signals: sockets.SignalQueue) -> Tally {
   var tally = Tally {}
   for item in plan.items {
-    if plan.decision(item) is :leave(_) { continue }
+    if not may_change(plan, item) { continue }
     tally.stopped_by = signals.next(wait: 0s)
     if tally.stopped_by is not none { break }
     outcome = apply_item(site, root, plan, item) catch e {
@@ -131,10 +137,10 @@ fn check_spares_backups(plan: Plan, live: Path, backups_root: Path) {
 
   for at, item in plan.items {
     invariant every done in plan.items[..at] {
-      not is_at_or_below(done.path, nested) or plan.decision(done) is :leave(_)
+      not is_at_or_below(done.path, nested) or not may_change(plan, done)
     }
 
-    if is_at_or_below(item.path, nested) and plan.decision(item) is not :leave(_) {
+    if is_at_or_below(item.path, nested) and may_change(plan, item) {
       fail error.other("the plan could change {item.path}, which is among the backups")
     }
   }

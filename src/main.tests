@@ -1,4 +1,5 @@
 // These tests run the real main on a simulated machine. The accident is on Tuesday afternoon.
+import bytes
 import file_details
 import sim
 import time
@@ -648,6 +649,23 @@ test "a cut copy doesn't make a healthy file look damaged" with scenarios {
 test "another copy can still show that it changed under an old time" with scenarios {
   with_grown_file(february, () => {
     expect plan_died().stdout.contains("outside the accident (1)\n  a  changed under an old time")
+  })
+}
+
+// An earlier program asked about this file, and was killed as it restored the copy that was chosen.
+test "a file that's set aside is put back, even if today's rules leave it" with scenarios {
+  with_grown_file("2020-03-01T10:00:00Z", () => {
+    expect plan_died().exit_code == 0
+    main_host().run_function(() => {
+      var saved = plans.load("plan")
+      saved.items[0].choice = :use(1)
+      io.save("plan", bytes.encode(saved))
+      live = io.Folder.open_to_edit("live")
+      live.make_folders("{saved.workspace}/files")
+      live.rename("a", "{saved.workspace}/files/a")
+    })
+
+    expect run_command(apply_plan).exit_code == 0 and read_file("live/a") == "ann,10\nbob,20\n"
   })
 }
 
