@@ -9,6 +9,7 @@ import server/scenarios {
 }
 import ./periods { Era }
 
+const february = "2020-02-01T00:00:00Z"
 const sunday = "2027-01-03T10:00:00Z"
 const monday = "2027-01-04T10:00:00Z"
 const during = "2027-01-05T14:10:00Z"
@@ -108,6 +109,50 @@ test "a folder that can't be read is reported, and shows no deletion" with scena
     expect planned.exit_code == 1
     expect planned.stderr == "restore-live: can't read \"backups/2027-01-04/d\": access is denied\n"
     expect verdict("d/lost").starts_with("Choose: it's missing")
+  })
+}
+
+test "an emptied file waits for a choice if a folder that can't be read may hide a later copy"
+    with scenarios {
+  asked =
+    "Choose: a copy that's later than its last good version may be better (good in 2020-03-01)"
+  (later, options, exit_code, expected) = each(
+    ("2020-03-02", "", 1, asked),
+    ("2020-03-03", "", 1, asked),
+    ("2020-03-02", " --skip 2020-03-02", 0, "Restore from 2020-03-01"),
+    ("2020-03-04", "", 1, "Restore from 2020-03-01"),
+  )
+
+  scenarios.run(main, autostart: false, () => {
+    put("backups/2020-03-01/d/a", "v1", february)
+    put("backups/{later}/d/a", "v2", "2020-03-01T10:00:00Z")
+    put("live/d/a", "", "2020-03-03T14:10:00Z")
+    main_host().run_function(() => file_details.chmod(system.any_path("backups/{later}/d"), 0))
+    expect plan_emptied("--complete *{options}").exit_code == exit_code
+    expect verdict("d/a") == expected
+    expect run_command(apply_plan).exit_code == 0
+    expect read_file("live/d/a") == if expected == asked { "" } else { "v1" }
+  })
+}
+
+test "a missing file is restored if the last backup before the accident has it" with scenarios {
+  expected = """
+    Backups
+      2020-03-01  before the accident  complete
+      2020-03-02  before the accident  complete
+
+    Restore (1)
+      d/a.csv  missing  from 2020-03-02
+
+    Leave
+      1  it's healthy, and was written after the accident
+    """
+
+  scenarios.run(main, autostart: false, () => {
+    put("live/b.csv", "bob,25\n", thursday)
+    put("backups/2020-03-01/d/a.csv", "ann,10\n", thursday)
+    put("backups/2020-03-02/d/a.csv", "ann,11\n", thursday)
+    expect plan_emptied("--missing --complete *") == CommandResult { stdout: "{expected}\n" }
   })
 }
 
@@ -625,8 +670,6 @@ test "--incomplete works alone, and its question follows the others" with scenar
 }
 
 fn plan_died() -> CommandResult { plan_emptied("--complete * --incomplete 2020-03-02") }
-
-const february = "2020-02-01T00:00:00Z"
 
 // The second backup died while copying the file, which has had the same contents since.
 fn with_grown_file(modified: Str, scene: fn()) {
