@@ -109,6 +109,16 @@ pub proof fn no_healthy_copy_is_passed_over(evidence: Evidence, later: Size) {
   claim if source(evidence.history(), evidence.accident, none) is some(at) { at >= later }
 }
 
+// Nor past any backup that isn't from after the accident, unless the scan saw what it has there.
+pub proof fn nothing_unseen_is_passed_over(evidence: Evidence) {
+  claim if source(evidence.history(), evidence.accident, none) is some(at) {
+    every later in at + 1..evidence.copies.size {
+      evidence.backups[later].taken is :after
+        or evidence.copies[later] is :version(_) | :nothing | :obstacle
+    }
+  }
+}
+
 // Whatever its size, and whether the live file is damaged or missing.
 pub proof fn a_copy_that_may_be_cut_is_never_restored_unasked(evidence: Evidence) {
   claim if source(evidence.history(), evidence.accident, none) is some(at) {
