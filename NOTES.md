@@ -18,10 +18,12 @@
 12. A file never gets another path's contents unless my `--moved` options lead from that path to it.
 13. Nothing is ever restored from a backup that I skipped.
 14. `apply` never reports a file as merely left alone when it has set that file aside.
+15. No copy is restored unasked past a later unskipped backup, from before or during the accident, that's unreadable there.
 
 ## Other rules
 - No choice overrules "never rolled back" or "stays deleted".
 - With `--missing`, a gap since a file's last good copy raises the question, even if a damaged copy follows the gap.
+- If a folder can't be read in a later backup from before or during the accident, a damaged file is asked about as if that copy couldn't be read, and a missing one as if the backup lacked it.
 - No backup counts as complete until `--complete` names it.
 - If there's also a doubt about which version of a file is good, that's what is asked, and not about a backup during the accident that lacks the file.
 - A plan saves what was found and what was chosen. Its decisions are worked out again each time, by the rules of the program that reads it.

@@ -112,10 +112,16 @@ fn decide_present(entries: [Entry], live: Sighting) -> Decision {
   if is_sound { return :ask(:changed_during, good) }
   if live.written is not :during { return :ask(:damaged_outside, good) }
 
-  // A backup during the accident may have been made before the script ran.
   decision = restore_if_clear(entries, good)
-  was_gone = entries[good + 1..].any(entry => entry is Entry { taken: :during, state: :absent, .. })
-  if decision is :restore(_) and was_gone { :ask(:made_again, good) } else { decision }
+  if decision is not :restore(_) { return decision }
+  later = entries[good + 1..]
+  if later.any(entry => entry.taken is not :after and entry.state is :unlisted) {
+    return :ask(:later_copy, good)
+  }
+
+  // A backup during the accident may have been made before the script ran.
+  was_gone = later.any(entry => entry is Entry { taken: :during, state: :absent, .. })
+  if was_gone { :ask(:made_again, good) } else { decision }
 }
 
 fn decide_missing(entries: [Entry], accident: Accident) -> Decision {
@@ -160,6 +166,7 @@ pub fn decide(past: History, accident: Accident) -> Decision {
         match past.entries[later].state {
           :present(other) => other.health is :damaged(_)
           :unreadable => false
+          :unlisted => past.entries[later].taken is :after
           :absent | :unknown => true
         }
       }
@@ -170,7 +177,7 @@ pub fn decide(past: History, accident: Accident) -> Decision {
     match past.live {
       :present(live) => live.health is :damaged(_)
       :absent => accident.deleted_files
-      :unreadable | :unknown => false
+      :unreadable | :unlisted | :unknown => false
     }
   }
 
@@ -183,7 +190,7 @@ pub fn decide(past: History, accident: Accident) -> Decision {
         and past.entries[last].taken is not :after
         and past.entries[last].state is :present(Sighting { health: :sound, written: :before, .. })
         and every later in last + 1..past.entries.size {
-          past.entries[later] is Entry { taken: :after, state: :absent | :unknown, .. }
+          past.entries[later] is Entry { taken: :after, state: :absent | :unlisted | :unknown, .. }
         } {
       if past.entries[last].may_be_cut {
         result == :ask(:may_be_cut, last)
@@ -201,7 +208,7 @@ pub fn decide(past: History, accident: Accident) -> Decision {
       missing = decide_missing(past.entries, accident)
       if past.is_blocked and missing is not :leave(_) { :leave(:blocked) } else { missing }
     }
-    :unreadable | :unknown => :leave(:unreadable)
+    :unreadable | :unlisted | :unknown => :leave(:unreadable)
   }
 
   // These come last, so that they don't take the place of another question.

@@ -1,4 +1,5 @@
 import ./history { Backup, Found }
+import ./periods { Era }
 import ./samples { Held, accident, complete, died, file, partial, past }
 
 fn decided(held: [Held], live: Found, deleted_files: Bool = false) -> Decision {
@@ -117,8 +118,17 @@ test "a deleted file doesn't come back unasked because the script used its name"
 }
 
 test "a damaged file is restored past a gap that can't show a deletion before the accident" {
-  gap = each(partial(:during, :nothing), complete(:during, :unlisted), complete(:after, :nothing))
+  gap = each(partial(:during, :nothing), complete(:after, :unlisted), complete(:after, :nothing))
   expect decided([monday(), gap], emptied()) == :restore(0)
+}
+
+test "a damaged file gets the same question for an unreadable folder as for an unreadable copy" {
+  (taken, found) = (each(Era.before, Era.during), each(Found.unlisted, Found.unreadable))
+  unread = each(complete(taken, found), partial(taken, found), died(taken, found))
+  expect decided([monday(), unread], emptied()) == :ask(:later_copy, 0)
+  expect decided([monday(), unread, complete(:during, :nothing)], emptied()) == :ask(:later_copy, 0)
+  expect decided([died(:before, file("first", 1)), unread], emptied()) == :ask(:later_copy, 0)
+  expect decided([unread, complete(:during, file("second", 2))], emptied()) == :restore(1)
 }
 
 test "a doubt about a missing file's version is still the question that's asked" {

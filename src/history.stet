@@ -45,8 +45,9 @@ pub type Health = sound | damaged(Sign) | doubtful
 
 pub data Sighting { version: Version, written: Era, health: Health }
 
-// `absent` is evidence that there was no such file, and `unknown` is evidence of nothing.
-pub type State = present(Sighting) | absent | unreadable | unknown
+// `absent` is evidence that there was no such file, and `unknown` is evidence of nothing. An
+// `unlisted` folder may hide a copy.
+pub type State = present(Sighting) | absent | unreadable | unlisted | unknown
 
 // `may_be_cut` means that the backup is named as incomplete, and no other has its copy's contents.
 pub data Entry { taken: Era, may_be_cut: Bool, may_precede_skipped: Bool, state: State }
@@ -148,7 +149,7 @@ fn judge_live(live: Found, earlier: Earlier, accident: Accident) -> State {
     }
     :nothing | :obstacle => :absent
     :unreadable => :unreadable
-    :unlisted => :unknown
+    :unlisted => :unlisted
   }
 }
 
@@ -185,7 +186,8 @@ pub spec fn Entry.reports(self, backup: Backup, found: Found) -> Bool {
       }
     :absent => found is :nothing | :obstacle and backup.is_complete
     :unreadable => found is :unreadable
-    :unknown => found is :unlisted or (found is :nothing | :obstacle and not backup.is_complete)
+    :unlisted => found is :unlisted
+    :unknown => found is :nothing | :obstacle and not backup.is_complete
   }
 }
 
@@ -294,7 +296,7 @@ pub fn History.of(backups: [Backup], copies: [Found], live: Found, accident: Acc
       :version(version) => :present(judge_copy(version, backup, live, earlier, accident))
       :nothing | :obstacle => if backup.is_complete { :absent } else { :unknown }
       :unreadable => :unreadable
-      :unlisted => :unknown
+      :unlisted => :unlisted
     }
 
     entry = Entry {

@@ -10,7 +10,7 @@ fn live_health(before: Found, live: Found, cause: Accident = accident()) -> Heal
 
 test "only a complete backup shows that a file was absent" {
   held = [complete(:before, :nothing), partial(:before, :nothing), complete(:before, :unlisted)]
-  expect past(held, :nothing).entries.map(entry => entry.state) == [:absent, :unknown, :unknown]
+  expect past(held, :nothing).entries.map(entry => entry.state) == [:absent, :unknown, :unlisted]
 }
 
 test "a sign only counts if it's new" {

@@ -36,7 +36,7 @@ fn condition(state: State) -> Text {
     }
     :absent => "missing"
     :unreadable => "unreadable"
-    :unknown => "unknown"
+    :unlisted | :unknown => "unknown"
   }
 }
 
