@@ -754,6 +754,31 @@ test "an incomplete backup's copy is still offered for a file that was emptied" 
   })
 }
 
+test "damage under an old time is asked about, though a later backup restamped it" with scenarios {
+  scenarios.run(main, autostart: false, () => {
+    put("backups/2020-03-01/a", "ann,10", "2020-03-01T02:00:00Z")
+    if each(false, true) {
+      put("backups/2020-03-04/a", "XXX,00", "2020-03-04T02:00:00Z")
+    }
+
+    put("live/a", "XXX,00", february)
+    expect plan_emptied("--complete *").stdout
+      .ends_with("outside the accident (1)\n  a  changed under an old time  good in 2020-03-01\n")
+    expect run_command("choose plan a --good").exit_code == 0
+    expect run_command(apply_plan).exit_code == 0 and read_file("live/a") == "ann,10"
+  })
+}
+
+test "an edit isn't taken for damage if all the backups were fetched since" with scenarios {
+  scenarios.run(main, autostart: false, () => {
+    put("backups/2020-03-01/a", "ann,10", "2020-03-06T09:00:00Z")
+    put("backups/2020-03-04/a", "ann,11", "2020-03-06T09:01:00Z")
+    put("live/a", "ann,11", "2020-03-02T10:00:00Z")
+    expect plan_emptied("--complete *").stdout
+      .ends_with("complete\n\nLeave\n  1  the accident didn't change it\n")
+  })
+}
+
 // The script replaced pay.csv with an empty file.
 fn with_pay(backup_mode: Int, live_mode: Int, scene: fn()) {
   scenarios.run(main, autostart: false, () => {
