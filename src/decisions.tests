@@ -216,6 +216,45 @@ test "a file that only grew is never taken for damaged, nor is a whole copy of i
   expect decided(with_whole, emptied()) == :restore(held.size)
 }
 
+table Wording | text: Str {
+  blank       | ""
+  short       | "ann"
+  long        | "ann,10"
+  other       | "XXX,00"
+}
+
+type Vouching = complete | unvouched | died
+type Quarter = Int where 0 <= it <= 3
+
+// A copy in a backup from before the accident, whose time isn't after it.
+data Early { wording: Wording?, time: Quarter, vouching: Vouching }
+type Earlies = List<Early> where it.size <= 4
+
+fn Vouching.backup(self, taken: Era, found: Found) -> Held {
+  match self {
+    :complete => complete(taken, found)
+    :unvouched => partial(taken, found)
+    :died => died(taken, found)
+  }
+}
+
+test "backing up an old file again changes nothing about it, whatever time the copies get" (
+  earlier: Earlies,
+  wording: Wording,
+  time: Quarter,
+  vouching: Vouching,
+) {
+  held = earlier.map(early => {
+    found = if early.wording is some(had) { file(had.text, early.time * 40) } else { :nothing }
+    early.vouching.backup(:before, found)
+  })
+
+  live = file(wording.text, time * 30)
+  again = vouching.backup(each(:during, :after), each(live, file(wording.text, 250)))
+  expect decided(held + [again], live) == decided(held, live)
+  expect decided(held + [again, again], live) == decided(held, live)
+}
+
 fn then_skipped(held: Held) -> Held {
   Held { ..held, backup: Backup { ..held.backup, may_precede_skipped: true } }
 }
