@@ -37,6 +37,7 @@
 - A backup that isn't known to be complete may have cut a file short. If its copy is smaller than the good one before it, a person chooses, unless the next copy agrees and isn't empty.
 - The question about a version that's only in an incomplete backup never takes the place of another, and is asked of links too. Any other backup with the same contents, under any of the file's names, removes it, even one that `--incomplete` also names.
 - New contents under a time that's before the accident, and no later than the last good version's, are a sign of damage, and a person chooses. If that version is smaller, and only in a backup that `--incomplete` names, the good one before it decides in its place. It's still the one that's offered as good.
+- A copy of the live contents that's stamped after the accident, in a backup that isn't from before it, shows that sign if the live file's time would. That's unless the good version is stamped after the accident too, as when all the backups were fetched since.
 - A healthy file that was edited on top of the damage is left, and pointed out.
 - A file that was deleted after a backup saw it damaged is put to a person, unless that copy's time is before the accident or no copy is healthy.
 - A move is only followed if `--moved` gives it. Otherwise the old name is missing and the new one is new.

@@ -117,6 +117,16 @@ fn era_written(version: Version, backup: Backup, live: Found, period: Period) ->
   stamped
 }
 
+// A copy of the live file that's stamped after the accident shares that file's old time. That's no
+// sign against a good version that's stamped after it too, whose own time may be that of copying.
+fn is_backdated_as_live(version: Version, live: Found, earlier: Earlier, period: Period) -> Bool {
+  version.modified.seconds >= period.end
+    and live is :version(current)
+    and current.contents == version.contents
+    and earlier.witness(current) is some(good)
+    and good.modified.seconds < period.end
+}
+
 fn judge_copy(
   version: Version,
   backup: Backup,
@@ -128,6 +138,10 @@ fn judge_copy(
   sign = new_sign(version, written, earlier, accident)
   health: Health = if backup.taken is not :before and sign is some(damage) {
     :damaged(damage)
+  } else if backup.taken is not :before
+      and written is :before
+      and is_backdated_as_live(version, live, earlier, accident.period) {
+    :damaged(:backdated)
   } else if written is :before
       and not backup.is_complete
       and may_be_cut_short(version.contents, earlier) {
