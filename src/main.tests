@@ -823,6 +823,47 @@ test "a restored file isn't opened to those whom its backup keeps out" with scen
   })
 }
 
+data Ids { user: Int, group: Int }
+
+fn give(path: Str, ids: Ids) {
+  main_host().run_function(() => file_details.chown(system.any_path(path), ids.user, ids.group))
+}
+
+fn ids_of(path: Str) -> Ids? {
+  main_host().run_function(() => {
+    found = file_details.metadata_in(io.Folder.open_to_read("."), path)
+    found.map(file => Ids { user: file.user, group: file.group })
+  })
+}
+
+fn log_in(ids: Ids) {
+  main_host().edit_disk(disk => {
+    disk.user = ids.user
+    disk.group = ids.group
+  })
+}
+
+const colleague = Ids { user: 1001, group: 1002 }
+const member = Ids { user: 1003, group: 1002 }
+const root = Ids { user: 0, group: 0 }
+
+test "a colleague's file is named if it becomes mine" with scenarios {
+  (owner, runner, restored, notice) = each(
+    (colleague, member, member, "restore-live: pay.csv: its owner couldn't be kept\n"),
+    (colleague, root, colleague, ""),
+    (member, member, member, ""),
+  )
+
+  with_pay(0o644, 0o644, () => {
+    give("live/pay.csv", owner)
+    log_in(runner)
+    applied = run_command(apply_plan)
+    expect applied.exit_code == 0 and read_file("live/pay.csv") == "salaries"
+    expect ids_of("live/pay.csv") == restored and mode_of("live/pay.csv") == 0o644
+    expect applied.stderr == notice
+  })
+}
+
 // One file to replace, and one to bring back along with its folder.
 fn with_small_plan(scene: fn()) {
   scenarios.run(main, autostart: false, () => {
