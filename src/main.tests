@@ -864,6 +864,61 @@ test "a colleague's file is named if it becomes mine" with scenarios {
   })
 }
 
+// What the script left in the live folder. An `open_file` is more open than its backup's copy.
+type Remains = file | open_file | link | nothing
+
+// Plans to restore pay.csv, which should then have the ids `had`. Anything else has another's.
+fn with_owned_pay(remains: Remains, had: Ids, scene: fn()) {
+  scenarios.run(main, autostart: false, () => {
+    (copy_path, is_file) = ("backups/2027-01-04/pay.csv", remains is :file | :open_file)
+    put(copy_path, "salaries", monday)
+    put("live/notes", "notes", thursday)
+    if is_file { put("live/pay.csv", "", during) }
+    main_host().run_function(() => {
+      if remains is :open_file { file_details.chmod("backups/2027-01-04/pay.csv", 0o600) }
+      if remains is :link {
+        live = io.Folder.open_to_edit("live")
+        file_details.make_symlink_below(live, "pay.csv", "notes")
+        file_details.set_metadata(live, "pay.csv", modified: file_time(during))
+      }
+    })
+
+    give(copy_path, if is_file { Ids { user: 2001, group: 2002 } } else { had })
+    if is_file { give("live/pay.csv", had) }
+    expect run_command("{make_plan} --missing").exit_code == 0
+    expect run_command("choose plan pay.csv --good").exit_code == 0
+    main_host().run_function(() => io.sync_tree("."))
+    scene()
+  })
+}
+
+test "a file is said to have lost its owner or its group just if it has" with scenarios {
+  had = Ids { user: each(colleague.user, member.user), group: each(member.group, 1004) }
+  with_owned_pay(each(Remains.all), had, () => {
+    runner = each(root, member)
+    log_in(runner)
+    applied = run_command(apply_plan)
+    expect applied.exit_code == 0 and read_file("live/pay.csv") == "salaries"
+
+    now = ids_of("live/pay.csv") else panic("it has been read")
+    expect now == if runner == root { had } else { member }
+    expect applied.stderr.contains("owner") == (now.user != had.user)
+    expect applied.stderr.contains("group") == (now.group != had.group)
+    expect applied.stderr.lines().all(line => line.starts_with("restore-live: pay.csv: "))
+  })
+}
+
+test "whatever fails, a file doesn't lose its owner without a word" with scenarios {
+  set_time_limit(120s)
+  with_owned_pay(each(:file, :nothing), colleague, () => {
+    log_in(member)
+    first = simulate(() => run_command(apply_plan))
+    second = run_command(apply_plan)
+    expect second.exit_code == 0 and ids_of("live/pay.csv") == member
+    expect (first.stderr + second.stderr).contains("pay.csv: its owner couldn't be kept")
+  })
+}
+
 // One file to replace, and one to bring back along with its folder.
 fn with_small_plan(scene: fn()) {
   scenarios.run(main, autostart: false, () => {
