@@ -49,6 +49,7 @@
 - Suggestions are worked out each time that a plan is printed, so an older plan has them too. A backup that may be incomplete can lack a live file, but one that can't be read there doesn't.
 - Regular files and symbolic links are restored. Empty folders, special files and changes to permissions alone aren't, and hard links come back as separate files.
 - A restored file has its backup's modification time. A missing file or folder gets the backup's permissions and ACLs, but no other extended attributes. No restored file is set-user-ID or set-group-ID.
+- A file that takes a link's place counts as missing, for its owner and group. A missing file fails if this user can't give it its backup's group, and that group has other rights than everyone else or the copy has an ACL. Otherwise a lost group is only named.
 - A backup's permissions are read by `apply`, so they count for a plan of any age. If the copy has an ACL, its group's own entry says whether the group can read it, as well as the mode. A restored file's ACL keeps its entries, and its mask shuts them out.
 - If the live disk can't make a file as private as its backup, as when its modes are fixed, the file is reported as failed and isn't restored, even if it's missing. A live file that already has the chosen contents isn't replaced, so its permissions stay.
 - A file that a program has open for writing isn't replaced. Linux can only tell on a local disk, and for the file's owner or root. Otherwise later writes go to the copy that was set aside.

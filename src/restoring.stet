@@ -172,6 +172,29 @@ fn Site.move_aside(self, path: Str, planned: Found) {
   _ = check_unwritten(@workspace, aside(path), seen)
 }
 
+// Only root can give a file away, and others only to a group of theirs. A restored file should have
+// the owner and group of the regular file that it displaced, or else of its copy at `source`.
+fn Site.log_lost_ownership(self, backup: io.Folder, source: Str, path: Str) {
+  restored = file_details.metadata_in(@live, path) else return
+  if restored.kind is not :file { return }
+  displaced = file_details.metadata_in(@workspace, aside(path))
+  model = if displaced?.kind == :file {
+    displaced
+  } else {
+    file_details.metadata_in(backup, source)
+  }
+
+  had = model else return
+  lost: Literal = match (restored.user == had.user, restored.group == had.group) {
+    (true, true) => return
+    (false, true) => "owner"
+    (true, false) => "group"
+    (false, false) => "owner and group"
+  }
+
+  Log.line("restore-live: {path}: its {lost} couldn't be kept")
+}
+
 fn Site.replace(
   self,
   backups_root: io.Folder,
@@ -200,7 +223,12 @@ fn Site.replace(
   found = look(@live, path)
   if found is :version(now) and now.contents == wanted.contents {
     // The run that put it there may have been killed.
-    return @live.sync(folder_above(path) else "")
+    @live.sync(folder_above(path) else "")
+    if now.modified == wanted.modified and (planned is :nothing or @is_set_aside(path)) {
+      @log_lost_ownership(backups_root, "{backup}/{source}", path)
+    }
+
+    return
   }
 
   check_closed(@live, path)
@@ -217,6 +245,8 @@ fn Site.replace(
       "restore-live: {path}: its permissions were narrowed, since its backup is more private"
     )
   }
+
+  @log_lost_ownership(backup_folder, source, path)
 }
 
 // `planned` is what the live folder held when the plan was made. If it holds anything else, this
