@@ -1034,7 +1034,7 @@ type Write = appended | disguised
 // Has apply restore a log of this size again and again, with a write before each of its file
 // operations in turn. Returns how many of those writes left the log set aside.
 fn count_moments_at_risk(size: Size, write: Write) -> Size {
-  (good, damaged, mine) = ("good".pad_end(size), "OOPS".pad_end(size), "mine".pad_end(size))
+  (good, damaged, mine) = ("good".pad_end(size), "\0".repeat(size), "mine".pad_end(size))
   put("backups/2027-01-04/log", good, monday)
   var at_risk = 0, operation = 0
   loop {
@@ -1042,7 +1042,7 @@ fn count_moments_at_risk(size: Size, write: Write) -> Size {
     main_host().run_function(() => io.remove_tree("live"))
     remove_file("plan")
     put("live/log", damaged, during)
-    expect run_command("{make_plan} --contains OOPS").exit_code == 0
+    expect run_command("{make_plan} --zeroed").exit_code == 0
     (applied, written) = sim.pause_at_file_operation(
       operation,
       1m,
@@ -1161,6 +1161,14 @@ test "a private file isn't restored on a disk that can't keep it private" with s
     applied = run_command(apply_plan)
     expect applied.exit_code == 1 and applied.stderr.contains("can't restore pay.csv")
     expect snapshot("live").all(((_, _, text)) => text is none | some(""))
+  })
+}
+
+test "files are restored on a disk that can't sync a folder" with scenarios {
+  with_small_plan(() => {
+    main_host().edit_disk(disk => disk.can_sync_folders = false)
+    expect run_command(apply_plan).exit_code == 0
+    expect_restored()
   })
 }
 

@@ -160,13 +160,17 @@ fn Site.move_aside(self, path: Str, planned: Found) {
   if folder_above(path) is some(folder) { @workspace.make_folders(aside(folder)) }
   if @workspace.exists(aside(path)) { fail @workspace.error(aside(path), :exists) }
   seen = file_details.metadata_in(@live, path) else fail changed()
-  if seen.kind is :file { @live.sync(path) }  // Or else the rename would, after the last check.
+
+  // A durable rename would do this after the last check, and it can take long for a large file.
+  if seen.kind is :file { @live.sync(path) }
   if not is_same(look(@live, path), planned) { fail changed() }
 
   // Nobody can put back the time of a file's last change, but a rename counts as one.
   now = check_unwritten(@live, path, seen)
   if now.changed != seen.changed or not now.is_same_file(seen) { fail changed() }
-  @live.rename(path, aside(path), into: @workspace)
+  @live.rename(path, aside(path), durable: false, into: @workspace)
+  @workspace.sync(folder_above(aside(path)) else "")
+  @live.sync(folder_above(path) else "")
 
   // Someone may have saved the file since that check. Here, nobody else can open it.
   _ = check_unwritten(@workspace, aside(path), seen)
