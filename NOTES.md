@@ -1,7 +1,8 @@
 # Notes
 
 ## Open questions about the spec
-- **A missing file whose last good copy is older than a skipped backup.** `--skip` is meant to decide files from the other backups, and then `--missing` would restore this one unasked. But I may have deleted it before the skipped backup was made, and rule 7 forbids that. So it's put to a person, unless the skipped backup is from after the accident. That means a question for every such file that the script deleted. Should rule 7 leave out skipped backups instead?
+- **A question can still offer a cut copy as good.** If another copy shows that a file changed under an old time, its last good version may be a smaller one that only an `--incomplete` backup has, and `--good` then restores that. The rule about such copies only says which files are asked about. Should "good in" name the copy before it?
+- **Rule 1 and a write that keeps a file's size and time.** Seeing one means reading the whole file, and doing that while it's out of its place would put a large file at more risk. So if such a write comes in the instant before the move, the backup's copy goes in, and `apply` then says that the file is set aside and exits with 1. Is that within the limit for a write at the very instant of replacement?
 
 ## Rules that must always hold
 1. A healthy file that I edited after the accident is never rolled back, even if I edit it after the plan is made. Only a write at the very instant of replacement can leave it set aside, and a large file makes that no likelier.
@@ -31,7 +32,7 @@
 - A backup counts as from before the accident only if all the time that its name covers is, and nothing in it was modified during the accident.
 - Two backups whose names don't say which is earlier are refused, unless `--skip` names either. Undated folders and links among the backups are passed over with a warning, and no pattern matches them.
 - Nothing inside a skipped backup is read. It's never complete or named as incomplete, and none of its copies is a version of any file, so it can't show that a file was deleted or outlived the accident.
-- A skipped backup counts as later than another, and as made before the accident ended, unless the names rule that out. The question that this raises is only asked of a missing file that would otherwise be restored unasked.
+- A skipped backup counts as later than another, and as made before the accident ended, unless the names rule that out. The question that this raises is asked of every missing file that would otherwise be restored unasked, and of no other file.
 - A skipped backup is still a backup to rule 6, so neither the plan nor the live folder can be inside it. `choose --backup` refuses it whatever the path, even if there's nothing to choose.
 - A clock may be followed by a fraction of a second, which is ignored, by AM or PM, and by an offset: `Z`, `UTC`, `GMT`, or whole quarter hours from -12 to +14, as in `+01`, `-0500` or `UTC+05:30`. Anything else in a backup's name is passed over, and the time is local. That includes `CET`, and `-05` straight after a clock with no colons, where it may be a counter. A name whose clock can't be read, such as `T01Z`, stands for its whole local day.
 - A backup that isn't known to be complete may have cut a file short. If its copy is smaller than the good one before it, a person chooses, unless the next copy agrees and isn't empty.
