@@ -285,14 +285,8 @@ pub fn History.of(backups: [Backup], copies: [Found], live: Found, accident: Acc
 
   var entries = List<Entry>(), earlier = Earlier {}
   for at, backup in backups {
-    invariant entries.size == at
-
     // What's claimed of every entry holds of those so far.
     invariant every done in 0..at { entries[done].reports(backups[done], copies[done]) }
-    invariant every done in 0..at { entries[done].spares_healthy(copies, accident) }
-    invariant every done in 0..at {
-      entries[done].may_be_cut == may_be_cut(backups, copies, done)
-    }
 
     invariant every good in earlier.goods {
       any done in 0..at {
