@@ -1,11 +1,7 @@
 # Notes
 
-## Open questions about the spec
-- **A question can still offer a cut copy as good.** If another copy shows that a file changed under an old time, its last good version may be a smaller one that only an `--incomplete` backup has, and `--good` then restores that. The rule about such copies only says which files are asked about. Should "good in" name the copy before it?
-- **Rule 1 and a write that keeps a file's size and time.** Seeing one means reading the whole file, and doing that while it's out of its place would put a large file at more risk. So if such a write comes in the instant before the move, the backup's copy goes in, and `apply` then says that the file is set aside and exits with 1. Is that within the limit for a write at the very instant of replacement?
-
 ## Rules that must always hold
-1. A healthy file that I edited after the accident is never rolled back, even if I edit it after the plan is made. Only a write at the very instant of replacement can leave it set aside, and a large file makes that no likelier.
+1. A healthy file that I edited after the accident is never rolled back, even if I edit it after the plan is made. Only a write at the very instant of replacement can leave it set aside, and a large file makes that no likelier. A write that keeps the file's size and time, just before the move, counts as one.
 2. A file that I deleted before the accident stays deleted. There are two exceptions. `--missing` may bring back a deletion that no backup could have seen. And if the script made a damaged file under the deleted one's name, which is still there, the old contents are restored unasked if no complete backup saw it gone.
 3. My file is never written off as deleted because an incomplete backup lacks it.
 4. What's restored without asking me is the file's last good version, byte for byte.
@@ -37,10 +33,10 @@
 - A clock may be followed by a fraction of a second, which is ignored, by AM or PM, and by an offset: `Z`, `UTC`, `GMT`, or whole quarter hours from -12 to +14, as in `+01`, `-0500` or `UTC+05:30`. Anything else in a backup's name is passed over, and the time is local. That includes `CET`, and `-05` straight after a clock with no colons, where it may be a counter. A name whose clock can't be read, such as `T01Z`, stands for its whole local day.
 - A backup that isn't known to be complete may have cut a file short. If its copy is smaller than the good one before it, a person chooses, unless the next copy agrees and isn't empty.
 - The question about a version that's only in an incomplete backup never takes the place of another, and is asked of links too. Any other backup with the same contents, under any of the file's names, removes it, even one that `--incomplete` also names.
-- New contents under a time that's before the accident, and no later than the last good version's, are a sign of damage, and a person chooses. If that version is smaller, and only in a backup that `--incomplete` names, the good one before it decides in its place. It's still the one that's offered as good.
+- New contents under a time that's before the accident, and no later than the last good version's, are a sign of damage, and a person chooses. If that version is smaller, and only in a backup that `--incomplete` names, the good one before it decides in its place. It's still the one that's offered as good, so "good in" may name a copy that only such a backup has.
 - A copy of the live contents that's stamped after the accident, in a backup that isn't from before it, shows that sign if the live file's time would. That's unless the good version is stamped after the accident too, as when all the backups were fetched since.
 - A healthy file that was edited on top of the damage is left, and pointed out.
-- A file that was deleted after a backup saw it damaged is put to a person, unless that copy's time is before the accident or no copy is healthy.
+- A file that was deleted after a backup saw it damaged is put to a person if that backup is from after the accident, unless that copy's time is before the accident or no copy is healthy. If the backup is from during the accident, `--missing` can restore the file unasked.
 - A move is only followed if `--moved` gives it. Otherwise the old name is missing and the new one is new.
 - A followed file's names are all the paths that the moves lead to its new one, even those that no scan saw. So a backup doesn't lack it if a folder above any of them can't be read, and it isn't followed if that's so of an old name in the live folder. The exception is a live file that can't be read under its new name either, where only the old names that were seen count. Only old names that were seen are listed as not followed.
 - To `--moved` and its suggestions, a link is a file. A folder or a special file at an old name doesn't keep a file from being followed.
