@@ -1660,6 +1660,152 @@ test "a file that may have been deleted before a skipped backup waits for a choi
   })
 }
 
+test "each sign of damage is named, and only the files that are chosen are restored"
+    with scenarios {
+  asked = """
+    Backups
+      2020-03-02  before the accident  complete
+
+    Choose: it looks damaged, but its time is outside the accident (3)
+      half.txt    shrunk         good in 2020-03-02
+      marked.txt  contains OOPS  good in 2020-03-02
+      zero.bin    zeroed         good in 2020-03-02
+
+    Leave
+      2  it's healthy, and was written after the accident
+    """
+
+  chosen = """
+    Backups
+      2020-03-02  before the accident  complete
+
+    Restore (2)
+      marked.txt  contains OOPS  from 2020-03-02
+      zero.bin    zeroed         from 2020-03-02
+
+    Leave, as chosen (1)
+      half.txt  shrunk
+
+    Leave
+      2  it's healthy, and was written after the accident
+    """
+
+  scenarios.run(main, autostart: false, () => {
+    for (name, good, live) in [
+      ("half.txt", "1234", "12"),
+      ("most.txt", "12345", "123"),
+      ("marked.txt", "fine\n", "OOPS\n"),
+      ("always.txt", "OOPS is a word\n", "OOPS is still a word\n"),
+      ("zero.bin", "abcd", "\0\0\0\0"),
+    ] {
+      put("backups/2020-03-02/{name}", good, thursday)
+      put("live/{name}", live, thursday)
+    }
+
+    signs = "--zeroed --contains OOPS --shrunk 50"
+    expect run_command("plan plan live backups {afternoon} {signs} --complete *")
+      == CommandResult { stdout: "{asked}\n" }
+    expect run_command("choose plan half.txt --keep")
+      == CommandResult { stdout: "1 chosen, 2 waiting for a choice\n" }
+    expect run_command("choose plan . --good")
+      == CommandResult { stdout: "2 chosen, 0 waiting for a choice\n" }
+    expect run_command("show plan") == CommandResult { stdout: "{chosen}\n" }
+
+    expect run_command(apply_plan).exit_code == 0
+    expect read_file("live/marked.txt") == "fine\n" and read_file("live/zero.bin") == "abcd"
+    expect read_file("live/half.txt") == "12"
+  })
+}
+
+test "files that may have lost work are pointed out, though they can't be restored" with scenarios {
+  expected = """
+    Backups
+      2020-03-02  before the accident  complete
+      2020-03-03  during the accident  complete
+      2020-03-04  after the accident   complete
+
+    Choose: it was deleted after it was damaged (1)
+      binned.txt  missing  good in 2020-03-02
+
+    Leave, but check: it was damaged and then edited, so it may lack its earlier contents (1)
+      typed.txt  looks healthy
+
+    Leave, but check: it's damaged or missing, and no backup has a good copy (1)
+      lost.txt  missing
+
+    Leave, but check: a folder or another kind of file is in the way (1)
+      report  missing
+
+    Leave
+      1  it's healthy, and was written after the accident
+    """
+
+  scenarios.run(main, autostart: false, () => {
+    put_in("backups/2020-03-02", [
+      ("typed.txt", "ann\n"),
+      ("binned.txt", "cy\n"),
+      ("report", "di\n"),
+    ])
+    put_in("backups/2020-03-03", [("lost.txt", "")])
+    put_in("backups/2020-03-04", [("typed.txt", ""), ("binned.txt", "")])
+    put_in("live", [("typed.txt", "bob\n"), ("report/x.txt", "new\n")])
+    expect plan_emptied("--missing --complete *") == CommandResult { stdout: "{expected}\n" }
+  })
+}
+
+test "the question about a cut copy comes before the one about a skipped backup" with scenarios {
+  expected = """
+    Backups
+      2020-02-29  before the accident  complete
+      2020-03-01  before the accident  may be incomplete
+
+    Skipped (1)
+      2020-03-02
+
+    Choose: it's missing, and nothing shows whether it was deleted on purpose (1)
+      both.csv  missing  good in 2020-03-01
+
+    {ask_if_cut} (1)
+      only.csv  missing  good in 2020-03-01
+
+    Leave
+      1  it's healthy, and was written after the accident
+    """
+
+  scenarios.run(main, autostart: false, () => {
+    put_in("backups/2020-02-29", [("both.csv", "bob,20\n")])
+    put_in("backups/2020-03-01", [("both.csv", "bob,20\n"), ("only.csv", "ann,1")])
+    put_in("backups/2020-03-02", [("both.csv", "#######")])
+    put_in("live", [("notes.txt", "notes\n")])
+    options = "--complete * --incomplete 2020-03-01 --skip 2020-03-02"
+    expect run_command("{plan_missing} {afternoon} {options}")
+      == CommandResult { stdout: "{expected}\n" }
+  })
+}
+
+test "a --to that's years ahead takes in every file, and one before --from is refused"
+    with scenarios {
+  expected = """
+    Backups
+      2020-03-02  during the accident  may be incomplete
+
+    Choose: its only healthy versions were written during the accident (1)
+      a.csv  emptied  good in 2020-03-02
+
+    Leave
+      1  it's new since the accident began
+    """
+
+  scenarios.run(main, autostart: false, () => {
+    put_in("backups/2020-03-02", [("a.csv", "ann,10\n")])
+    put_in("live", [("a.csv", ""), ("new.txt", "new\n")])
+    expect run_command("plan plan live backups --from 2020-03-03 --to 2020-03-02 --emptied")
+      == refusal("--to is before --from")
+    expect run_command("plan plan live backups --from 2020-03-03 --to 2090-01-01 --emptied")
+      == CommandResult { stdout: "{expected}\n" }
+  })
+}
+
 table Name | path: Str {
   a        | "a"
   b        | "b"
