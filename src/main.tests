@@ -1,4 +1,5 @@
-// These tests run the real main on a simulated machine. The accident is on Tuesday afternoon.
+// These tests run the real main on a simulated machine. The accident is on the afternoon of
+// Tuesday 3 March 2020.
 import bytes
 import file_details
 import sim
@@ -10,12 +11,12 @@ import server/scenarios {
 import ./periods { Era }
 
 const february = "2020-02-01T00:00:00Z"
-const sunday = "2027-01-03T10:00:00Z"
-const monday = "2027-01-04T10:00:00Z"
-const during = "2027-01-05T14:10:00Z"
-const thursday = "2027-01-07T10:00:00Z"
+const sunday = "2020-03-01T10:00:00Z"
+const monday = "2020-03-02T10:00:00Z"
+const during = "2020-03-03T14:10:00Z"
+const thursday = "2020-03-05T10:00:00Z"
 
-const make_plan = "plan plan live backups --from 2027-01-05T14:00 --to 2027-01-05T15:00 --emptied"
+const make_plan = "plan plan live backups --from 2020-03-03T14:00 --to 2020-03-03T14:30 --emptied"
 
 fn file_time(text: Str) -> system.FileTime {
   system.FileTime.of(time.parse(text) else panic("the time is valid"))
@@ -31,13 +32,13 @@ fn put(path: Str, contents: Str, modified: Str) {
 // Monday's backup didn't finish, and lacks d/lost.
 fn put_week() {
   for name in ["emptied", "edited", "mixed", "dropped", "d/lost"] {
-    put("backups/2027-01-03/{name}", "first {name}", sunday)
+    put("backups/2020-03-01/{name}", "first {name}", sunday)
   }
 
-  put("backups/2027-01-02/ancient", "deleted on Saturday", "2027-01-01T10:00:00Z")
-  put("backups/2027-01-04/emptied", "second emptied", monday)
-  put("backups/2027-01-04/dropped", "first dropped", sunday)
-  put("backups/2027-01-06/emptied", "", during)
+  put("backups/2020-02-29/ancient", "deleted on Saturday", "2020-02-28T10:00:00Z")
+  put("backups/2020-03-02/emptied", "second emptied", monday)
+  put("backups/2020-03-02/dropped", "first dropped", sunday)
+  put("backups/2020-03-04/emptied", "", during)
   put("live/emptied", "", during)
   put("live/edited", "Thursday's work", thursday)
   put("live/mixed", "who wrote this?", during)
@@ -46,7 +47,7 @@ fn put_week() {
 
 // Neither --complete nor --incomplete names Monday's backup.
 fn plan_week() -> CommandResult {
-  run_command("{make_plan} --missing --complete *-02 --complete *-03 --complete *-06")
+  run_command("{make_plan} --missing --complete *-29 --complete *-01 --complete *-04")
 }
 
 fn with_week(scene: fn()) {
@@ -63,20 +64,20 @@ fn refusal(message: Str) -> CommandResult {
 test "a plan sorts the week's files" with scenarios {
   expected = """
     Backups
-      2027-01-02  before the accident  complete
-      2027-01-03  before the accident  complete
-      2027-01-04  before the accident  may be incomplete
-      2027-01-06  after the accident   complete
+      2020-02-29  before the accident  complete
+      2020-03-01  before the accident  complete
+      2020-03-02  before the accident  may be incomplete
+      2020-03-04  after the accident   complete
 
     Restore (2)
-      dropped  missing  from 2027-01-04
-      emptied  emptied  from 2027-01-04
+      dropped  missing  from 2020-03-02
+      emptied  emptied  from 2020-03-02
 
     Choose: it changed during the accident, but shows no sign of damage (1)
-      mixed  looks healthy  good in 2027-01-03
+      mixed  looks healthy  good in 2020-03-01
 
     Choose: it's missing, and nothing shows whether it was deleted on purpose (1)
-      d/lost  missing  good in 2027-01-03
+      d/lost  missing  good in 2020-03-01
 
     Leave, but check: it's damaged or missing, and no backup has a good copy (1)
       orphan  emptied
@@ -94,20 +95,20 @@ test "a plan sorts the week's files" with scenarios {
 
 test "a backup that ran into the accident doesn't show a deletion before it" with scenarios {
   with_week(() => {
-    put("backups/2027-01-05T1355/emptied", "", during)
+    put("backups/2020-03-03T1355/emptied", "", during)
     printed = plan_week().stdout
-    expect printed.contains("2027-01-05T1355  during the accident")
-    expect printed.contains("dropped  missing  good in 2027-01-04")
+    expect printed.contains("2020-03-03T1355  during the accident")
+    expect printed.contains("dropped  missing  good in 2020-03-02")
   })
 }
 
 test "a folder that can't be read is reported, and shows no deletion" with scenarios {
   with_week(() => {
-    put("backups/2027-01-04/d/lost", "first d/lost", sunday)
-    main_host().run_function(() => file_details.chmod("backups/2027-01-04/d", 0))
+    put("backups/2020-03-02/d/lost", "first d/lost", sunday)
+    main_host().run_function(() => file_details.chmod("backups/2020-03-02/d", 0))
     planned = run_command("{make_plan} --missing --complete *")
     expect planned.exit_code == 1
-    expect planned.stderr == "restore-live: can't read \"backups/2027-01-04/d\": access is denied\n"
+    expect planned.stderr == "restore-live: can't read \"backups/2020-03-02/d\": access is denied\n"
     expect verdict("d/lost").starts_with("Choose: it's missing")
   })
 }
@@ -125,8 +126,8 @@ test "an emptied file waits for a choice if a folder that can't be read may hide
 
   scenarios.run(main, autostart: false, () => {
     put("backups/2020-03-01/d/a", "v1", february)
-    put("backups/{later}/d/a", "v2", "2020-03-01T10:00:00Z")
-    put("live/d/a", "", "2020-03-03T14:10:00Z")
+    put("backups/{later}/d/a", "v2", sunday)
+    put("live/d/a", "", during)
     main_host().run_function(() => file_details.chmod(system.any_path("backups/{later}/d"), 0))
     expect plan_emptied("--complete *{options}").exit_code == exit_code
     expect verdict("d/a") == expected
@@ -158,9 +159,9 @@ test "a missing file is restored if the last backup before the accident has it" 
 
 test "backups inside the live folder aren't part of it" with scenarios {
   with_week(() => {
-    put("live/.old/2027-01-04/emptied", "good", monday)
+    put("live/.old/2020-03-02/emptied", "good", monday)
     printed = run_command(make_plan.replace("backups", "live/.old")).stdout
-    expect printed.contains("emptied  emptied  from 2027-01-04")
+    expect printed.contains("emptied  emptied  from 2020-03-02")
     expect not printed.contains("didn't change it")
   })
 }
@@ -169,20 +170,20 @@ test "a plan that can't be trusted isn't made" with scenarios {
   with_week(() => {
     expect run_command("plan plan live backups --from Tuesday")
       == refusal(`"Tuesday" isn't a time such as 2027-01-05 or 2027-01-05T14:30`)
-    expect run_command("plan plan live backups --from 2027-01-05 --to 2027-01-04")
+    expect run_command("plan plan live backups --from 2020-03-03 --to 2020-03-02")
       == refusal("--to is before --from")
     expect run_command("{make_plan} --incomplete 2026-*")
       == refusal(`no backup's name matches "2026-*"`)
-    expect run_command("plan plan backups/2027-01-03 backups --from 2027-01-05")
-      == refusal(`the live folder is part of the backup 2027-01-03`)
-    expect run_command("plan plan backups live --from 2027-01-05")
+    expect run_command("plan plan backups/2020-03-01 backups --from 2020-03-03")
+      == refusal(`the live folder is part of the backup 2020-03-01`)
+    expect run_command("plan plan backups live --from 2020-03-03")
       == refusal(`"live" has no folder with a date in its name`)
-    expect run_command("plan live/edited live backups --from 2027-01-05")
+    expect run_command("plan live/edited live backups --from 2020-03-03")
       == refusal(`"live/edited": it already exists`)
 
-    put("backups/2027-01-04.b/x", "", monday)
+    put("backups/2020-03-02.b/x", "", monday)
     expect run_command(make_plan)
-      == refusal(`the names 2027-01-04 and 2027-01-04.b don't say which backup is earlier`)
+      == refusal(`the names 2020-03-02 and 2020-03-02.b don't say which backup is earlier`)
     expect read_file("plan") is none
   })
 }
@@ -190,12 +191,12 @@ test "a plan that can't be trusted isn't made" with scenarios {
 test "a saved plan shows its summary, and any path's history" with scenarios {
   expected = """
     d/lost
-      2027-01-02  missing
-      2027-01-03  looks healthy  12 bytes  2027-01-03 10:00:00  eecd341a
-      2027-01-04  unknown
-      2027-01-06  missing
+      2020-02-29  missing
+      2020-03-01  looks healthy  12 bytes  2020-03-01 10:00:00  eecd341a
+      2020-03-02  unknown
+      2020-03-04  missing
       live        missing
-      Choose: it's missing, and nothing shows whether it was deleted on purpose (good in 2027-01-03)
+      Choose: it's missing, and nothing shows whether it was deleted on purpose (good in 2020-03-01)
     """
 
   with_week(() => {
@@ -219,20 +220,20 @@ test "a choice for a folder only answers its open questions, unless it's for all
     _ = plan_week()
     expect run_command("choose plan d --good").stdout == "1 chosen, 1 waiting for a choice\n"
     expect run_command("choose plan . --keep").stdout == "1 chosen, 0 waiting for a choice\n"
-    expect verdict("d/lost") == "Restore from 2027-01-03"
-    expect verdict("emptied") == "Restore from 2027-01-04"
+    expect verdict("d/lost") == "Restore from 2020-03-01"
+    expect verdict("emptied") == "Restore from 2020-03-02"
     expect run_command("show plan").stdout.contains("Leave, as chosen (1)\n  mixed")
 
     expect run_command("choose plan . --keep --all").stdout == "4 chosen, 0 waiting for a choice\n"
     expect verdict("emptied") == "Leave, as chosen"
-    expect run_command("choose plan emptied --backup 2027-01-03").exit_code == 0
-    expect verdict("emptied") == "Restore from 2027-01-03"
+    expect run_command("choose plan emptied --backup 2020-03-01").exit_code == 0
+    expect verdict("emptied") == "Restore from 2020-03-01"
   })
 }
 
 test "a file can be kept though its name was once a folder's" with scenarios {
   with_week(() => {
-    put("backups/2027-01-02/emptied/part", "long gone", sunday)
+    put("backups/2020-02-29/emptied/part", "long gone", sunday)
     _ = plan_week()
     expect run_command("choose plan emptied --keep").stdout.starts_with("1 chosen")
     expect run_command(apply_plan).exit_code == 0 and read_file("live/emptied") == ""
@@ -246,10 +247,10 @@ test "no choice rolls back later work or brings back a deleted file" with scenar
     expect run_command("choose plan edited --good") == refusal(
       `"edited" has to be left as it is: it's healthy, and was written after the accident`
     )
-    expect run_command("choose plan ancient --backup 2027-01-02")
+    expect run_command("choose plan ancient --backup 2020-02-29")
       == refusal(`"ancient" has to be left as it is: it was deleted before the accident`)
-    expect run_command("choose plan . --all --backup 2027-01-04")
-      == refusal(`"2027-01-04" has no copy of d/lost that can be restored`)
+    expect run_command("choose plan . --all --backup 2020-03-02")
+      == refusal(`"2020-03-02" has no copy of d/lost that can be restored`)
     expect run_command("choose plan mixed --keep --good")
       == refusal("give one of --keep, --good and --backup")
     expect run_command("show plan") == before
@@ -276,8 +277,8 @@ test "applying restores what's clear, and later what's chosen" with scenarios {
     first = run_command(apply_plan)
     expect first.exit_code == 0
       and first.stdout.lines()[..3] == [
-        "restored dropped from 2027-01-04",
-        "restored emptied from 2027-01-04",
+        "restored dropped from 2020-03-02",
+        "restored emptied from 2020-03-02",
         "2 restored, 0 restored earlier, 0 failed, 2 waiting for a choice",
       ]
     expect read_file("live/emptied") == "second emptied" and set_aside("emptied") == ""
@@ -291,7 +292,7 @@ test "applying restores what's clear, and later what's chosen" with scenarios {
     expect read_file("live/edited") == "Thursday's work" and read_file("live/ancient") is none
 
     // A new plan has nothing to restore, and doesn't see the files that were set aside.
-    again = run_command(make_plan.replace("plan live", "again live") + " --complete *-03").stdout
+    again = run_command(make_plan.replace("plan live", "again live") + " --complete *-01").stdout
     expect not again.contains("Restore") and not again.contains("Choose")
     expect not run_command("show again .").stdout.contains("set-aside")
   })
@@ -311,7 +312,7 @@ test "work that's done after the plan is kept" with scenarios {
 test "a file's size and time don't stand in for its contents" with scenarios {
   scenarios.run(main, autostart: false, () => {
     for name in ["damaged", "mended"] {
-      put("backups/2027-01-04/{name}", "good", monday)
+      put("backups/2020-03-02/{name}", "good", monday)
       put("live/{name}", "OOPS", during)
     }
 
@@ -331,7 +332,7 @@ test "applying again doesn't undo what was done to a restored file" with scenari
     expect run_command(apply_plan).exit_code == 0
     expect read_file("live/dropped") is none and read_file("live/emptied") is none
 
-    _ = run_command("choose plan emptied --backup 2027-01-03")
+    _ = run_command("choose plan emptied --backup 2020-03-01")
     expect run_command(apply_plan).stderr.contains("it has already been restored from")
   })
 }
@@ -352,7 +353,7 @@ test "a changed backup or the wrong folder is refused" with scenarios {
     expect run_command("apply plan backups live")
       == refusal("the plan was made for another folder, /here/live")
 
-    put("backups/2027-01-04/emptied", "second emptieX", monday)
+    put("backups/2020-03-02/emptied", "second emptieX", monday)
     expect run_command(apply_plan).exit_code == 1
     expect read_file("live/emptied") == "" and read_file("live/dropped") == "first dropped"
   })
@@ -360,10 +361,10 @@ test "a changed backup or the wrong folder is refused" with scenarios {
 
 test "a plan isn't saved into a backup, though it may be beside them" with scenarios {
   with_week(() => {
-    expect run_command(make_plan.replace("plan live", "backups/2027-01-03/d/plan live"))
-      == refusal("the plan's file is part of the backup 2027-01-03")
-    expect read_file("backups/2027-01-03/d/plan") is none
-    expect run_command(make_plan.replace("plan live", "backups/2027-01-03.plan live")).exit_code
+    expect run_command(make_plan.replace("plan live", "backups/2020-03-01/d/plan live"))
+      == refusal("the plan's file is part of the backup 2020-03-01")
+    expect read_file("backups/2020-03-01/d/plan") is none
+    expect run_command(make_plan.replace("plan live", "backups/2020-03-01.plan live")).exit_code
       == 0
   })
 }
@@ -372,27 +373,27 @@ test "applying doesn't change the backups that it's given, even if the plan had 
     with scenarios {
   scenarios.run(main, autostart: false, () => {
     // To the plan, live/old holds files like any others, and one of them is damaged.
-    damaged = "old/2027-01-04/a"
-    put("backups/2027-01-04/{damaged}", "good", monday)
-    put("live/old/2027-01-04/{damaged}", "good", monday)
+    damaged = "old/2020-03-02/a"
+    put("backups/2020-03-02/{damaged}", "good", monday)
+    put("live/old/2020-03-02/{damaged}", "good", monday)
     put("live/{damaged}", "", during)
     expect run_command(make_plan).stdout.contains("Restore (1)")
     expect run_command("apply plan live live/old")
-      == refusal(`the plan could change old/2027-01-04/a, which is among the backups`)
+      == refusal(`the plan could change old/2020-03-02/a, which is among the backups`)
     expect read_file("live/{damaged}") == ""
 
-    put("backups/2027-01-04/a", "good", monday)
-    inner = "live/old/2027-01-04"
+    put("backups/2020-03-02/a", "good", monday)
+    inner = "live/old/2020-03-02"
     expect run_command(make_plan.replace("plan live", "inner {inner}")).exit_code == 0
     expect run_command("apply inner {inner} live/old")
-      == refusal("the live folder is part of the backup 2027-01-04")
+      == refusal("the live folder is part of the backup 2020-03-02")
     expect read_file("live/{damaged}") == ""
   })
 }
 
 test "a plan is applied from backups inside the live folder" with scenarios {
   with_week(() => {
-    put("live/emp/2027-01-04/emptied", "good", monday)
+    put("live/emp/2020-03-02/emptied", "good", monday)
     expect run_command(make_plan.replace("backups", "live/emp")).exit_code == 0
     expect run_command("apply plan live live/emp").exit_code == 0
     expect read_file("live/emptied") == "good"
@@ -517,19 +518,19 @@ test "a time in a backup's name can show a deletion before the accident" with sc
 
 test "the morning's work can be chosen when the accident is a whole day" with scenarios {
   scenarios.run(main, autostart: false, () => {
-    put("backups/2027-01-04/was_empty", "", monday)
+    put("backups/2020-03-02/was_empty", "", monday)
     names = ["deleted", "emptied", "was_empty"]
     for name in names {
-      put("backups/2027-01-05_1200/{name}", name, "2027-01-05T09:00:00Z")
+      put("backups/2020-03-03_1200/{name}", name, "2020-03-03T09:00:00Z")
     }
 
     for name in names[1..] { put("live/{name}", "", during) }
-    _ = run_command("{plan_missing} --from 2027-01-05 --emptied --complete *")
+    _ = run_command("{plan_missing} --from 2020-03-03 --emptied --complete *")
     expect run_command(apply_plan).stdout
       .starts_with("0 restored, 0 restored earlier, 0 failed, 3 waiting for a choice\n")
 
     for name in names {
-      _ = run_command("choose plan {name} --backup 2027-01-05_1200")
+      _ = run_command("choose plan {name} --backup 2020-03-03_1200")
     }
 
     expect run_command(apply_plan).exit_code == 0
@@ -574,7 +575,7 @@ test "an emptied file waits for a choice if its good copy may be cut short" with
 
   scenarios.run(main, autostart: false, () => {
     put_cut_ledger()
-    put("live/ledger.csv", "", "2020-03-03T14:10:00Z")
+    put("live/ledger.csv", "", during)
     options = "{afternoon} --emptied --complete * --incomplete 2020-03-02"
     expect run_command("plan plan live backups {options}").stdout
       .contains("\n{ask_if_cut} (1)\n  ledger.csv  emptied  good in 2020-03-02\n")
@@ -682,7 +683,7 @@ fn with_grown_file(modified: Str, scene: fn()) {
 }
 
 test "a cut copy doesn't make a healthy file look damaged" with scenarios {
-  with_grown_file("2020-03-01T10:00:00Z", () => {
+  with_grown_file(sunday, () => {
     expect plan_died().stdout.ends_with("complete\n\nLeave\n  1  the accident didn't change it\n")
     expect run_command("choose plan . --good").stdout == "0 chosen, 0 waiting for a choice\n"
     expect run_command(apply_plan).exit_code == 0 and read_file("live/a") == "ann,10\nbob,20\n"
@@ -697,7 +698,7 @@ test "another copy can still show that it changed under an old time" with scenar
 
 // An earlier program asked about this file, and was killed as it restored the copy that was chosen.
 test "a file that's set aside is put back, even if today's rules leave it" with scenarios {
-  with_grown_file("2020-03-01T10:00:00Z", () => {
+  with_grown_file(sunday, () => {
     expect plan_died().exit_code == 0
     main_host().run_function(() => {
       var saved = plans.load("plan")
@@ -782,10 +783,10 @@ test "an edit isn't taken for damage if all the backups were fetched since" with
 // The script replaced pay.csv with an empty file.
 fn with_pay(backup_mode: Int, live_mode: Int, scene: fn()) {
   scenarios.run(main, autostart: false, () => {
-    put("backups/2027-01-04/pay.csv", "salaries", monday)
+    put("backups/2020-03-02/pay.csv", "salaries", monday)
     put("live/pay.csv", "", during)
     main_host().run_function(() => {
-      file_details.chmod("backups/2027-01-04/pay.csv", backup_mode)
+      file_details.chmod("backups/2020-03-02/pay.csv", backup_mode)
       file_details.chmod("live/pay.csv", live_mode)
     })
 
@@ -870,12 +871,12 @@ type Remains = file | open_file | link | nothing
 // Plans to restore pay.csv, which should then have the ids `had`. Anything else has another's.
 fn with_owned_pay(remains: Remains, had: Ids, scene: fn()) {
   scenarios.run(main, autostart: false, () => {
-    (copy_path, is_file) = ("backups/2027-01-04/pay.csv", remains is :file | :open_file)
+    (copy_path, is_file) = ("backups/2020-03-02/pay.csv", remains is :file | :open_file)
     put(copy_path, "salaries", monday)
     put("live/notes", "notes", thursday)
     if is_file { put("live/pay.csv", "", during) }
     main_host().run_function(() => {
-      if remains is :open_file { file_details.chmod("backups/2027-01-04/pay.csv", 0o600) }
+      if remains is :open_file { file_details.chmod("backups/2020-03-02/pay.csv", 0o600) }
       if remains is :link {
         live = io.Folder.open_to_edit("live")
         file_details.make_symlink_below(live, "pay.csv", "notes")
@@ -922,8 +923,8 @@ test "whatever fails, a file doesn't lose its owner without a word" with scenari
 // One file to replace, and one to bring back along with its folder.
 fn with_small_plan(scene: fn()) {
   scenarios.run(main, autostart: false, () => {
-    put("backups/2027-01-04/d/a", "good a", monday)
-    put("backups/2027-01-04/e/b", "good b", monday)
+    put("backups/2020-03-02/d/a", "good a", monday)
+    put("backups/2020-03-02/e/b", "good b", monday)
     put("live/d/a", "OOPS", during)
     expect run_command("{make_plan} --missing --contains OOPS").exit_code == 0
     main_host().run_function(() => io.sync_tree("."))
@@ -959,8 +960,8 @@ test "whatever fails, applying again restores moved files, and only under their 
     with scenarios {
   set_time_limit(120s)
   scenarios.run(main, autostart: false, () => {
-    put("backups/2027-01-04/old/a", "good a", monday)
-    put("backups/2027-01-04/old/e/b", "good b", monday)
+    put("backups/2020-03-02/old/a", "good a", monday)
+    put("backups/2020-03-02/old/e/b", "good b", monday)
     put("live/new/a", "OOPS", during)
     expect run_command("{make_plan} --missing --contains OOPS --moved old=new").exit_code == 0
     main_host().run_function(() => io.sync_tree("."))
@@ -977,7 +978,7 @@ test "whatever fails, applying again restores moved files, and only under their 
 test "a folder that a killed run made below another survives a later power cut" with scenarios {
   set_time_limit(120s)
   scenarios.run(main, autostart: false, () => {
-    put("backups/2027-01-04/d/e/b", "good b", monday)
+    put("backups/2020-03-02/d/e/b", "good b", monday)
     put("live/d/other", "", thursday)
     expect run_command("{make_plan} --missing").exit_code == 0
     main_host().run_function(() => io.sync_tree("."))
@@ -1035,7 +1036,7 @@ type Write = appended | disguised
 // operations in turn. Returns how many of those writes left the log set aside.
 fn count_moments_at_risk(size: Size, write: Write) -> Size {
   (good, damaged, mine) = ("good".pad_end(size), "\0".repeat(size), "mine".pad_end(size))
-  put("backups/2027-01-04/log", good, monday)
+  put("backups/2020-03-02/log", good, monday)
   var at_risk = 0, operation = 0
   loop {
     operation += 1
@@ -1268,7 +1269,7 @@ test "a renamed folder's files are decided and restored under its new name" with
 test "a moved file that the script emptied is restored unasked, as private as its copy"
     with scenarios {
   with_acme(() => {
-    put("live/clients/acme-ltd/b.csv", "", "2020-03-03T14:10:00Z")
+    put("live/clients/acme-ltd/b.csv", "", during)
     main_host()
       .run_function(() => file_details.chmod("backups/2020-03-02/clients/acme/b.csv", 0o600))
     expect plan_moves("--moved clients/acme=clients/acme-ltd").exit_code == 0
@@ -1540,7 +1541,7 @@ test "an emptied file is restored unasked past a skipped backup, even an unreada
     with scenarios {
   unreadable: Str? = each(none, "backups/2020-03-02", "backups/2020-03-02/a.csv")
   with_junk(() => {
-    put("live/a.csv", "", "2020-03-03T14:10:00Z")
+    put("live/a.csv", "", during)
     if unreadable is some(path) {
       main_host().run_function(() => file_details.chmod(system.any_path(path), 0))
     }
@@ -1959,18 +1960,18 @@ fn check_week(
   moving: Moving? = none,
 ) {
   var truth = Truth { moving }
-  truth.play("2027-01-04", [:edit_file(:a), :edit_file(:b), :back_up(:complete)])
-  truth.play("2027-01-04", before)
+  truth.play("2020-03-02", [:edit_file(:a), :edit_file(:b), :back_up(:complete)])
+  truth.play("2020-03-02", before)
   if tuesday is some(Tuesday { coverage, is_after_script: false }) {
-    truth.back_up("2027-01-05", coverage, :during)
+    truth.back_up("2020-03-03", coverage, :during)
   }
 
   truth.run_script(harms)
   if tuesday is some(Tuesday { coverage, is_after_script: true }) {
-    truth.back_up("2027-01-05", coverage, :during)
+    truth.back_up("2020-03-03", coverage, :during)
   }
 
-  truth.play("2027-01-07", after)
+  truth.play("2020-03-05", after)
   (top, moved) = if moving is none {
     ("", "")
   } else {
@@ -2054,27 +2055,27 @@ data Nightly { is_named_with_time: Bool, is_complete: Bool, ran_late: Bool }
 
 // Someone deletes a file at noon on Sunday, Monday and Tuesday, and then the script deletes one.
 const deletions: List<(Text, Text)> = [
-  ("sunday", "2027-01-03T12:00"),
-  ("monday", "2027-01-04T12:00"),
-  ("tuesday", "2027-01-05T12:00"),
+  ("sunday", "2020-03-01T12:00"),
+  ("monday", "2020-03-02T12:00"),
+  ("tuesday", "2020-03-03T12:00"),
   ("script", during),
 ]
 
 // Backups are made at 02:00 from Sunday to Wednesday, though some nights may have none.
 fn check_deletions(nights: [Nightly?; 4], is_whole_day: Bool, is_skipped: [Bool; 4]) {
-  var command: Text = plan_missing, last_made_before = "2027-01-02T02:00", is_last_skipped = false
+  var command: Text = plan_missing, last_made_before = "2020-02-29T02:00", is_last_skipped = false
   for (name, _) in deletions {
-    put("backups/2027-01-02/{name}", name, "2027-01-01T10:00:00Z")
+    put("backups/2020-02-29/{name}", name, "2020-02-28T10:00:00Z")
   }
 
   for at, night in nights {
     backup = night else continue
-    day = "2027-01-0{at + 3}"
+    day = "2020-03-0{at + 1}"
     made = "{day}T02:00"
     folder = if backup.is_named_with_time { made } else { day }
     put("backups/{folder}/filler", "text", if backup.ran_late { during } else { sunday })
     for (name, deleted) in deletions {
-      if made < deleted { put("backups/{folder}/{name}", name, "2027-01-01T10:00:00Z") }
+      if made < deleted { put("backups/{folder}/{name}", name, "2020-02-28T10:00:00Z") }
     }
 
     if backup.is_complete { command += " --complete {folder}" }
@@ -2086,7 +2087,7 @@ fn check_deletions(nights: [Nightly?; 4], is_whole_day: Bool, is_skipped: [Bool;
   }
 
   put("live/filler", "text", sunday)
-  period = if is_whole_day { "2027-01-05" } else { "2027-01-05T14:00 --to 2027-01-05T14:30" }
+  period = if is_whole_day { "2020-03-03" } else { "2020-03-03T14:00 --to 2020-03-03T14:30" }
   expect run_command("{command} --from {period}").exit_code == 0
   expect run_command(apply_plan).exit_code == 0
   for (name, deleted) in deletions {
