@@ -16,7 +16,17 @@ const monday = "2020-03-02T10:00:00Z"
 const during = "2020-03-03T14:10:00Z"
 const thursday = "2020-03-05T10:00:00Z"
 
-const make_plan = "plan plan live backups --from 2020-03-03T14:00 --to 2020-03-03T14:30 --emptied"
+const afternoon = "--from 2020-03-03T14:00 --to 2020-03-03T14:30"
+const usual_options = "--emptied --missing --complete *"
+
+// `operands` are the plan's file, the live folder and the backups.
+fn run_plan(
+  options: Str,
+  period: Str = afternoon,
+  operands: Str = "plan live backups",
+) -> CommandResult {
+  run_command("plan {operands} {period} {options}")
+}
 
 fn file_time(text: Str) -> system.FileTime {
   system.FileTime.of(time.parse(text) else panic("the time is valid"))
@@ -47,7 +57,7 @@ fn put_week() {
 
 // Neither --complete nor --incomplete names Monday's backup.
 fn plan_week() -> CommandResult {
-  run_command("{make_plan} --missing --complete *-29 --complete *-01 --complete *-04")
+  run_plan("--emptied --missing --complete *-29 --complete *-01 --complete *-04")
 }
 
 fn with_week(scene: fn()) {
@@ -106,7 +116,7 @@ test "a folder that can't be read is reported, and shows no deletion" with scena
   with_week(() => {
     put("backups/2020-03-02/d/lost", "first d/lost", sunday)
     main_host().run_function(() => file_details.chmod("backups/2020-03-02/d", 0))
-    planned = run_command("{make_plan} --missing --complete *")
+    planned = run_plan(usual_options)
     expect planned.exit_code == 1
     expect planned.stderr == "restore-live: can't read \"backups/2020-03-02/d\": access is denied\n"
     expect verdict("d/lost").starts_with("Choose: it's missing")
@@ -129,7 +139,7 @@ test "an emptied file waits for a choice if a folder that can't be read may hide
     put("backups/{later}/d/a", "v2", sunday)
     put("live/d/a", "", during)
     main_host().run_function(() => file_details.chmod(system.any_path("backups/{later}/d"), 0))
-    expect plan_emptied("--complete *{options}").exit_code == exit_code
+    expect run_plan("--emptied --complete *{options}").exit_code == exit_code
     expect verdict("d/a") == expected
     expect run_command(apply_plan).exit_code == 0
     expect read_file("live/d/a") == if expected == asked { "" } else { "v1" }
@@ -153,14 +163,14 @@ test "a missing file is restored if the last backup before the accident has it" 
     put("live/b.csv", "bob,25\n", thursday)
     put("backups/2020-03-01/d/a.csv", "ann,10\n", thursday)
     put("backups/2020-03-02/d/a.csv", "ann,11\n", thursday)
-    expect plan_emptied("--missing --complete *") == CommandResult { stdout: "{expected}\n" }
+    expect run_plan(usual_options) == CommandResult { stdout: "{expected}\n" }
   })
 }
 
 test "backups inside the live folder aren't part of it" with scenarios {
   with_week(() => {
     put("live/.old/2020-03-02/emptied", "good", monday)
-    printed = run_command(make_plan.replace("backups", "live/.old")).stdout
+    printed = run_plan("--emptied", operands: "plan live live/.old").stdout
     expect printed.contains("emptied  emptied  from 2020-03-02")
     expect not printed.contains("didn't change it")
   })
@@ -172,8 +182,7 @@ test "a plan that can't be trusted isn't made" with scenarios {
       == refusal(`"Tuesday" isn't a time such as 2027-01-05 or 2027-01-05T14:30`)
     expect run_command("plan plan live backups --from 2020-03-03 --to 2020-03-02")
       == refusal("--to is before --from")
-    expect run_command("{make_plan} --incomplete 2026-*")
-      == refusal(`no backup's name matches "2026-*"`)
+    expect run_plan("--emptied --incomplete 2026-*") == refusal(`no backup's name matches "2026-*"`)
     expect run_command("plan plan backups/2020-03-01 backups --from 2020-03-03")
       == refusal(`the live folder is part of the backup 2020-03-01`)
     expect run_command("plan plan backups live --from 2020-03-03")
@@ -182,7 +191,7 @@ test "a plan that can't be trusted isn't made" with scenarios {
       == refusal(`"live/edited": it already exists`)
 
     put("backups/2020-03-02.b/x", "", monday)
-    expect run_command(make_plan)
+    expect run_plan("--emptied")
       == refusal(`the names 2020-03-02 and 2020-03-02.b don't say which backup is earlier`)
     expect read_file("plan") is none
   })
@@ -292,7 +301,7 @@ test "applying restores what's clear, and later what's chosen" with scenarios {
     expect read_file("live/edited") == "Thursday's work" and read_file("live/ancient") is none
 
     // A new plan has nothing to restore, and doesn't see the files that were set aside.
-    again = run_command(make_plan.replace("plan live", "again live") + " --complete *-01").stdout
+    again = run_plan("--emptied --complete *-01", operands: "again live backups").stdout
     expect not again.contains("Restore") and not again.contains("Choose")
     expect not run_command("show again .").stdout.contains("set-aside")
   })
@@ -316,7 +325,7 @@ test "a file's size and time don't stand in for its contents" with scenarios {
       put("live/{name}", "OOPS", during)
     }
 
-    expect run_command("{make_plan} --contains OOPS").exit_code == 0
+    expect run_plan("--emptied --contains OOPS").exit_code == 0
     put("live/mended", "mine", during)
     expect run_command(apply_plan).exit_code == 1
     expect read_file("live/damaged") == "good" and read_file("live/mended") == "mine"
@@ -361,11 +370,10 @@ test "a changed backup or the wrong folder is refused" with scenarios {
 
 test "a plan isn't saved into a backup, though it may be beside them" with scenarios {
   with_week(() => {
-    expect run_command(make_plan.replace("plan live", "backups/2020-03-01/d/plan live"))
+    expect run_plan("--emptied", operands: "backups/2020-03-01/d/plan live backups")
       == refusal("the plan's file is part of the backup 2020-03-01")
     expect read_file("backups/2020-03-01/d/plan") is none
-    expect run_command(make_plan.replace("plan live", "backups/2020-03-01.plan live")).exit_code
-      == 0
+    expect run_plan("--emptied", operands: "backups/2020-03-01.plan live backups").exit_code == 0
   })
 }
 
@@ -377,14 +385,14 @@ test "applying doesn't change the backups that it's given, even if the plan had 
     put("backups/2020-03-02/{damaged}", "good", monday)
     put("live/old/2020-03-02/{damaged}", "good", monday)
     put("live/{damaged}", "", during)
-    expect run_command(make_plan).stdout.contains("Restore (1)")
+    expect run_plan("--emptied").stdout.contains("Restore (1)")
     expect run_command("apply plan live live/old")
       == refusal(`the plan could change old/2020-03-02/a, which is among the backups`)
     expect read_file("live/{damaged}") == ""
 
     put("backups/2020-03-02/a", "good", monday)
     inner = "live/old/2020-03-02"
-    expect run_command(make_plan.replace("plan live", "inner {inner}")).exit_code == 0
+    expect run_plan("--emptied", operands: "inner {inner} backups").exit_code == 0
     expect run_command("apply inner {inner} live/old")
       == refusal("the live folder is part of the backup 2020-03-02")
     expect read_file("live/{damaged}") == ""
@@ -394,7 +402,7 @@ test "applying doesn't change the backups that it's given, even if the plan had 
 test "a plan is applied from backups inside the live folder" with scenarios {
   with_week(() => {
     put("live/emp/2020-03-02/emptied", "good", monday)
-    expect run_command(make_plan.replace("backups", "live/emp")).exit_code == 0
+    expect run_plan("--emptied", operands: "plan live live/emp").exit_code == 0
     expect run_command("apply plan live live/emp").exit_code == 0
     expect read_file("live/emptied") == "good"
 
@@ -413,9 +421,6 @@ fn with_leavers(backup_names: [Str], scene: fn()) {
     scene()
   })
 }
-
-const plan_missing = "plan plan live backups --missing"
-const afternoon = "--from 2020-03-03T14:00 --to 2020-03-03T14:30"
 
 test "a file that's gone from the backup of the accident's day waits for a choice" with scenarios {
   asked = """
@@ -445,8 +450,7 @@ test "a file that's gone from the backup of the accident's day waits for a choic
     """
 
   with_leavers(["2020-03-02", "2020-03-03", "2020-03-04"], () => {
-    expect run_command("{plan_missing} {afternoon} --emptied --complete *")
-      == CommandResult { stdout: "{asked}\n" }
+    expect run_plan(usual_options) == CommandResult { stdout: "{asked}\n" }
     expect run_command("show plan") == CommandResult { stdout: "{asked}\n" }
     expect run_command(apply_plan).stdout
       .starts_with("0 restored, 0 restored earlier, 0 failed, 1 waiting for a choice\n")
@@ -474,8 +478,7 @@ test "it also waits if that backup may be incomplete, and --from is a whole day"
     """
 
   with_leavers(["2020-03-02", "2020-03-03"], () => {
-    expect run_command("{plan_missing} --from 2020-03-03")
-      == CommandResult { stdout: "{expected}\n" }
+    expect run_plan("--missing", "--from 2020-03-03") == CommandResult { stdout: "{expected}\n" }
   })
 }
 
@@ -494,8 +497,7 @@ test "a file that only backups after the accident lack is restored" with scenari
     """
 
   with_leavers([last_copy, later], () => {
-    expect run_command("{plan_missing} {afternoon} --complete *")
-      == CommandResult { stdout: "{expected}\n" }
+    expect run_plan("--missing --complete *") == CommandResult { stdout: "{expected}\n" }
   })
 }
 
@@ -511,8 +513,7 @@ test "a time in a backup's name can show a deletion before the accident" with sc
     """
 
   with_leavers(["2020-03-02_0200", "2020-03-03_0200"], () => {
-    expect run_command("{plan_missing} {afternoon} --complete *")
-      == CommandResult { stdout: "{expected}\n" }
+    expect run_plan("--missing --complete *") == CommandResult { stdout: "{expected}\n" }
   })
 }
 
@@ -525,7 +526,7 @@ test "the morning's work can be chosen when the accident is a whole day" with sc
     }
 
     for name in names[1..] { put("live/{name}", "", during) }
-    _ = run_command("{plan_missing} --from 2020-03-03 --emptied --complete *")
+    _ = run_plan(usual_options, "--from 2020-03-03")
     expect run_command(apply_plan).stdout
       .starts_with("0 restored, 0 restored earlier, 0 failed, 3 waiting for a choice\n")
 
@@ -537,6 +538,9 @@ test "the morning's work can be chosen when the accident is a whole day" with sc
     for name in names { expect read_file("live/{name}") == name }
   })
 }
+
+const monday_died = "--emptied --complete * --incomplete 2020-03-02"
+const far_ahead = "--from 2090-03-03T14:00 --to 2090-03-03T14:30"
 
 // The ledger grew, and the second backup died while copying it.
 fn put_cut_ledger() {
@@ -576,8 +580,7 @@ test "an emptied file waits for a choice if its good copy may be cut short" with
   scenarios.run(main, autostart: false, () => {
     put_cut_ledger()
     put("live/ledger.csv", "", during)
-    options = "{afternoon} --emptied --complete * --incomplete 2020-03-02"
-    expect run_command("plan plan live backups {options}").stdout
+    expect run_plan(monday_died).stdout
       .contains("\n{ask_if_cut} (1)\n  ledger.csv  emptied  good in 2020-03-02\n")
     expect run_command(apply_plan).exit_code == 0 and read_file("live/ledger.csv") == ""
 
@@ -603,8 +606,7 @@ test "a missing file waits too, unless another backup has the same contents" wit
 
   scenarios.run(main, autostart: false, () => {
     put_cut_ledger()
-    expect run_command("{plan_missing} {afternoon} --complete * --incomplete 2020-03-02")
-      == ledger_summary(asked)
+    expect run_plan("--missing --complete * --incomplete 2020-03-02") == ledger_summary(asked)
     expect run_command("choose plan ledger.csv --backup 2020-03-01")
       == CommandResult { stdout: "1 chosen, 0 waiting for a choice\n" }
     expect run_command("show plan") == ledger_summary(chosen)
@@ -620,7 +622,7 @@ test "a copy is taken to be whole if neither option names its backup" with scena
 
   scenarios.run(main, autostart: false, () => {
     put_cut_ledger()
-    expect run_command("{plan_missing} {afternoon} --complete 2020-03-01 --complete 2020-03-04")
+    expect run_plan("--missing --complete 2020-03-01 --complete 2020-03-04")
       == ledger_summary(restored)
   })
 }
@@ -662,15 +664,12 @@ test "--incomplete works alone, and its question follows the others" with scenar
     put("backups/2020-03-01/list.txt", "one\ntwo\n", thursday)
     put("backups/2020-03-02/list.txt", "one\n", thursday)
     put("backups/2020-03-02/memo.txt", "Dear all, the", thursday)
-    expect run_command("{plan_missing} {afternoon} --incomplete 2020-03-02")
-      == CommandResult { stdout: "{asked}\n" }
+    expect run_plan("--missing --incomplete 2020-03-02") == CommandResult { stdout: "{asked}\n" }
     expect run_command("choose plan . --good")
       == CommandResult { stdout: "2 chosen, 0 waiting for a choice\n" }
     expect run_command("show plan") == CommandResult { stdout: "{chosen}\n" }
   })
 }
-
-fn plan_died() -> CommandResult { plan_emptied("--complete * --incomplete 2020-03-02") }
 
 // The second backup died while copying the file, which has had the same contents since.
 fn with_grown_file(modified: Str, scene: fn()) {
@@ -684,7 +683,8 @@ fn with_grown_file(modified: Str, scene: fn()) {
 
 test "a cut copy doesn't make a healthy file look damaged" with scenarios {
   with_grown_file(sunday, () => {
-    expect plan_died().stdout.ends_with("complete\n\nLeave\n  1  the accident didn't change it\n")
+    expect run_plan(monday_died).stdout
+      .ends_with("complete\n\nLeave\n  1  the accident didn't change it\n")
     expect run_command("choose plan . --good").stdout == "0 chosen, 0 waiting for a choice\n"
     expect run_command(apply_plan).exit_code == 0 and read_file("live/a") == "ann,10\nbob,20\n"
   })
@@ -692,14 +692,15 @@ test "a cut copy doesn't make a healthy file look damaged" with scenarios {
 
 test "another copy can still show that it changed under an old time" with scenarios {
   with_grown_file(february, () => {
-    expect plan_died().stdout.contains("outside the accident (1)\n  a  changed under an old time")
+    expect run_plan(monday_died).stdout
+      .contains("outside the accident (1)\n  a  changed under an old time")
   })
 }
 
 // An earlier program asked about this file, and was killed as it restored the copy that was chosen.
 test "a file that's set aside is put back, even if today's rules leave it" with scenarios {
   with_grown_file(sunday, () => {
-    expect plan_died().exit_code == 0
+    expect run_plan(monday_died).exit_code == 0
     main_host().run_function(() => {
       var saved = plans.load("plan")
       saved.items[0].choice = :use(1)
@@ -727,16 +728,13 @@ test "a file whose only copy is cut short is left, and that copy can't be chosen
     put_in("live", [("a.csv", "ann,10\nbob,20\n"), ("b.csv", "cy,30\n")])
     put_in("backups/2020-03-01", [("b.csv", "cy,30\n")])
     put_in("backups/2020-03-02", [("a.csv", "ann,10\nbo"), ("b.csv", "cy,30\n")])
-    expect run_command(plan_far_ahead) == CommandResult { stdout: "{expected}\n" }
+    expect run_plan(monday_died, far_ahead) == CommandResult { stdout: "{expected}\n" }
     expect run_command("choose plan a.csv --good")
       == refusal(`"a.csv" has to be left as it is: the accident didn't change it`)
     expect run_command("show plan") == CommandResult { stdout: "{expected}\n" }
     expect run_command(apply_plan).exit_code == 0 and read_file("live/a.csv") == "ann,10\nbob,20\n"
   })
 }
-
-const plan_far_ahead = "plan plan live backups --from 2090-03-03T14:00 --to 2090-03-03T14:30"
-  + " --emptied --complete * --incomplete 2020-03-02"
 
 test "an incomplete backup's copy is still offered for a file that was emptied" with scenarios {
   expected = """
@@ -751,7 +749,7 @@ test "an incomplete backup's copy is still offered for a file that was emptied" 
   scenarios.run(main, autostart: false, () => {
     put("live/a.csv", "", thursday)
     for day in ["2020-03-01", "2020-03-02"] { put("backups/{day}/a.csv", "ann,10\n", thursday) }
-    expect run_command(plan_far_ahead) == CommandResult { stdout: "{expected}\n" }
+    expect run_plan(monday_died, far_ahead) == CommandResult { stdout: "{expected}\n" }
   })
 }
 
@@ -763,7 +761,7 @@ test "damage under an old time is asked about, though a later backup restamped i
     }
 
     put("live/a", "XXX,00", february)
-    expect plan_emptied("--complete *").stdout
+    expect run_plan("--emptied --complete *").stdout
       .ends_with("outside the accident (1)\n  a  changed under an old time  good in 2020-03-01\n")
     expect run_command("choose plan a --good").exit_code == 0
     expect run_command(apply_plan).exit_code == 0 and read_file("live/a") == "ann,10"
@@ -775,7 +773,7 @@ test "an edit isn't taken for damage if all the backups were fetched since" with
     put("backups/2020-03-01/a", "ann,10", "2020-03-06T09:00:00Z")
     put("backups/2020-03-04/a", "ann,11", "2020-03-06T09:01:00Z")
     put("live/a", "ann,11", "2020-03-02T10:00:00Z")
-    expect plan_emptied("--complete *").stdout
+    expect run_plan("--emptied --complete *").stdout
       .ends_with("complete\n\nLeave\n  1  the accident didn't change it\n")
   })
 }
@@ -790,7 +788,7 @@ fn with_pay(backup_mode: Int, live_mode: Int, scene: fn()) {
       file_details.chmod("live/pay.csv", live_mode)
     })
 
-    expect run_command(make_plan).exit_code == 0
+    expect run_plan("--emptied").exit_code == 0
     scene()
   })
 }
@@ -886,7 +884,7 @@ fn with_owned_pay(remains: Remains, had: Ids, scene: fn()) {
 
     give(copy_path, if is_file { Ids { user: 2001, group: 2002 } } else { had })
     if is_file { give("live/pay.csv", had) }
-    expect run_command("{make_plan} --missing").exit_code == 0
+    expect run_plan("--emptied --missing").exit_code == 0
     expect run_command("choose plan pay.csv --good").exit_code == 0
     main_host().run_function(() => io.sync_tree("."))
     scene()
@@ -926,7 +924,7 @@ fn with_small_plan(scene: fn()) {
     put("backups/2020-03-02/d/a", "good a", monday)
     put("backups/2020-03-02/e/b", "good b", monday)
     put("live/d/a", "OOPS", during)
-    expect run_command("{make_plan} --missing --contains OOPS").exit_code == 0
+    expect run_plan("--emptied --missing --contains OOPS").exit_code == 0
     main_host().run_function(() => io.sync_tree("."))
     scene()
   })
@@ -963,7 +961,7 @@ test "whatever fails, applying again restores moved files, and only under their 
     put("backups/2020-03-02/old/a", "good a", monday)
     put("backups/2020-03-02/old/e/b", "good b", monday)
     put("live/new/a", "OOPS", during)
-    expect run_command("{make_plan} --missing --contains OOPS --moved old=new").exit_code == 0
+    expect run_plan("--emptied --missing --contains OOPS --moved old=new").exit_code == 0
     main_host().run_function(() => io.sync_tree("."))
     _ = simulate(() => run_command(apply_plan))
     expect read_file("live/new/a") == "OOPS" or set_aside("new/a") == "OOPS"
@@ -980,7 +978,7 @@ test "a folder that a killed run made below another survives a later power cut" 
   scenarios.run(main, autostart: false, () => {
     put("backups/2020-03-02/d/e/b", "good b", monday)
     put("live/d/other", "", thursday)
-    expect run_command("{make_plan} --missing").exit_code == 0
+    expect run_plan("--emptied --missing").exit_code == 0
     main_host().run_function(() => io.sync_tree("."))
     _ = simulate(only: [:crash], () => run_command(apply_plan))
     expect run_command(apply_plan).exit_code == 0
@@ -1043,7 +1041,7 @@ fn count_moments_at_risk(size: Size, write: Write) -> Size {
     main_host().run_function(() => io.remove_tree("live"))
     remove_file("plan")
     put("live/log", damaged, during)
-    expect run_command("{make_plan} --zeroed").exit_code == 0
+    expect run_plan("--emptied --zeroed").exit_code == 0
     (applied, written) = sim.pause_at_file_operation(
       operation,
       1m,
@@ -1155,7 +1153,7 @@ test "a private file isn't restored on a disk that can't keep it private" with s
   with_pay(0o600, 0o755, () => {
     if each(false, true) {
       for path in ["live/pay.csv", "plan"] { remove_file(path) }
-      expect run_command("{make_plan} --missing").exit_code == 0
+      expect run_plan("--emptied --missing").exit_code == 0
     }
 
     main_host().edit_disk(disk => disk.fixed_mode = 0o755)
@@ -1199,10 +1197,6 @@ fn put_in(folder: Str, files: [(Str, Str)]) {
   for (path, contents) in files { put("{folder}/{path}", contents, thursday) }
 }
 
-fn plan_moves(options: Str) -> CommandResult {
-  run_command("{plan_missing} {afternoon} --emptied --complete * {options}")
-}
-
 // The folder clients/acme became clients/acme-ltd.
 fn with_acme(scene: fn()) {
   scenarios.run(main, autostart: false, () => {
@@ -1240,7 +1234,7 @@ test "a renamed folder's files are decided and restored under its new name" with
 
   with_acme(() => {
     main_host().run_function(() => file_details.chmod("backups/2020-03-02/clients/acme/tax", 0o710))
-    expect plan_moves("--moved ./clients/acme/=clients/acme-ltd")
+    expect run_plan("{usual_options} --moved ./clients/acme/=clients/acme-ltd")
       == CommandResult { stdout: "{planned}\n" }
     expect run_command("show plan") == CommandResult { stdout: "{planned}\n" }
     expect run_command("show plan clients/acme") == refusal("the plan has nothing at clients/acme")
@@ -1272,7 +1266,7 @@ test "a moved file that the script emptied is restored unasked, as private as it
     put("live/clients/acme-ltd/b.csv", "", during)
     main_host()
       .run_function(() => file_details.chmod("backups/2020-03-02/clients/acme/b.csv", 0o600))
-    expect plan_moves("--moved clients/acme=clients/acme-ltd").exit_code == 0
+    expect run_plan("{usual_options} --moved clients/acme=clients/acme-ltd").exit_code == 0
     expect run_command(apply_plan).exit_code == 0
     expect read_file("live/clients/acme-ltd/b.csv") == "bob,20\n"
     expect mode_of("live/clients/acme-ltd/b.csv") == 0o600
@@ -1292,22 +1286,22 @@ test "a move that can't be right is refused" with scenarios {
 
   with_acme(() => {
     put("live/.set-aside-1/files/a.csv", "", thursday)
-    expect plan_moves("--moved {given}") == refusal("--moved \"{given}\" {reason}")
+    expect run_plan("{usual_options} --moved {given}") == refusal("--moved \"{given}\" {reason}")
     expect read_file("plan") is none
   })
 }
 
 test "a NEW is looked for under the name that later moves give it" with scenarios {
   with_acme(() => {
-    refused = plan_moves("--moved clients/acme=clients/acme-ltd --moved clients=customers")
+    refused =
+      run_plan("{usual_options} --moved clients/acme=clients/acme-ltd --moved clients=customers")
     expect refused.exit_code == 2
     expect refused.stderr.contains(`"clients/acme=clients/acme-ltd" leads to customers/acme-ltd,`)
     expect refused.stderr.contains(`"clients=customers" leads to customers,`)
 
     // Only where it ends up counts.
-    expect plan_moves(
-      "--moved clients/acme=.set-aside-1 --moved .set-aside-1=clients/acme-ltd"
-    ).exit_code == 0
+    detour = "--moved clients/acme=.set-aside-1 --moved .set-aside-1=clients/acme-ltd"
+    expect run_plan("{usual_options} {detour}").exit_code == 0
   })
 }
 
@@ -1345,7 +1339,7 @@ test "every rule applies to a file that was moved twice" with scenarios {
     ])
     put_in("backups/2020-03-04/open", [("a.txt", "a\n"), ("e.txt", "e\n")])
     put("live/done/a.txt", "a\n", thursday)
-    expect plan_moves("--incomplete 2020-03-02 --moved new=open --moved open=done")
+    expect run_plan("{usual_options} --incomplete 2020-03-02 --moved new=open --moved open=done")
       == CommandResult { stdout: "{expected}\n" }
   })
 }
@@ -1377,7 +1371,7 @@ test "names that may belong to different files are decided separately" with scen
       ("log.txt", "friday\n"),
       ("old.txt", "monday\ntuesday\n"),
     ])
-    expect plan_moves("--moved draft.txt=final.txt --moved log.txt=old.txt")
+    expect run_plan("{usual_options} --moved draft.txt=final.txt --moved log.txt=old.txt")
       == CommandResult { stdout: "{expected}\n" }
     expect run_command("show plan") == CommandResult { stdout: "{expected}\n" }
   })
@@ -1402,7 +1396,8 @@ test "some of a folder's files can be moved to a folder inside it" with scenario
     put_in("backups/2020-03-02/reports", [("2019/c.txt", "c\n"), ("index.txt", "index\n")])
     put("backups/2020-03-02/reports2/z.txt", "z\n", thursday)
     put_in("live/reports", [("2019/a.txt", "a\n"), ("index.txt", "index\n")])
-    expect plan_moves("--moved reports=reports/2019") == CommandResult { stdout: "{expected}\n" }
+    expect run_plan("{usual_options} --moved reports=reports/2019")
+      == CommandResult { stdout: "{expected}\n" }
   })
 }
 
@@ -1418,7 +1413,7 @@ test "a folder that can't be read may hide a file under a name that no scan saw"
     }
 
     main_host().run_function(() => file_details.chmod(system.any_path(unread), 0))
-    planned = plan_moves("--moved new=open --moved open=done")
+    planned = run_plan("{usual_options} --moved new=open --moved open=done")
     expect planned.exit_code == 1 and planned.stdout.contains(expected)
   })
 }
@@ -1426,7 +1421,7 @@ test "a folder that can't be read may hide a file under a name that no scan saw"
 test "a NEW isn't taken to be absent from a folder that can't be read" with scenarios {
   with_acme(() => {
     main_host().run_function(() => file_details.chmod("live/clients/acme-ltd", 0))
-    planned = plan_moves("--moved clients/acme=clients/acme-ltd/2020")
+    planned = run_plan("{usual_options} --moved clients/acme=clients/acme-ltd/2020")
     expect planned.exit_code == 1 and planned.stdout.contains("it can't be read (5)")
   })
 }
@@ -1435,11 +1430,11 @@ test "no move leads a file in among backups that are inside the live folder" wit
   scenarios.run(main, autostart: false, () => {
     // The folder that holds the backups was renamed, and they have copies of earlier ones.
     put_in("live/new/backups/2020-03-02/old", [("x", "x"), ("backups/2020-03-01/old/x", "x")])
-    command = "plan plan live live/new/backups --missing {afternoon}"
-    expect run_command("{command} --moved old=new/backups/2020-03-02").stderr
+    nested = "plan live live/new/backups"
+    expect run_plan("--missing --moved old=new/backups/2020-03-02", operands: nested).stderr
       .ends_with("which scans ignore\n")
 
-    expect run_command("{command} --moved old=new").stdout
+    expect run_plan("--missing --moved old=new", operands: nested).stdout
       .ends_with("Restore (1)\n  new/x  missing  from 2020-03-02 as old/x\n")
     expect run_command("apply plan live live/new/backups").exit_code == 0
     expect read_file("live/new/x") == "x"
@@ -1477,11 +1472,11 @@ test "moves are suggested, and then those that are left once one is given" with 
     put_in("live/clients/acme-ltd", [("a.csv", "ann\n"), ("tax/c.csv", "cy\n")])
     put_in("live", [("done/x.txt", "x\n"), ("inbox/y.txt", "y\n"), ("late.txt", "early\n")])
     put_in("live", [("form1.txt", "form\n"), ("form2.txt", "form\n")])
-    expect plan_moves("") == CommandResult { stdout: "{expected}\n" }
+    expect run_plan(usual_options) == CommandResult { stdout: "{expected}\n" }
     expect run_command("show plan") == CommandResult { stdout: "{expected}\n" }
 
     remove_file("plan")
-    expect plan_moves("--moved clients/acme=clients/acme-ltd").stdout
+    expect run_plan("{usual_options} --moved clients/acme=clients/acme-ltd").stdout
       .ends_with("if they're right (1)\n  inbox/x.txt=done/x.txt  1 file\n")
   })
 }
@@ -1498,10 +1493,6 @@ fn with_junk(scene: fn()) {
     put_in("live", [("a.csv", ""), ("b.csv", "bob,25\n")])
     scene()
   })
-}
-
-fn plan_emptied(options: Str) -> CommandResult {
-  run_command("plan plan live backups {afternoon} --emptied {options}")
 }
 
 const skip_junk = "--complete * --incomplete 2020-03-02 --skip 2020-03-02"
@@ -1522,7 +1513,7 @@ test "a skipped backup is listed apart, and nothing can be chosen from it" with 
     """
 
   with_junk(() => {
-    expect plan_emptied(skip_junk) == CommandResult { stdout: "{expected}\n" }
+    expect run_plan("--emptied {skip_junk}") == CommandResult { stdout: "{expected}\n" }
     expect run_command("choose plan a.csv --backup 2020-03-02")
       == refusal("the backup 2020-03-02 was skipped, so nothing can be restored from it")
     expect run_command("show plan") == CommandResult { stdout: "{expected}\n" }
@@ -1546,7 +1537,8 @@ test "an emptied file is restored unasked past a skipped backup, even an unreada
       main_host().run_function(() => file_details.chmod(system.any_path(path), 0))
     }
 
-    planned = plan_emptied(each(skip_junk, "--missing --complete *-02 --skip *-02"))
+    options = each(skip_junk, "--missing --complete *-02 --skip *-02")
+    planned = run_plan("--emptied {options}")
     expect planned.exit_code == 0 and planned.stderr == ""
     expect planned.stdout.contains("\nRestore (1)\n  a.csv  emptied  from 2020-03-01\n")
     applied = run_command(apply_plan)
@@ -1577,15 +1569,16 @@ test "skipping one of two backups settles their order" with scenarios {
     put_in("backups/2020-03-01-retry", [("b.csv", "bob,20\n")])
     put_in("backups/2020-03-02", [("b.csv", "bob,20\n"), ("c.csv", "cy,30\n")])
     put_in("live", [("b.csv", "bob,25\n")])
-    expect plan_moves("--skip 2019-*")
+    expect run_plan("{usual_options} --skip 2019-*")
       == refusal("the names 2020-03-01 and 2020-03-01-retry don't say which backup is earlier")
-    expect plan_moves("--skip *-rety") == refusal(`no backup's name matches "*-rety"`)
-    expect plan_moves("--skip *-retry --skip 2019-*") == CommandResult { stdout: "{expected}\n" }
+    expect run_plan("{usual_options} --skip *-rety") == refusal(`no backup's name matches "*-rety"`)
+    expect run_plan("{usual_options} --skip *-retry --skip 2019-*")
+      == CommandResult { stdout: "{expected}\n" }
 
     // The list goes by name, and not by date or by option. It has each backup once.
     remove_file("plan")
     put_in("backups/old-2018-01-01", [("c.csv", "cy,0\n")])
-    expect plan_moves("--skip old-* --skip *-01 --skip 2019-*").stdout
+    expect run_plan("{usual_options} --skip old-* --skip *-01 --skip 2019-*").stdout
       .contains("\nSkipped (3)\n  2019-12-31\n  2020-03-01\n  old-2018-01-01\n\n")
   })
 }
@@ -1608,7 +1601,7 @@ test "a skipped backup doesn't vouch for a copy that may be cut short" with scen
   scenarios.run(main, autostart: false, () => {
     for day in ["2020-03-01", "2020-03-02"] { put("backups/{day}/c.csv", "cy,30\n", thursday) }
     put("live/b.csv", "bob,25\n", thursday)
-    expect plan_emptied("--missing --incomplete 2020-03-02 --skip 2020-03-01")
+    expect run_plan("--emptied --missing --incomplete 2020-03-02 --skip 2020-03-01")
       == CommandResult { stdout: "{expected}\n" }
   })
 }
@@ -1621,16 +1614,16 @@ test "a --skip that names no backup, or leaves none, is refused" with scenarios 
   )
 
   with_junk(() => {
-    expect plan_emptied(options) == refusal(message)
+    expect run_plan("--emptied {options}") == refusal(message)
     expect read_file("plan") is none
   })
 }
 
 test "a skipped backup is kept from being changed, like any other" with scenarios {
   with_junk(() => {
-    expect run_command("plan backups/2020-03-02/plan live backups {afternoon} {skip_junk}")
+    expect run_plan(skip_junk, operands: "backups/2020-03-02/plan live backups")
       == refusal("the plan's file is part of the backup 2020-03-02")
-    expect run_command("plan plan backups/2020-03-02 backups {afternoon} {skip_junk}")
+    expect run_plan(skip_junk, operands: "plan backups/2020-03-02 backups")
       == refusal("the live folder is part of the backup 2020-03-02")
   })
 }
@@ -1649,7 +1642,7 @@ test "a file that may have been deleted before a skipped backup waits for a choi
   )
 
   with_leavers(["2020-03-01_0200", skipped], () => {
-    expect plan_moves("--skip {skipped}").exit_code == 0
+    expect run_plan("{usual_options} --skip {skipped}").exit_code == 0
     expect run_command(apply_plan).exit_code == 0
     expect (read_file("live/leavers.csv") is none) == may_be_between
     if may_be_between {
@@ -1704,8 +1697,7 @@ test "each sign of damage is named, and only the files that are chosen are resto
     }
 
     signs = "--zeroed --contains OOPS --shrunk 50"
-    expect run_command("plan plan live backups {afternoon} {signs} --complete *")
-      == CommandResult { stdout: "{asked}\n" }
+    expect run_plan("{signs} --complete *") == CommandResult { stdout: "{asked}\n" }
     expect run_command("choose plan half.txt --keep")
       == CommandResult { stdout: "1 chosen, 2 waiting for a choice\n" }
     expect run_command("choose plan . --good")
@@ -1750,7 +1742,7 @@ test "files that may have lost work are pointed out, though they can't be restor
     put_in("backups/2020-03-03", [("lost.txt", "")])
     put_in("backups/2020-03-04", [("typed.txt", ""), ("binned.txt", "")])
     put_in("live", [("typed.txt", "bob\n"), ("report/x.txt", "new\n")])
-    expect plan_emptied("--missing --complete *") == CommandResult { stdout: "{expected}\n" }
+    expect run_plan(usual_options) == CommandResult { stdout: "{expected}\n" }
   })
 }
 
@@ -1779,8 +1771,7 @@ test "the question about a cut copy comes before the one about a skipped backup"
     put_in("backups/2020-03-02", [("both.csv", "#######")])
     put_in("live", [("notes.txt", "notes\n")])
     options = "--complete * --incomplete 2020-03-01 --skip 2020-03-02"
-    expect run_command("{plan_missing} {afternoon} {options}")
-      == CommandResult { stdout: "{expected}\n" }
+    expect run_plan("--missing {options}") == CommandResult { stdout: "{expected}\n" }
   })
 }
 
@@ -1800,9 +1791,9 @@ test "a --to that's years ahead takes in every file, and one before --from is re
   scenarios.run(main, autostart: false, () => {
     put_in("backups/2020-03-02", [("a.csv", "ann,10\n")])
     put_in("live", [("a.csv", ""), ("new.txt", "new\n")])
-    expect run_command("plan plan live backups --from 2020-03-03 --to 2020-03-02 --emptied")
+    expect run_plan("--emptied", "--from 2020-03-03 --to 2020-03-02")
       == refusal("--to is before --from")
-    expect run_command("plan plan live backups --from 2020-03-03 --to 2090-01-01 --emptied")
+    expect run_plan("--emptied", "--from 2020-03-03 --to 2090-01-01")
       == CommandResult { stdout: "{expected}\n" }
   })
 }
@@ -1985,8 +1976,7 @@ fn check_week(
   missing = if with_missing { " --missing" } else { "" }
   incomplete = if truth.has_suspect_backup { " --incomplete *.died" } else { "" }
   skip = if truth.has_junk_backup { " --skip *.junk" } else { "" }
-  expect run_command("{make_plan} --complete *.full{incomplete}{skip}{missing}{moved}").exit_code
-    == 0
+  expect run_plan("--emptied --complete *.full{incomplete}{skip}{missing}{moved}").exit_code == 0
   expect snapshot("live") == live_before
   expect run_command(apply_plan).exit_code == 0
   for name in Name.all {
@@ -2063,7 +2053,7 @@ const deletions: List<(Text, Text)> = [
 
 // Backups are made at 02:00 from Sunday to Wednesday, though some nights may have none.
 fn check_deletions(nights: [Nightly?; 4], is_whole_day: Bool, is_skipped: [Bool; 4]) {
-  var command: Text = plan_missing, last_made_before = "2020-02-29T02:00", is_last_skipped = false
+  var options = "--missing", last_made_before = "2020-02-29T02:00", is_last_skipped = false
   for (name, _) in deletions {
     put("backups/2020-02-29/{name}", name, "2020-02-28T10:00:00Z")
   }
@@ -2078,8 +2068,8 @@ fn check_deletions(nights: [Nightly?; 4], is_whole_day: Bool, is_skipped: [Bool;
       if made < deleted { put("backups/{folder}/{name}", name, "2020-02-28T10:00:00Z") }
     }
 
-    if backup.is_complete { command += " --complete {folder}" }
-    if is_skipped[at] { command += " --skip {folder}" }
+    if backup.is_complete { options += " --complete {folder}" }
+    if is_skipped[at] { options += " --skip {folder}" }
     if made < during {
       last_made_before = made
       is_last_skipped = is_skipped[at]
@@ -2087,8 +2077,8 @@ fn check_deletions(nights: [Nightly?; 4], is_whole_day: Bool, is_skipped: [Bool;
   }
 
   put("live/filler", "text", sunday)
-  period = if is_whole_day { "2020-03-03" } else { "2020-03-03T14:00 --to 2020-03-03T14:30" }
-  expect run_command("{command} --from {period}").exit_code == 0
+  period = if is_whole_day { "--from 2020-03-03" } else { afternoon }
+  expect run_plan(options, period).exit_code == 0
   expect run_command(apply_plan).exit_code == 0
   for (name, deleted) in deletions {
     is_restored = last_made_before < deleted and not is_last_skipped
