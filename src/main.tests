@@ -16,8 +16,41 @@ const monday = "2020-03-02T10:00:00Z"
 const during = "2020-03-03T14:10:00Z"
 const thursday = "2020-03-05T10:00:00Z"
 
+fn with_machine(scene: fn()) { scenarios.run(main, autostart: false, scene) }
+
+// Setting up files
+
+fn file_time(text: Str) -> system.FileTime {
+  system.FileTime.of(time.parse(text) else panic("the time is valid"))
+}
+
+fn put(path: Str, contents: Str, modified: Str) {
+  write_file(path, contents)
+  main_host().run_function(() => {
+    file_details.set_metadata(io.Folder.open_to_edit("."), path, modified: file_time(modified))
+  })
+}
+
+// Each file has Thursday's time, as do the copies in a backup that was fetched then.
+fn put_in(folder: Str, files: [(Str, Str)]) {
+  for (path, contents) in files { put("{folder}/{path}", contents, thursday) }
+}
+
+fn set_mode(path: Str, mode: Int) {
+  main_host().run_function(() => file_details.chmod(system.any_path(path), mode))
+}
+
+// Keeps what has been set up from being lost in a power cut.
+fn sync_disk() { main_host().run_function(() => io.sync_tree(".")) }
+
+// Running commands
+
 const afternoon = "--from 2020-03-03T14:00 --to 2020-03-03T14:30"
 const usual_options = "--emptied --missing --complete *"
+const apply_plan = "apply plan live backups"
+
+// No small plan takes this many file operations to apply.
+const max_operations = 250
 
 // `operands` are the plan's file, the live folder and the backups.
 fn run_plan(
@@ -28,14 +61,34 @@ fn run_plan(
   run_command("plan {operands} {period} {options}")
 }
 
-fn file_time(text: Str) -> system.FileTime {
-  system.FileTime.of(time.parse(text) else panic("the time is valid"))
+// Reading the outcome
+
+fn refusal(message: Str) -> CommandResult {
+  CommandResult { exit_code: 2, stderr: "restore-live: {message}\n" }
 }
 
-fn put(path: Str, contents: Str, modified: Str) {
-  write_file(path, contents)
+// Returns the last line of a file's history.
+fn verdict(path: Str) -> Text {
+  (run_command("show plan {path}").stdout.lines().last() else "").trim()
+}
+
+// Returns the name of the folder in live/ where the plan sets files aside.
+fn workspace() -> Text { main_host().run_function(() => plans.load("plan").workspace) }
+
+fn set_aside(path: Str) -> Text? { read_file("live/{workspace()}/files/{path}") }
+
+fn mode_of(path: Str) -> Int? {
   main_host().run_function(() => {
-    file_details.set_metadata(io.Folder.open_to_edit("."), path, modified: file_time(modified))
+    file_details.metadata_in(io.Folder.open_to_read("."), path)?.mode
+  })
+}
+
+// Has the contents, time and identity of everything in the folder.
+fn snapshot(folder: Str) -> List<(Text, system.Stat, Text?)> {
+  entries = main_host().run_function(() => io.Folder.open_to_read(".").walk(folder, _ => true))
+  entries.map(entry => {
+    text = if entry.stat.kind is :file { read_file("{folder}/{entry.name}") } else { none }
+    (entry.name, entry.stat, text)
   })
 }
 
@@ -61,14 +114,10 @@ fn plan_week() -> CommandResult {
 }
 
 fn with_week(scene: fn()) {
-  scenarios.run(main, autostart: false, () => {
+  with_machine(() => {
     put_week()
     scene()
   })
-}
-
-fn refusal(message: Str) -> CommandResult {
-  CommandResult { exit_code: 2, stderr: "restore-live: {message}\n" }
 }
 
 test "a plan sorts the week's files" with scenarios {
@@ -115,7 +164,7 @@ test "a backup that ran into the accident doesn't show a deletion before it" wit
 test "a folder that can't be read is reported, and shows no deletion" with scenarios {
   with_week(() => {
     put("backups/2020-03-02/d/lost", "first d/lost", sunday)
-    main_host().run_function(() => file_details.chmod("backups/2020-03-02/d", 0))
+    set_mode("backups/2020-03-02/d", 0)
     planned = run_plan(usual_options)
     expect planned.exit_code == 1
     expect planned.stderr == "restore-live: can't read \"backups/2020-03-02/d\": access is denied\n"
@@ -134,11 +183,11 @@ test "an emptied file waits for a choice if a folder that can't be read may hide
     ("2020-03-04", "", 1, "Restore from 2020-03-01"),
   )
 
-  scenarios.run(main, autostart: false, () => {
+  with_machine(() => {
     put("backups/2020-03-01/d/a", "v1", february)
     put("backups/{later}/d/a", "v2", sunday)
     put("live/d/a", "", during)
-    main_host().run_function(() => file_details.chmod(system.any_path("backups/{later}/d"), 0))
+    set_mode("backups/{later}/d", 0)
     expect run_plan("--emptied --complete *{options}").exit_code == exit_code
     expect verdict("d/a") == expected
     expect run_command(apply_plan).exit_code == 0
@@ -159,7 +208,7 @@ test "a missing file is restored if the last backup before the accident has it" 
       1  it's healthy, and was written after the accident
     """
 
-  scenarios.run(main, autostart: false, () => {
+  with_machine(() => {
     put("live/b.csv", "bob,25\n", thursday)
     put("backups/2020-03-01/d/a.csv", "ann,10\n", thursday)
     put("backups/2020-03-02/d/a.csv", "ann,11\n", thursday)
@@ -220,10 +269,6 @@ test "a saved plan shows its summary, and any path's history" with scenarios {
   })
 }
 
-fn verdict(path: Str) -> Text {
-  (run_command("show plan {path}").stdout.lines().last() else "").trim()
-}
-
 test "a choice for a folder only answers its open questions, unless it's for all" with scenarios {
   with_week(() => {
     _ = plan_week()
@@ -273,13 +318,6 @@ test "two choices at once are both kept" with scenarios {
   })
 }
 
-const apply_plan = "apply plan live backups"
-
-fn set_aside(path: Str) -> Text? {
-  workspace = main_host().run_function(() => plans.load("plan").workspace)
-  read_file("live/{workspace}/files/{path}")
-}
-
 test "applying restores what's clear, and later what's chosen" with scenarios {
   with_week(() => {
     _ = plan_week()
@@ -319,7 +357,7 @@ test "work that's done after the plan is kept" with scenarios {
 }
 
 test "a file's size and time don't stand in for its contents" with scenarios {
-  scenarios.run(main, autostart: false, () => {
+  with_machine(() => {
     for name in ["damaged", "mended"] {
       put("backups/2020-03-02/{name}", "good", monday)
       put("live/{name}", "OOPS", during)
@@ -349,8 +387,7 @@ test "applying again doesn't undo what was done to a restored file" with scenari
 test "a file that's already set aside isn't replaced" with scenarios {
   with_week(() => {
     _ = plan_week()
-    workspace = main_host().run_function(() => plans.load("plan").workspace)
-    write_file("live/{workspace}/files/emptied", "from a run that was killed")
+    write_file("live/{workspace()}/files/emptied", "from a run that was killed")
     expect run_command(apply_plan).exit_code == 1
     expect set_aside("emptied") == "from a run that was killed" and read_file("live/emptied") == ""
   })
@@ -379,7 +416,7 @@ test "a plan isn't saved into a backup, though it may be beside them" with scena
 
 test "applying doesn't change the backups that it's given, even if the plan had others"
     with scenarios {
-  scenarios.run(main, autostart: false, () => {
+  with_machine(() => {
     // To the plan, live/old holds files like any others, and one of them is damaged.
     damaged = "old/2020-03-02/a"
     put("backups/2020-03-02/{damaged}", "good", monday)
@@ -406,15 +443,14 @@ test "a plan is applied from backups inside the live folder" with scenarios {
     expect run_command("apply plan live live/emp").exit_code == 0
     expect read_file("live/emptied") == "good"
 
-    workspace = main_host().run_function(() => plans.load("plan").workspace)
-    expect run_command("apply plan live live/{workspace}/files")
+    expect run_command("apply plan live live/{workspace()}/files")
       == refusal("the backups can't be in the folder where files are set aside")
   })
 }
 
 // Only the first of the backups has leavers.csv. Every file's time is after the accident.
 fn with_leavers(backup_names: [Str], scene: fn()) {
-  scenarios.run(main, autostart: false, () => {
+  with_machine(() => {
     put("live/notes.txt", "notes\n", thursday)
     for name in backup_names { put("backups/{name}/notes.txt", "notes\n", thursday) }
     put("backups/{backup_names[0]}/leavers.csv", "ann,2019\n", thursday)
@@ -518,7 +554,7 @@ test "a time in a backup's name can show a deletion before the accident" with sc
 }
 
 test "the morning's work can be chosen when the accident is a whole day" with scenarios {
-  scenarios.run(main, autostart: false, () => {
+  with_machine(() => {
     put("backups/2020-03-02/was_empty", "", monday)
     names = ["deleted", "emptied", "was_empty"]
     for name in names {
@@ -577,7 +613,7 @@ test "an emptied file waits for a choice if its good copy may be cut short" with
   (answer, expected) =
     each(("--good", "ann,10\nbob,2"), ("--backup 2020-03-01", "ann,10\n"), ("--keep", ""))
 
-  scenarios.run(main, autostart: false, () => {
+  with_machine(() => {
     put_cut_ledger()
     put("live/ledger.csv", "", during)
     expect run_plan(monday_died).stdout
@@ -604,7 +640,7 @@ test "a missing file waits too, unless another backup has the same contents" wit
       staff.csv   missing  from 2020-03-02
     """
 
-  scenarios.run(main, autostart: false, () => {
+  with_machine(() => {
     put_cut_ledger()
     expect run_plan("--missing --complete * --incomplete 2020-03-02") == ledger_summary(asked)
     expect run_command("choose plan ledger.csv --backup 2020-03-01")
@@ -620,7 +656,7 @@ test "a copy is taken to be whole if neither option names its backup" with scena
       staff.csv   missing  from 2020-03-02
     """
 
-  scenarios.run(main, autostart: false, () => {
+  with_machine(() => {
     put_cut_ledger()
     expect run_plan("--missing --complete 2020-03-01 --complete 2020-03-04")
       == ledger_summary(restored)
@@ -656,7 +692,7 @@ test "--incomplete works alone, and its question follows the others" with scenar
       1  it's healthy, and was written after the accident
     """
 
-  scenarios.run(main, autostart: false, () => {
+  with_machine(() => {
     for folder in ["live", "backups/2020-03-01", "backups/2020-03-02"] {
       put("{folder}/notes.txt", "notes\n", thursday)
     }
@@ -673,7 +709,7 @@ test "--incomplete works alone, and its question follows the others" with scenar
 
 // The second backup died while copying the file, which has had the same contents since.
 fn with_grown_file(modified: Str, scene: fn()) {
-  scenarios.run(main, autostart: false, () => {
+  with_machine(() => {
     put("backups/2020-03-01/a", "ann,10\n", february)
     put("backups/2020-03-02/a", "ann,10\nbo", "2020-03-02T02:00:00Z")
     for folder in ["backups/2020-03-04", "live"] { put("{folder}/a", "ann,10\nbob,20\n", modified) }
@@ -724,7 +760,7 @@ test "a file whose only copy is cut short is left, and that copy can't be chosen
       2  the accident didn't change it
     """
 
-  scenarios.run(main, autostart: false, () => {
+  with_machine(() => {
     put_in("live", [("a.csv", "ann,10\nbob,20\n"), ("b.csv", "cy,30\n")])
     put_in("backups/2020-03-01", [("b.csv", "cy,30\n")])
     put_in("backups/2020-03-02", [("a.csv", "ann,10\nbo"), ("b.csv", "cy,30\n")])
@@ -746,7 +782,7 @@ test "an incomplete backup's copy is still offered for a file that was emptied" 
       a.csv  emptied  good in 2020-03-02
     """
 
-  scenarios.run(main, autostart: false, () => {
+  with_machine(() => {
     put("live/a.csv", "", thursday)
     for day in ["2020-03-01", "2020-03-02"] { put("backups/{day}/a.csv", "ann,10\n", thursday) }
     expect run_plan(monday_died, far_ahead) == CommandResult { stdout: "{expected}\n" }
@@ -754,7 +790,7 @@ test "an incomplete backup's copy is still offered for a file that was emptied" 
 }
 
 test "damage under an old time is asked about, though a later backup restamped it" with scenarios {
-  scenarios.run(main, autostart: false, () => {
+  with_machine(() => {
     put("backups/2020-03-01/a", "ann,10", "2020-03-01T02:00:00Z")
     if each(false, true) {
       put("backups/2020-03-04/a", "XXX,00", "2020-03-04T02:00:00Z")
@@ -769,7 +805,7 @@ test "damage under an old time is asked about, though a later backup restamped i
 }
 
 test "an edit isn't taken for damage if all the backups were fetched since" with scenarios {
-  scenarios.run(main, autostart: false, () => {
+  with_machine(() => {
     put("backups/2020-03-01/a", "ann,10", "2020-03-06T09:00:00Z")
     put("backups/2020-03-04/a", "ann,11", "2020-03-06T09:01:00Z")
     put("live/a", "ann,11", "2020-03-02T10:00:00Z")
@@ -778,24 +814,34 @@ test "an edit isn't taken for damage if all the backups were fetched since" with
   })
 }
 
-// The script replaced pay.csv with an empty file.
-fn with_pay(backup_mode: Int, live_mode: Int, scene: fn()) {
-  scenarios.run(main, autostart: false, () => {
+// What the script left of pay.csv in the live folder.
+type Remains = file | link | nothing
+
+// Makes a plan that restores pay.csv. `live_mode` is for a file that remains.
+fn with_pay(backup_mode: Int, live_mode: Int, remains: Remains = :file, scene: fn()) {
+  with_machine(() => {
     put("backups/2020-03-02/pay.csv", "salaries", monday)
-    put("live/pay.csv", "", during)
-    main_host().run_function(() => {
-      file_details.chmod("backups/2020-03-02/pay.csv", backup_mode)
-      file_details.chmod("live/pay.csv", live_mode)
-    })
+    set_mode("backups/2020-03-02/pay.csv", backup_mode)
+    put("live/notes", "", thursday)
+    match remains {
+      :file => {
+        put("live/pay.csv", "", during)
+        set_mode("live/pay.csv", live_mode)
+      }
+      :link => main_host().run_function(() => {
+        live = io.Folder.open_to_edit("live")
+        file_details.make_symlink_below(live, "pay.csv", "notes")
+        file_details.set_metadata(live, "pay.csv", modified: file_time(during))
+      })
+      :nothing => {}
+    }
 
-    expect run_plan("--emptied").exit_code == 0
+    expect run_plan("--emptied --missing").exit_code == 0
+    if remains is :link {
+      expect run_command("choose plan pay.csv --good").exit_code == 0
+    }
+
     scene()
-  })
-}
-
-fn mode_of(path: Str) -> Int? {
-  main_host().run_function(() => {
-    file_details.metadata_in(io.Folder.open_to_read("."), path)?.mode
   })
 }
 
@@ -817,8 +863,7 @@ test "a restored file isn't opened to those whom its backup keeps out" with scen
     expect mode_of("live/pay.csv") == restored_mode
     expect applied.stderr == if is_named { notice } else { "" }
 
-    workspace = main_host().run_function(() => plans.load("plan").workspace)
-    expect mode_of("live/{workspace}/files/pay.csv") == live_mode
+    expect mode_of("live/{workspace()}/files/pay.csv") == live_mode
   })
 }
 
@@ -863,37 +908,23 @@ test "a colleague's file is named if it becomes mine" with scenarios {
   })
 }
 
-// What the script left in the live folder. An `open_file` is more open than its backup's copy.
-type Remains = file | open_file | link | nothing
-
-// Plans to restore pay.csv, which should then have the ids `had`. Anything else has another's.
-fn with_owned_pay(remains: Remains, had: Ids, scene: fn()) {
-  scenarios.run(main, autostart: false, () => {
-    (copy_path, is_file) = ("backups/2020-03-02/pay.csv", remains is :file | :open_file)
-    put(copy_path, "salaries", monday)
-    put("live/notes", "notes", thursday)
-    if is_file { put("live/pay.csv", "", during) }
-    main_host().run_function(() => {
-      if remains is :open_file { file_details.chmod("backups/2020-03-02/pay.csv", 0o600) }
-      if remains is :link {
-        live = io.Folder.open_to_edit("live")
-        file_details.make_symlink_below(live, "pay.csv", "notes")
-        file_details.set_metadata(live, "pay.csv", modified: file_time(during))
-      }
-    })
-
-    give(copy_path, if is_file { Ids { user: 2001, group: 2002 } } else { had })
-    if is_file { give("live/pay.csv", had) }
-    expect run_plan("--emptied --missing").exit_code == 0
-    expect run_command("choose plan pay.csv --good").exit_code == 0
-    main_host().run_function(() => io.sync_tree("."))
-    scene()
-  })
+// Gives `ids` to the file that a restored pay.csv should take them from. Any other gets another's.
+fn give_pay(remains: Remains, ids: Ids) {
+  give(
+    "backups/2020-03-02/pay.csv",
+    if remains is :file { Ids { user: 2001, group: 2002 } } else { ids },
+  )
+  if remains is :file { give("live/pay.csv", ids) }
 }
 
 test "a file is said to have lost its owner or its group just if it has" with scenarios {
   had = Ids { user: each(colleague.user, member.user), group: each(member.group, 1004) }
-  with_owned_pay(each(Remains.all), had, () => {
+
+  // A draft is made in another way if its backup is more private than the live file.
+  (remains, backup_mode) =
+    each<(Remains, Int)>((:file, 0o644), (:file, 0o600), (:link, 0o644), (:nothing, 0o644))
+  with_pay(backup_mode, 0o644, remains, () => {
+    give_pay(remains, had)
     runner = each(root, member)
     log_in(runner)
     applied = run_command(apply_plan)
@@ -909,7 +940,10 @@ test "a file is said to have lost its owner or its group just if it has" with sc
 
 test "whatever fails, a file doesn't lose its owner without a word" with scenarios {
   set_time_limit(120s)
-  with_owned_pay(each(:file, :nothing), colleague, () => {
+  remains: Remains = each(:file, :nothing)
+  with_pay(0o644, 0o644, remains, () => {
+    give_pay(remains, colleague)
+    sync_disk()
     log_in(member)
     first = simulate(() => run_command(apply_plan))
     second = run_command(apply_plan)
@@ -920,12 +954,12 @@ test "whatever fails, a file doesn't lose its owner without a word" with scenari
 
 // One file to replace, and one to bring back along with its folder.
 fn with_small_plan(scene: fn()) {
-  scenarios.run(main, autostart: false, () => {
+  with_machine(() => {
     put("backups/2020-03-02/d/a", "good a", monday)
     put("backups/2020-03-02/e/b", "good b", monday)
     put("live/d/a", "OOPS", during)
     expect run_plan("--emptied --missing --contains OOPS").exit_code == 0
-    main_host().run_function(() => io.sync_tree("."))
+    sync_disk()
     scene()
   })
 }
@@ -957,12 +991,12 @@ test "whatever fails, nothing is lost, and applying again finishes the work" wit
 test "whatever fails, applying again restores moved files, and only under their new names"
     with scenarios {
   set_time_limit(120s)
-  scenarios.run(main, autostart: false, () => {
+  with_machine(() => {
     put("backups/2020-03-02/old/a", "good a", monday)
     put("backups/2020-03-02/old/e/b", "good b", monday)
     put("live/new/a", "OOPS", during)
     expect run_plan("--emptied --missing --contains OOPS --moved old=new").exit_code == 0
-    main_host().run_function(() => io.sync_tree("."))
+    sync_disk()
     _ = simulate(() => run_command(apply_plan))
     expect read_file("live/new/a") == "OOPS" or set_aside("new/a") == "OOPS"
 
@@ -975,11 +1009,11 @@ test "whatever fails, applying again restores moved files, and only under their 
 
 test "a folder that a killed run made below another survives a later power cut" with scenarios {
   set_time_limit(120s)
-  scenarios.run(main, autostart: false, () => {
+  with_machine(() => {
     put("backups/2020-03-02/d/e/b", "good b", monday)
     put("live/d/other", "", thursday)
     expect run_plan("--emptied --missing").exit_code == 0
-    main_host().run_function(() => io.sync_tree("."))
+    sync_disk()
     _ = simulate(only: [:crash], () => run_command(apply_plan))
     expect run_command(apply_plan).exit_code == 0
     power_loss()
@@ -999,8 +1033,6 @@ test "after a crash, a change of mind puts the old file back" with scenarios {
     expect read_file("live/d/a") == if was_restored { "good a" } else { "OOPS" }
   })
 }
-
-const max_operations = 250
 
 test "a file that's saved at any moment of a restore keeps that work" with scenarios {
   set_time_limit(120s)
@@ -1077,8 +1109,7 @@ fn count_moments_at_risk(size: Size, write: Write) -> Size {
 }
 
 fn says_set_aside(path: Str, applied: CommandResult) -> Bool {
-  workspace = main_host().run_function(() => plans.load("plan").workspace)
-  applied.stderr.contains("set aside as /here/live/{workspace}/files/{path}\n")
+  applied.stderr.contains("set aside as /here/live/{workspace()}/files/{path}\n")
 }
 
 fn expect_said_to_be_set_aside(path: Str, applied: CommandResult) {
@@ -1089,7 +1120,7 @@ test "a write leaves a file whole, or every run says where it's set aside, whate
     with scenarios {
   set_time_limit(120s)
   write = each(Write.all)
-  scenarios.run(main, autostart: false, () => {
+  with_machine(() => {
     // The larger one is read in several pieces.
     expect count_moments_at_risk(4, write) == count_moments_at_risk(140_000, write)
   })
@@ -1139,7 +1170,7 @@ test "a private file isn't open to others at any moment of its restore" with sce
 test "whatever fails, a private file stays private, and applying again restores it" with scenarios {
   set_time_limit(120s)
   with_pay(0o600, 0o644, () => {
-    main_host().run_function(() => io.sync_tree("."))
+    sync_disk()
     _ = simulate(() => run_command(apply_plan))
     if read_file("live/pay.csv") == "salaries" { expect mode_of("live/pay.csv") == 0o600 }
 
@@ -1150,12 +1181,7 @@ test "whatever fails, a private file stays private, and applying again restores 
 }
 
 test "a private file isn't restored on a disk that can't keep it private" with scenarios {
-  with_pay(0o600, 0o755, () => {
-    if each(false, true) {
-      for path in ["live/pay.csv", "plan"] { remove_file(path) }
-      expect run_plan("--emptied --missing").exit_code == 0
-    }
-
+  with_pay(0o600, 0o755, each(:file, :nothing), () => {
     main_host().edit_disk(disk => disk.fixed_mode = 0o755)
     applied = run_command(apply_plan)
     expect applied.exit_code == 1 and applied.stderr.contains("can't restore pay.csv")
@@ -1192,14 +1218,9 @@ test "Ctrl-C never leaves a file missing" with scenarios {
   })
 }
 
-// Each of the files has a time after the accident.
-fn put_in(folder: Str, files: [(Str, Str)]) {
-  for (path, contents) in files { put("{folder}/{path}", contents, thursday) }
-}
-
 // The folder clients/acme became clients/acme-ltd.
 fn with_acme(scene: fn()) {
-  scenarios.run(main, autostart: false, () => {
+  with_machine(() => {
     for day in ["2020-03-01", "2020-03-02"] {
       put_in("backups/{day}/clients/acme", [
         ("a.csv", "ann,10\n"),
@@ -1233,7 +1254,7 @@ test "a renamed folder's files are decided and restored under its new name" with
     """
 
   with_acme(() => {
-    main_host().run_function(() => file_details.chmod("backups/2020-03-02/clients/acme/tax", 0o710))
+    set_mode("backups/2020-03-02/clients/acme/tax", 0o710)
     expect run_plan("{usual_options} --moved ./clients/acme/=clients/acme-ltd")
       == CommandResult { stdout: "{planned}\n" }
     expect run_command("show plan") == CommandResult { stdout: "{planned}\n" }
@@ -1264,8 +1285,7 @@ test "a moved file that the script emptied is restored unasked, as private as it
     with scenarios {
   with_acme(() => {
     put("live/clients/acme-ltd/b.csv", "", during)
-    main_host()
-      .run_function(() => file_details.chmod("backups/2020-03-02/clients/acme/b.csv", 0o600))
+    set_mode("backups/2020-03-02/clients/acme/b.csv", 0o600)
     expect run_plan("{usual_options} --moved clients/acme=clients/acme-ltd").exit_code == 0
     expect run_command(apply_plan).exit_code == 0
     expect read_file("live/clients/acme-ltd/b.csv") == "bob,20\n"
@@ -1326,7 +1346,7 @@ test "every rule applies to a file that was moved twice" with scenarios {
       1  it was deleted after the accident
     """
 
-  scenarios.run(main, autostart: false, () => {
+  with_machine(() => {
     for name in ["a", "b", "c", "d", "e"] {
       put("backups/2020-03-01/new/{name}.txt", "{name}\n", thursday)
     }
@@ -1360,7 +1380,7 @@ test "names that may belong to different files are decided separately" with scen
       log.txt    to old.txt
     """
 
-  scenarios.run(main, autostart: false, () => {
+  with_machine(() => {
     put_in("backups/2020-03-02", [
       ("draft.txt", "second\n"),
       ("final.txt", "first\n"),
@@ -1391,7 +1411,7 @@ test "some of a folder's files can be moved to a folder inside it" with scenario
       2  it's healthy, and was written after the accident
     """
 
-  scenarios.run(main, autostart: false, () => {
+  with_machine(() => {
     put_in("backups/2020-03-02/reports", [("a.txt", "a\n"), ("b.txt", "b\n"), ("c.txt", "c\n")])
     put_in("backups/2020-03-02/reports", [("2019/c.txt", "c\n"), ("index.txt", "index\n")])
     put("backups/2020-03-02/reports2/z.txt", "z\n", thursday)
@@ -1407,12 +1427,12 @@ test "a folder that can't be read may hide a file under a name that no scan saw"
     ("live/open", "different files (1)\n  new/x  to done/x\n"),
   )
 
-  scenarios.run(main, autostart: false, () => {
+  with_machine(() => {
     for path in ["backups/2020-03-01/new/x", "backups/2020-03-02/y", "live/done/z", "{unread}/x"] {
       put(path, path, thursday)
     }
 
-    main_host().run_function(() => file_details.chmod(system.any_path(unread), 0))
+    set_mode(unread, 0)
     planned = run_plan("{usual_options} --moved new=open --moved open=done")
     expect planned.exit_code == 1 and planned.stdout.contains(expected)
   })
@@ -1420,14 +1440,14 @@ test "a folder that can't be read may hide a file under a name that no scan saw"
 
 test "a NEW isn't taken to be absent from a folder that can't be read" with scenarios {
   with_acme(() => {
-    main_host().run_function(() => file_details.chmod("live/clients/acme-ltd", 0))
+    set_mode("live/clients/acme-ltd", 0)
     planned = run_plan("{usual_options} --moved clients/acme=clients/acme-ltd/2020")
     expect planned.exit_code == 1 and planned.stdout.contains("it can't be read (5)")
   })
 }
 
 test "no move leads a file in among backups that are inside the live folder" with scenarios {
-  scenarios.run(main, autostart: false, () => {
+  with_machine(() => {
     // The folder that holds the backups was renamed, and they have copies of earlier ones.
     put_in("live/new/backups/2020-03-02/old", [("x", "x"), ("backups/2020-03-01/old/x", "x")])
     nested = "plan live live/new/backups"
@@ -1458,7 +1478,7 @@ test "moves are suggested, and then those that are left once one is given" with 
       inbox/x.txt=done/x.txt         1 file
     """
 
-  scenarios.run(main, autostart: false, () => {
+  with_machine(() => {
     for day in ["2020-03-01", "2020-03-02", "2020-03-04"] {
       put_in("backups/{day}/clients/acme", [("a.csv", "ann\n"), ("tax/c.csv", "cy\n")])
       put_in("backups/{day}", [
@@ -1483,7 +1503,7 @@ test "moves are suggested, and then those that are left once one is given" with 
 
 // A disk fault filled the second backup with junk.
 fn with_junk(scene: fn()) {
-  scenarios.run(main, autostart: false, () => {
+  with_machine(() => {
     put_in("backups/2020-03-01", [("a.csv", "ann,10\n"), ("b.csv", "bob,20\n")])
     put_in("backups/2020-03-02", [
       ("a.csv", "#######"),
@@ -1533,9 +1553,7 @@ test "an emptied file is restored unasked past a skipped backup, even an unreada
   unreadable: Str? = each(none, "backups/2020-03-02", "backups/2020-03-02/a.csv")
   with_junk(() => {
     put("live/a.csv", "", during)
-    if unreadable is some(path) {
-      main_host().run_function(() => file_details.chmod(system.any_path(path), 0))
-    }
+    if unreadable is some(path) { set_mode(path, 0) }
 
     options = each(skip_junk, "--missing --complete *-02 --skip *-02")
     planned = run_plan("--emptied {options}")
@@ -1563,7 +1581,7 @@ test "skipping one of two backups settles their order" with scenarios {
       1  it's healthy, and was written after the accident
     """
 
-  scenarios.run(main, autostart: false, () => {
+  with_machine(() => {
     put_in("backups/2019-12-31", [("c.csv", "cy,1\n")])
     put_in("backups/2020-03-01", [("b.csv", "bob,20\n"), ("c.csv", "cy,29\n")])
     put_in("backups/2020-03-01-retry", [("b.csv", "bob,20\n")])
@@ -1598,7 +1616,7 @@ test "a skipped backup doesn't vouch for a copy that may be cut short" with scen
       1  it's healthy, and was written after the accident
     """
 
-  scenarios.run(main, autostart: false, () => {
+  with_machine(() => {
     for day in ["2020-03-01", "2020-03-02"] { put("backups/{day}/c.csv", "cy,30\n", thursday) }
     put("live/b.csv", "bob,25\n", thursday)
     expect run_plan("--emptied --missing --incomplete 2020-03-02 --skip 2020-03-01")
@@ -1684,7 +1702,7 @@ test "each sign of damage is named, and only the files that are chosen are resto
       2  it's healthy, and was written after the accident
     """
 
-  scenarios.run(main, autostart: false, () => {
+  with_machine(() => {
     for (name, good, live) in [
       ("half.txt", "1234", "12"),
       ("most.txt", "12345", "123"),
@@ -1733,7 +1751,7 @@ test "files that may have lost work are pointed out, though they can't be restor
       1  it's healthy, and was written after the accident
     """
 
-  scenarios.run(main, autostart: false, () => {
+  with_machine(() => {
     put_in("backups/2020-03-02", [
       ("typed.txt", "ann\n"),
       ("binned.txt", "cy\n"),
@@ -1765,7 +1783,7 @@ test "the question about a cut copy comes before the one about a skipped backup"
       1  it's healthy, and was written after the accident
     """
 
-  scenarios.run(main, autostart: false, () => {
+  with_machine(() => {
     put_in("backups/2020-02-29", [("both.csv", "bob,20\n")])
     put_in("backups/2020-03-01", [("both.csv", "bob,20\n"), ("only.csv", "ann,1")])
     put_in("backups/2020-03-02", [("both.csv", "#######")])
@@ -1788,7 +1806,7 @@ test "a --to that's years ahead takes in every file, and one before --from is re
       1  it's new since the accident began
     """
 
-  scenarios.run(main, autostart: false, () => {
+  with_machine(() => {
     put_in("backups/2020-03-02", [("a.csv", "ann,10\n")])
     put_in("live", [("a.csv", ""), ("new.txt", "new\n")])
     expect run_plan("--emptied", "--from 2020-03-03 --to 2020-03-02")
@@ -1933,15 +1951,6 @@ fn Truth.unasked(self, name: Name, with_missing: Bool) -> Text? {
   @trusted_copy(name)
 }
 
-// Has the contents, time and identity of everything in the folder.
-fn snapshot(folder: Str) -> List<(Text, system.Stat, Text?)> {
-  entries = main_host().run_function(() => io.Folder.open_to_read(".").walk(folder, _ => true))
-  entries.map(entry => {
-    text = if entry.stat.kind is :file { read_file("{folder}/{entry.name}") } else { none }
-    (entry.name, entry.stat, text)
-  })
-}
-
 fn check_week(
   before: [Event],
   tuesday: Tuesday?,
@@ -2010,11 +2019,7 @@ test "any week ends as its true story says it should" (
   after: Events,
 ) with scenarios {
   with_missing = each(false, true)
-  scenarios.run(
-    main,
-    autostart: false,
-    () => check_week(before, tuesday, harms, after, with_missing),
-  )
+  with_machine(() => check_week(before, tuesday, harms, after, with_missing))
 }
 
 test "it ends just the same if the files were moved on the way" (
@@ -2025,17 +2030,13 @@ test "it ends just the same if the files were moved on the way" (
   moving: Moving,
 ) with scenarios {
   with_missing = each(false, true)
-  scenarios.run(
-    main,
-    autostart: false,
-    () => check_week(before, tuesday, harms, after, with_missing, moving),
-  )
+  with_machine(() => check_week(before, tuesday, harms, after, with_missing, moving))
 }
 
 test "a file that a backup lost looks just like one that was deleted and made again"
     with scenarios {
   tuesday = Tuesday { coverage: :unvouched, is_after_script: true }
-  scenarios.run(main, autostart: false, () => {
+  with_machine(() => {
     check_week([:back_up(:losing(:a))], tuesday, [:emptied, :emptied, :spared], [:delete(:a)], true)
   })
 }
@@ -2090,7 +2091,7 @@ test "--missing restores just the files that the last backup made before the acc
   nights: [Nightly?; 4],
   is_whole_day: Bool,
 ) with scenarios {
-  scenarios.run(main, autostart: false, () => check_deletions(nights, is_whole_day, [false; 4]))
+  with_machine(() => check_deletions(nights, is_whole_day, [false; 4]))
 }
 
 test "it restores none of them if that backup is skipped, and skipping others changes nothing" (
@@ -2098,5 +2099,5 @@ test "it restores none of them if that backup is skipped, and skipping others ch
   is_whole_day: Bool,
   is_skipped: [Bool; 4],
 ) with scenarios {
-  scenarios.run(main, autostart: false, () => check_deletions(nights, is_whole_day, is_skipped))
+  with_machine(() => check_deletions(nights, is_whole_day, is_skipped))
 }
