@@ -10,13 +10,13 @@ import server/scenarios {
 }
 import ./periods { Era }
 
-const february = "2020-02-01T00:00:00Z"
-const sunday = "2020-03-01T10:00:00Z"
-const monday = "2020-03-02T10:00:00Z"
-const during = "2020-03-03T14:10:00Z"
-const thursday = "2020-03-05T10:00:00Z"
+pub const february = "2020-02-01T00:00:00Z"
+pub const sunday = "2020-03-01T10:00:00Z"
+pub const monday = "2020-03-02T10:00:00Z"
+pub const during = "2020-03-03T14:10:00Z"
+pub const thursday = "2020-03-05T10:00:00Z"
 
-fn with_machine(scene: fn()) { scenarios.run(main, autostart: false, scene) }
+pub fn with_machine(scene: fn()) { scenarios.run(main, autostart: false, scene) }
 
 // Setting up files
 
@@ -24,7 +24,7 @@ fn file_time(text: Str) -> system.FileTime {
   system.FileTime.of(time.parse(text) else panic("the time is valid"))
 }
 
-fn put(path: Str, contents: Str, modified: Str) {
+pub fn put(path: Str, contents: Str, modified: Str) {
   write_file(path, contents)
   main_host().run_function(() => {
     file_details.set_metadata(io.Folder.open_to_edit("."), path, modified: file_time(modified))
@@ -32,11 +32,11 @@ fn put(path: Str, contents: Str, modified: Str) {
 }
 
 // Each file has Thursday's time, as do the copies in a backup that was fetched then.
-fn put_in(folder: Str, files: [(Str, Str)]) {
+pub fn put_in(folder: Str, files: [(Str, Str)]) {
   for (path, contents) in files { put("{folder}/{path}", contents, thursday) }
 }
 
-fn set_mode(path: Str, mode: Int) {
+pub fn set_mode(path: Str, mode: Int) {
   main_host().run_function(() => file_details.chmod(system.any_path(path), mode))
 }
 
@@ -46,14 +46,14 @@ fn sync_disk() { main_host().run_function(() => io.sync_tree(".")) }
 // Running commands
 
 const afternoon = "--from 2020-03-03T14:00 --to 2020-03-03T14:30"
-const usual_options = "--emptied --missing --complete *"
-const apply_plan = "apply plan live backups"
+pub const usual_options = "--emptied --missing --complete *"
+pub const apply_plan = "apply plan live backups"
 
 // No small plan takes this many file operations to apply.
 const max_operations = 250
 
 // `operands` are the plan's file, the live folder and the backups.
-fn run_plan(
+pub fn run_plan(
   options: Str,
   period: Str = afternoon,
   operands: Str = "plan live backups",
@@ -63,12 +63,12 @@ fn run_plan(
 
 // Reading the outcome
 
-fn refusal(message: Str) -> CommandResult {
+pub fn refusal(message: Str) -> CommandResult {
   CommandResult { exit_code: 2, stderr: "restore-live: {message}\n" }
 }
 
 // Returns the last line of a file's history.
-fn verdict(path: Str) -> Text {
+pub fn verdict(path: Str) -> Text {
   (run_command("show plan {path}").stdout.lines().last() else "").trim()
 }
 
@@ -92,6 +92,8 @@ fn snapshot(folder: Str) -> List<(Text, system.Stat, Text?)> {
   })
 }
 
+// What the tests of several subjects share
+
 // Monday's backup didn't finish, and lacks d/lost.
 fn put_week() {
   for name in ["emptied", "edited", "mixed", "dropped", "d/lost"] {
@@ -109,89 +111,43 @@ fn put_week() {
 }
 
 // Neither --complete nor --incomplete names Monday's backup.
-fn plan_week() -> CommandResult {
+pub fn plan_week() -> CommandResult {
   run_plan("--emptied --missing --complete *-29 --complete *-01 --complete *-04")
 }
 
-fn with_week(scene: fn()) {
+pub fn with_week(scene: fn()) {
   with_machine(() => {
     put_week()
     scene()
   })
 }
 
-test "a plan sorts the week's files" with scenarios {
-  expected = """
-    Backups
-      2020-02-29  before the accident  complete
-      2020-03-01  before the accident  complete
-      2020-03-02  before the accident  may be incomplete
-      2020-03-04  after the accident   complete
-
-    Restore (2)
-      dropped  missing  from 2020-03-02
-      emptied  emptied  from 2020-03-02
-
-    Choose: it changed during the accident, but shows no sign of damage (1)
-      mixed  looks healthy  good in 2020-03-01
-
-    Choose: it's missing, and nothing shows whether it was deleted on purpose (1)
-      d/lost  missing  good in 2020-03-01
-
-    Leave, but check: it's damaged or missing, and no backup has a good copy (1)
-      orphan  emptied
-
-    Leave
-      1  it's healthy, and was written after the accident
-      1  it was deleted before the accident
-    """
-
-  with_week(() => {
-    expect plan_week() == CommandResult { stdout: "{expected}\n" }
-    expect read_file("live/emptied") == ""
+// Only the first of the backups has leavers.csv. Every file's time is after the accident.
+fn with_leavers(backup_names: [Str], scene: fn()) {
+  with_machine(() => {
+    put("live/notes.txt", "notes\n", thursday)
+    for name in backup_names { put("backups/{name}/notes.txt", "notes\n", thursday) }
+    put("backups/{backup_names[0]}/leavers.csv", "ann,2019\n", thursday)
+    scene()
   })
 }
 
-test "a backup that ran into the accident doesn't show a deletion before it" with scenarios {
-  with_week(() => {
-    put("backups/2020-03-03T1355/emptied", "", during)
-    printed = plan_week().stdout
-    expect printed.contains("2020-03-03T1355  during the accident")
-    expect printed.contains("dropped  missing  good in 2020-03-02")
-  })
-}
+const ask_if_cut =
+  "Choose: its last good version is only in an incomplete backup, and may be cut short"
 
-test "a folder that can't be read is reported, and shows no deletion" with scenarios {
-  with_week(() => {
-    put("backups/2020-03-02/d/lost", "first d/lost", sunday)
-    set_mode("backups/2020-03-02/d", 0)
-    planned = run_plan(usual_options)
-    expect planned.exit_code == 1
-    expect planned.stderr == "restore-live: can't read \"backups/2020-03-02/d\": access is denied\n"
-    expect verdict("d/lost").starts_with("Choose: it's missing")
-  })
-}
-
-test "an emptied file waits for a choice if a folder that can't be read may hide a later copy"
-    with scenarios {
-  asked =
-    "Choose: a copy that's later than its last good version may be better (good in 2020-03-01)"
-  (later, options, exit_code, expected) = each(
-    ("2020-03-02", "", 1, asked),
-    ("2020-03-03", "", 1, asked),
-    ("2020-03-02", " --skip 2020-03-02", 0, "Restore from 2020-03-01"),
-    ("2020-03-04", "", 1, "Restore from 2020-03-01"),
-  )
+test "an emptied file waits for a choice if its good copy may be cut short" with scenarios {
+  (answer, expected) =
+    each(("--good", "ann,10\nbob,2"), ("--backup 2020-03-01", "ann,10\n"), ("--keep", ""))
 
   with_machine(() => {
-    put("backups/2020-03-01/d/a", "v1", february)
-    put("backups/{later}/d/a", "v2", sunday)
-    put("live/d/a", "", during)
-    set_mode("backups/{later}/d", 0)
-    expect run_plan("--emptied --complete *{options}").exit_code == exit_code
-    expect verdict("d/a") == expected
-    expect run_command(apply_plan).exit_code == 0
-    expect read_file("live/d/a") == if expected == asked { "" } else { "v1" }
+    put_cut_ledger()
+    put("live/ledger.csv", "", during)
+    expect run_plan(monday_died).stdout
+      .contains("\n{ask_if_cut} (1)\n  ledger.csv  emptied  good in 2020-03-02\n")
+    expect run_command(apply_plan).exit_code == 0 and read_file("live/ledger.csv") == ""
+
+    expect run_command("choose plan ledger.csv {answer}").exit_code == 0
+    expect run_command(apply_plan).exit_code == 0 and read_file("live/ledger.csv") == expected
   })
 }
 
@@ -213,108 +169,6 @@ test "a missing file is restored if the last backup before the accident has it" 
     put("backups/2020-03-01/d/a.csv", "ann,10\n", thursday)
     put("backups/2020-03-02/d/a.csv", "ann,11\n", thursday)
     expect run_plan(usual_options) == CommandResult { stdout: "{expected}\n" }
-  })
-}
-
-test "backups inside the live folder aren't part of it" with scenarios {
-  with_week(() => {
-    put("live/.old/2020-03-02/emptied", "good", monday)
-    printed = run_plan("--emptied", operands: "plan live live/.old").stdout
-    expect printed.contains("emptied  emptied  from 2020-03-02")
-    expect not printed.contains("didn't change it")
-  })
-}
-
-test "a plan that can't be trusted isn't made" with scenarios {
-  with_week(() => {
-    expect run_command("plan plan live backups --from Tuesday")
-      == refusal(`"Tuesday" isn't a time such as 2027-01-05 or 2027-01-05T14:30`)
-    expect run_command("plan plan live backups --from 2020-03-03 --to 2020-03-02")
-      == refusal("--to is before --from")
-    expect run_plan("--emptied --incomplete 2026-*") == refusal(`no backup's name matches "2026-*"`)
-    expect run_command("plan plan backups/2020-03-01 backups --from 2020-03-03")
-      == refusal(`the live folder is part of the backup 2020-03-01`)
-    expect run_command("plan plan backups live --from 2020-03-03")
-      == refusal(`"live" has no folder with a date in its name`)
-    expect run_command("plan live/edited live backups --from 2020-03-03")
-      == refusal(`"live/edited": it already exists`)
-
-    put("backups/2020-03-02.b/x", "", monday)
-    expect run_plan("--emptied")
-      == refusal(`the names 2020-03-02 and 2020-03-02.b don't say which backup is earlier`)
-    expect read_file("plan") is none
-  })
-}
-
-test "a saved plan shows its summary, and any path's history" with scenarios {
-  expected = """
-    d/lost
-      2020-02-29  missing
-      2020-03-01  looks healthy  12 bytes  2020-03-01 10:00:00  eecd341a
-      2020-03-02  unknown
-      2020-03-04  missing
-      live        missing
-      Choose: it's missing, and nothing shows whether it was deleted on purpose (good in 2020-03-01)
-    """
-
-  with_week(() => {
-    expect plan_week() == run_command("show plan")
-    for path in ["d/lost", "d", "./d/"] {
-      expect run_command("show plan {path}") == CommandResult { stdout: "{expected}\n" }
-    }
-
-    expect run_command("show plan .").stdout.count("\n  live ") == 7
-    expect run_command("show plan d/l") == refusal(`the plan has nothing at d/l`)
-    expect run_command("show live/edited") == refusal(`"live/edited" isn't a plan, or is damaged`)
-  })
-}
-
-test "a choice for a folder only answers its open questions, unless it's for all" with scenarios {
-  with_week(() => {
-    _ = plan_week()
-    expect run_command("choose plan d --good").stdout == "1 chosen, 1 waiting for a choice\n"
-    expect run_command("choose plan . --keep").stdout == "1 chosen, 0 waiting for a choice\n"
-    expect verdict("d/lost") == "Restore from 2020-03-01"
-    expect verdict("emptied") == "Restore from 2020-03-02"
-    expect run_command("show plan").stdout.contains("Leave, as chosen (1)\n  mixed")
-
-    expect run_command("choose plan . --keep --all").stdout == "4 chosen, 0 waiting for a choice\n"
-    expect verdict("emptied") == "Leave, as chosen"
-    expect run_command("choose plan emptied --backup 2020-03-01").exit_code == 0
-    expect verdict("emptied") == "Restore from 2020-03-01"
-  })
-}
-
-test "a file can be kept though its name was once a folder's" with scenarios {
-  with_week(() => {
-    put("backups/2020-02-29/emptied/part", "long gone", sunday)
-    _ = plan_week()
-    expect run_command("choose plan emptied --keep").stdout.starts_with("1 chosen")
-    expect run_command(apply_plan).exit_code == 0 and read_file("live/emptied") == ""
-  })
-}
-
-test "no choice rolls back later work or brings back a deleted file" with scenarios {
-  with_week(() => {
-    _ = plan_week()
-    before = run_command("show plan")
-    expect run_command("choose plan edited --good") == refusal(
-      `"edited" has to be left as it is: it's healthy, and was written after the accident`
-    )
-    expect run_command("choose plan ancient --backup 2020-02-29")
-      == refusal(`"ancient" has to be left as it is: it was deleted before the accident`)
-    expect run_command("choose plan . --all --backup 2020-03-02")
-      == refusal(`"2020-03-02" has no copy of d/lost that can be restored`)
-    expect run_command("choose plan mixed --keep --good")
-      == refusal("give one of --keep, --good and --backup")
-    expect run_command("show plan") == before
-  })
-}
-
-test "two choices at once are both kept" with scenarios {
-  with_week(() => {
-    _ = plan_week()
-    check_concurrent("choose plan d --good", "choose plan mixed --keep", reads: ["show plan"])
   })
 }
 
@@ -405,15 +259,6 @@ test "a changed backup or the wrong folder is refused" with scenarios {
   })
 }
 
-test "a plan isn't saved into a backup, though it may be beside them" with scenarios {
-  with_week(() => {
-    expect run_plan("--emptied", operands: "backups/2020-03-01/d/plan live backups")
-      == refusal("the plan's file is part of the backup 2020-03-01")
-    expect read_file("backups/2020-03-01/d/plan") is none
-    expect run_plan("--emptied", operands: "backups/2020-03-01.plan live backups").exit_code == 0
-  })
-}
-
 test "applying doesn't change the backups that it's given, even if the plan had others"
     with scenarios {
   with_machine(() => {
@@ -445,16 +290,6 @@ test "a plan is applied from backups inside the live folder" with scenarios {
 
     expect run_command("apply plan live live/{workspace()}/files")
       == refusal("the backups can't be in the folder where files are set aside")
-  })
-}
-
-// Only the first of the backups has leavers.csv. Every file's time is after the accident.
-fn with_leavers(backup_names: [Str], scene: fn()) {
-  with_machine(() => {
-    put("live/notes.txt", "notes\n", thursday)
-    for name in backup_names { put("backups/{name}/notes.txt", "notes\n", thursday) }
-    put("backups/{backup_names[0]}/leavers.csv", "ann,2019\n", thursday)
-    scene()
   })
 }
 
@@ -553,28 +388,6 @@ test "a time in a backup's name can show a deletion before the accident" with sc
   })
 }
 
-test "the morning's work can be chosen when the accident is a whole day" with scenarios {
-  with_machine(() => {
-    put("backups/2020-03-02/was_empty", "", monday)
-    names = ["deleted", "emptied", "was_empty"]
-    for name in names {
-      put("backups/2020-03-03_1200/{name}", name, "2020-03-03T09:00:00Z")
-    }
-
-    for name in names[1..] { put("live/{name}", "", during) }
-    _ = run_plan(usual_options, "--from 2020-03-03")
-    expect run_command(apply_plan).stdout
-      .starts_with("0 restored, 0 restored earlier, 0 failed, 3 waiting for a choice\n")
-
-    for name in names {
-      _ = run_command("choose plan {name} --backup 2020-03-03_1200")
-    }
-
-    expect run_command(apply_plan).exit_code == 0
-    for name in names { expect read_file("live/{name}") == name }
-  })
-}
-
 const monday_died = "--emptied --complete * --incomplete 2020-03-02"
 const far_ahead = "--from 2090-03-03T14:00 --to 2090-03-03T14:30"
 
@@ -604,25 +417,6 @@ fn ledger_summary(sections: Str) -> CommandResult {
     """
 
   CommandResult { stdout: "{expected}\n" }
-}
-
-const ask_if_cut =
-  "Choose: its last good version is only in an incomplete backup, and may be cut short"
-
-test "an emptied file waits for a choice if its good copy may be cut short" with scenarios {
-  (answer, expected) =
-    each(("--good", "ann,10\nbob,2"), ("--backup 2020-03-01", "ann,10\n"), ("--keep", ""))
-
-  with_machine(() => {
-    put_cut_ledger()
-    put("live/ledger.csv", "", during)
-    expect run_plan(monday_died).stdout
-      .contains("\n{ask_if_cut} (1)\n  ledger.csv  emptied  good in 2020-03-02\n")
-    expect run_command(apply_plan).exit_code == 0 and read_file("live/ledger.csv") == ""
-
-    expect run_command("choose plan ledger.csv {answer}").exit_code == 0
-    expect run_command(apply_plan).exit_code == 0 and read_file("live/ledger.csv") == expected
-  })
 }
 
 test "a missing file waits too, unless another backup has the same contents" with scenarios {
@@ -1672,98 +1466,6 @@ test "a file that may have been deleted before a skipped backup waits for a choi
   })
 }
 
-test "each sign of damage is named, and only the files that are chosen are restored"
-    with scenarios {
-  asked = """
-    Backups
-      2020-03-02  before the accident  complete
-
-    Choose: it looks damaged, but its time is outside the accident (3)
-      half.txt    shrunk         good in 2020-03-02
-      marked.txt  contains OOPS  good in 2020-03-02
-      zero.bin    zeroed         good in 2020-03-02
-
-    Leave
-      2  it's healthy, and was written after the accident
-    """
-
-  chosen = """
-    Backups
-      2020-03-02  before the accident  complete
-
-    Restore (2)
-      marked.txt  contains OOPS  from 2020-03-02
-      zero.bin    zeroed         from 2020-03-02
-
-    Leave, as chosen (1)
-      half.txt  shrunk
-
-    Leave
-      2  it's healthy, and was written after the accident
-    """
-
-  with_machine(() => {
-    for (name, good, live) in [
-      ("half.txt", "1234", "12"),
-      ("most.txt", "12345", "123"),
-      ("marked.txt", "fine\n", "OOPS\n"),
-      ("always.txt", "OOPS is a word\n", "OOPS is still a word\n"),
-      ("zero.bin", "abcd", "\0\0\0\0"),
-    ] {
-      put("backups/2020-03-02/{name}", good, thursday)
-      put("live/{name}", live, thursday)
-    }
-
-    signs = "--zeroed --contains OOPS --shrunk 50"
-    expect run_plan("{signs} --complete *") == CommandResult { stdout: "{asked}\n" }
-    expect run_command("choose plan half.txt --keep")
-      == CommandResult { stdout: "1 chosen, 2 waiting for a choice\n" }
-    expect run_command("choose plan . --good")
-      == CommandResult { stdout: "2 chosen, 0 waiting for a choice\n" }
-    expect run_command("show plan") == CommandResult { stdout: "{chosen}\n" }
-
-    expect run_command(apply_plan).exit_code == 0
-    expect read_file("live/marked.txt") == "fine\n" and read_file("live/zero.bin") == "abcd"
-    expect read_file("live/half.txt") == "12"
-  })
-}
-
-test "files that may have lost work are pointed out, though they can't be restored" with scenarios {
-  expected = """
-    Backups
-      2020-03-02  before the accident  complete
-      2020-03-03  during the accident  complete
-      2020-03-04  after the accident   complete
-
-    Choose: it was deleted after it was damaged (1)
-      binned.txt  missing  good in 2020-03-02
-
-    Leave, but check: it was damaged and then edited, so it may lack its earlier contents (1)
-      typed.txt  looks healthy
-
-    Leave, but check: it's damaged or missing, and no backup has a good copy (1)
-      lost.txt  missing
-
-    Leave, but check: a folder or another kind of file is in the way (1)
-      report  missing
-
-    Leave
-      1  it's healthy, and was written after the accident
-    """
-
-  with_machine(() => {
-    put_in("backups/2020-03-02", [
-      ("typed.txt", "ann\n"),
-      ("binned.txt", "cy\n"),
-      ("report", "di\n"),
-    ])
-    put_in("backups/2020-03-03", [("lost.txt", "")])
-    put_in("backups/2020-03-04", [("typed.txt", ""), ("binned.txt", "")])
-    put_in("live", [("typed.txt", "bob\n"), ("report/x.txt", "new\n")])
-    expect run_plan(usual_options) == CommandResult { stdout: "{expected}\n" }
-  })
-}
-
 test "the question about a cut copy comes before the one about a skipped backup" with scenarios {
   expected = """
     Backups
@@ -1790,29 +1492,6 @@ test "the question about a cut copy comes before the one about a skipped backup"
     put_in("live", [("notes.txt", "notes\n")])
     options = "--complete * --incomplete 2020-03-01 --skip 2020-03-02"
     expect run_plan("--missing {options}") == CommandResult { stdout: "{expected}\n" }
-  })
-}
-
-test "a --to that's years ahead takes in every file, and one before --from is refused"
-    with scenarios {
-  expected = """
-    Backups
-      2020-03-02  during the accident  may be incomplete
-
-    Choose: its only healthy versions were written during the accident (1)
-      a.csv  emptied  good in 2020-03-02
-
-    Leave
-      1  it's new since the accident began
-    """
-
-  with_machine(() => {
-    put_in("backups/2020-03-02", [("a.csv", "ann,10\n")])
-    put_in("live", [("a.csv", ""), ("new.txt", "new\n")])
-    expect run_plan("--emptied", "--from 2020-03-03 --to 2020-03-02")
-      == refusal("--to is before --from")
-    expect run_plan("--emptied", "--from 2020-03-03 --to 2090-01-01")
-      == CommandResult { stdout: "{expected}\n" }
   })
 }
 
