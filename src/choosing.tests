@@ -1,5 +1,7 @@
 import ./history { Backup }
-import ./samples { accident, file }
+import ./samples { file, plan_of }
+
+fn sunday() -> Backup { Backup { name: "Sunday", taken: :before, is_complete: true } }
 
 type Standing = left | restored | asked | answered
 
@@ -32,29 +34,15 @@ test "a choice settles the file that it names and the open questions below it, a
     items.push(item)
   }
 
-  backup = Backup { name: "Monday", taken: :before, is_complete: true }
-  var plan = Plan {
-    live_folder: "/live",
-    workspace: "aside",
-    accident: accident(),
-    backups: [backup],
-    items,
-  }
-
+  var plan = plan_of([sunday()], items)
   chosen = choose(edit plan, "{each("", "./")}{named}", :keep, false) catch error.Error(_) { 0 }
   expect plan.items.map(item => item.choice) == expected
   expect chosen == expected.count(choice => choice == :keep)
 }
 
 test "a skipped backup is refused by name, even if there's nothing to choose" {
-  var plan = Plan {
-    live_folder: "/live",
-    workspace: "aside",
-    accident: accident(),
-    backups: [Backup { name: "Sunday", taken: :before, is_complete: true }],
-    items: [item_at("d/x", each(Standing.all))],
-    skipped: ["Monday"],
-  }
+  var plan = plan_of([sunday()], [item_at("d/x", each(Standing.all))])
+  plan.skipped = ["Monday"]
 
   var message = ""
   _ = choose(edit plan, each("d/x", "d", "stray"), :backup("Monday"), each(false, true)) catch e {

@@ -1,6 +1,6 @@
 import codec
 import ./history { Contents, Sign, Version }
-import ./samples { accident, file }
+import ./samples { accident, file, plan_of }
 import ./stamps { Nanos, Stamp }
 
 test "an item gives back what each backup held" (picks: List<u8>) {
@@ -27,15 +27,14 @@ fn version_at(seconds: Int, nanos: Nanos, signs: List<Sign>) -> Found {
 fn sample_plan() -> Plan {
   copies = [version_at(-1, 999_999_999, []), version_at(5, 1, [])]
   item = Item.of("d/x", copies, version_at(150, 0, [:contains("OOPS")]))
+  backups = [
+    Backup { name: "first", taken: :before, is_complete: true },
+    Backup { name: "second", taken: :during, is_complete: false },
+  ]
+
   Plan {
-    live_folder: "/shared",
-    workspace: ".set-aside-1",
+    ..plan_of(backups, [Item { ..item, choice: :use(0) }]),
     accident: Accident { ..accident(), shrunk_by: 50, deleted_files: true },
-    backups: [
-      Backup { name: "first", taken: :before, is_complete: true },
-      Backup { name: "second", taken: :during, is_complete: false },
-    ],
-    items: [Item { ..item, choice: :use(0) }],
   }
 }
 

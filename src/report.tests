@@ -1,20 +1,16 @@
 import ./history { Found }
-import ./samples { accident, file }
+import ./samples { file, plan_of }
 
 // The first two backups have the file under old names, and the first one's copy can't be read.
 fn plan_with(live: Found) -> Plan {
   item = Item.of("new", [:unreadable, file("good", 1), :nothing], live, ["older", "o\nld", none])
-  Plan {
-    live_folder: "/live",
-    workspace: "aside",
-    accident: accident(),
-    backups: [
-      Backup { name: "Sunday", taken: :before, is_complete: true },
-      Backup { name: "Monday", taken: :before, is_complete: true },
-      Backup { name: "Friday", taken: :after, is_complete: true },
-    ],
-    items: [item],
-  }
+  backups = [
+    Backup { name: "Sunday", taken: :before, is_complete: true },
+    Backup { name: "Monday", taken: :before, is_complete: true },
+    Backup { name: "Friday", taken: :after, is_complete: true },
+  ]
+
+  plan_of(backups, [item])
 }
 
 test "a summary says where a copy has another name" {

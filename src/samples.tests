@@ -1,7 +1,8 @@
-// Short ways to write a path's past, for tests of the rules.
+// Short ways to write a path's past and a plan, for the modules' tests.
 import sha256
 import ./history { Accident, Backup, Contents, Found, History, Sign, Version }
 import ./periods { Era, Period }
+import ./plans { Item, Plan }
 import ./stamps { Stamp }
 
 // The accident lasts from second 100 to second 199.
@@ -31,4 +32,8 @@ pub fn died(taken: Era, found: Found) -> Held {
 
 pub fn past(held: [Held], live: Found, cause: Accident = accident()) -> History {
   History.of(held.map(one => one.backup), held.map(one => one.found), live, cause)
+}
+
+pub fn plan_of(backups: [Backup], items: [Item]) -> Plan {
+  Plan { live_folder: "/shared", workspace: ".set-aside-1", accident: accident(), backups, items }
 }

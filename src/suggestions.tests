@@ -1,20 +1,14 @@
 import ./history { Backup }
-import ./samples { accident, file }
+import ./samples { file, plan_of }
 
 // The first backup is complete, and the second may not be.
 fn suggested(items: [Item]) -> List<Text> {
-  plan = Plan {
-    live_folder: "/live",
-    workspace: "aside",
-    accident: accident(),
-    backups: [
-      Backup { name: "first", taken: :before, is_complete: true },
-      Backup { name: "second", taken: :before, is_complete: false },
-    ],
-    items,
-  }
+  backups = [
+    Backup { name: "first", taken: :before, is_complete: true },
+    Backup { name: "second", taken: :before, is_complete: false },
+  ]
 
-  suggest(plan).map(one => "{one.option} {one.files}")
+  suggest(plan_of(backups, items)).map(one => "{one.option} {one.files}")
 }
 
 fn gone(path: Str, text: Str) -> Item { Item.of(path, [file(text, 1), file(text, 1)], :nothing) }
