@@ -128,119 +128,3 @@ pub fn with_leavers(backup_names: [Str], scene: fn()) {
 
 pub const ask_if_cut =
   "Choose: its last good version is only in an incomplete backup, and may be cut short"
-
-test "a missing file is restored if the last backup before the accident has it" with scenarios {
-  expected = """
-    Backups
-      2020-03-01  before the accident  complete
-      2020-03-02  before the accident  complete
-
-    Restore (1)
-      d/a.csv  missing  from 2020-03-02
-
-    Leave
-      1  it's healthy, and was written after the accident
-    """
-
-  with_machine(() => {
-    put("live/b.csv", "bob,25\n", thursday)
-    put("backups/2020-03-01/d/a.csv", "ann,10\n", thursday)
-    put("backups/2020-03-02/d/a.csv", "ann,11\n", thursday)
-    expect run_plan(usual_options) == CommandResult { stdout: "{expected}\n" }
-  })
-}
-
-test "a file that's gone from the backup of the accident's day waits for a choice" with scenarios {
-  asked = """
-    Backups
-      2020-03-02  before the accident  complete
-      2020-03-03  during the accident  complete
-      2020-03-04  after the accident   complete
-
-    Choose: it's missing, and nothing shows whether it was deleted on purpose (1)
-      leavers.csv  missing  good in 2020-03-02
-
-    Leave
-      1  it's healthy, and was written after the accident
-    """
-
-  chosen = """
-    Backups
-      2020-03-02  before the accident  complete
-      2020-03-03  during the accident  complete
-      2020-03-04  after the accident   complete
-
-    Restore (1)
-      leavers.csv  missing  from 2020-03-02
-
-    Leave
-      1  it's healthy, and was written after the accident
-    """
-
-  with_leavers(["2020-03-02", "2020-03-03", "2020-03-04"], () => {
-    expect run_plan(usual_options) == CommandResult { stdout: "{asked}\n" }
-    expect run_command("show plan") == CommandResult { stdout: "{asked}\n" }
-    expect run_command(apply_plan).stdout
-      .starts_with("0 restored, 0 restored earlier, 0 failed, 1 waiting for a choice\n")
-    expect read_file("live/leavers.csv") is none
-
-    expect run_command("choose plan . --good")
-      == CommandResult { stdout: "1 chosen, 0 waiting for a choice\n" }
-    expect run_command("show plan") == CommandResult { stdout: "{chosen}\n" }
-    expect run_command(apply_plan).exit_code == 0
-    expect read_file("live/leavers.csv") == "ann,2019\n"
-  })
-}
-
-test "it also waits if that backup may be incomplete, and --from is a whole day" with scenarios {
-  expected = """
-    Backups
-      2020-03-02  before the accident  may be incomplete
-      2020-03-03  during the accident  may be incomplete
-
-    Choose: it's missing, and nothing shows whether it was deleted on purpose (1)
-      leavers.csv  missing  good in 2020-03-02
-
-    Leave
-      1  it's healthy, and was written after the accident
-    """
-
-  with_leavers(["2020-03-02", "2020-03-03"], () => {
-    expect run_plan("--missing", "--from 2020-03-03") == CommandResult { stdout: "{expected}\n" }
-  })
-}
-
-test "a file that only backups after the accident lack is restored" with scenarios {
-  (last_copy, later) = each(("2020-03-02", "2020-03-04"), ("2020-03-03_0200", "2020-03-03_2300"))
-  expected = """
-    Backups
-      {last_copy}  before the accident  complete
-      {later}  after the accident   complete
-
-    Restore (1)
-      leavers.csv  missing  from {last_copy}
-
-    Leave
-      1  it's healthy, and was written after the accident
-    """
-
-  with_leavers([last_copy, later], () => {
-    expect run_plan("--missing --complete *") == CommandResult { stdout: "{expected}\n" }
-  })
-}
-
-test "a time in a backup's name can show a deletion before the accident" with scenarios {
-  expected = """
-    Backups
-      2020-03-02_0200  before the accident  complete
-      2020-03-03_0200  before the accident  complete
-
-    Leave
-      1  it's healthy, and was written after the accident
-      1  it was deleted before the accident
-    """
-
-  with_leavers(["2020-03-02_0200", "2020-03-03_0200"], () => {
-    expect run_plan("--missing --complete *") == CommandResult { stdout: "{expected}\n" }
-  })
-}

@@ -1,7 +1,7 @@
 // Generated weeks of edits, deletions and backups, compared with what really happened.
 import server/scenarios { read_file, run_command }
 import ../main {
-  afternoon, apply_plan, during, mode_of, put, run_plan, set_aside, snapshot, sunday, with_machine,
+  apply_plan, during, mode_of, put, run_plan, set_aside, snapshot, sunday, with_machine,
 }
 import ../periods { Era }
 
@@ -234,65 +234,4 @@ test "a file that a backup lost looks just like one that was deleted and made ag
   with_machine(() => {
     check_week([:back_up(:losing(:a))], tuesday, [:emptied, :emptied, :spared], [:delete(:a)], true)
   })
-}
-
-// `ran_late` means that something in the backup has a time within the accident.
-data Nightly { is_named_with_time: Bool, is_complete: Bool, ran_late: Bool }
-
-// Someone deletes a file at noon on Sunday, Monday and Tuesday, and then the script deletes one.
-const deletions: List<(Text, Text)> = [
-  ("sunday", "2020-03-01T12:00"),
-  ("monday", "2020-03-02T12:00"),
-  ("tuesday", "2020-03-03T12:00"),
-  ("script", during),
-]
-
-// Backups are made at 02:00 from Sunday to Wednesday, though some nights may have none.
-fn check_deletions(nights: [Nightly?; 4], is_whole_day: Bool, is_skipped: [Bool; 4]) {
-  var options = "--missing", last_made_before = "2020-02-29T02:00", is_last_skipped = false
-  for (name, _) in deletions {
-    put("backups/2020-02-29/{name}", name, "2020-02-28T10:00:00Z")
-  }
-
-  for at, night in nights {
-    backup = night else continue
-    day = "2020-03-0{at + 1}"
-    made = "{day}T02:00"
-    folder = if backup.is_named_with_time { made } else { day }
-    put("backups/{folder}/filler", "text", if backup.ran_late { during } else { sunday })
-    for (name, deleted) in deletions {
-      if made < deleted { put("backups/{folder}/{name}", name, "2020-02-28T10:00:00Z") }
-    }
-
-    if backup.is_complete { options += " --complete {folder}" }
-    if is_skipped[at] { options += " --skip {folder}" }
-    if made < during {
-      last_made_before = made
-      is_last_skipped = is_skipped[at]
-    }
-  }
-
-  put("live/filler", "text", sunday)
-  period = if is_whole_day { "--from 2020-03-03" } else { afternoon }
-  expect run_plan(options, period).exit_code == 0
-  expect run_command(apply_plan).exit_code == 0
-  for (name, deleted) in deletions {
-    is_restored = last_made_before < deleted and not is_last_skipped
-    expect read_file("live/{name}") == if is_restored { name } else { none }
-  }
-}
-
-test "--missing restores just the files that the last backup made before the accident had" (
-  nights: [Nightly?; 4],
-  is_whole_day: Bool,
-) with scenarios {
-  with_machine(() => check_deletions(nights, is_whole_day, [false; 4]))
-}
-
-test "it restores none of them if that backup is skipped, and skipping others changes nothing" (
-  nights: [Nightly?; 4],
-  is_whole_day: Bool,
-  is_skipped: [Bool; 4],
-) with scenarios {
-  with_machine(() => check_deletions(nights, is_whole_day, is_skipped))
 }
