@@ -1,4 +1,7 @@
 // Decides from a path's history whether to restore it, leave it or ask a person.
+//
+// `decide_present` and `decide_missing` settle a file that's left, has no good version or outlived
+// the accident. Any other is restored, unless `reason_to_ask` finds a question.
 import ./history { Accident, Contents, Entry, History, Sighting }
 
 // Why a path is left as it is. A person is told about the notable ones.
@@ -14,7 +17,7 @@ pub table Reason     | text: Literal                                    | is_not
   unreadable         | "it can't be read"                               | true
 }
 
-// Why a person has to choose.
+// Why a person has to choose. A plan prints them in this order.
 pub table Question | text: Str {
   changed_during   | "it changed during the accident, but shows no sign of damage"
   damaged_outside  | "it looks damaged, but its time is outside the accident"
@@ -64,20 +67,73 @@ fn last_alternative(entries: [Entry], live: Contents?) -> Size? {
   if at >= first_usable(entries) { at } else { none }
 }
 
-// Restores the last good version, unless there's a reason to think that it isn't the right one.
-fn restore_if_clear(entries: [Entry], good: Size) -> Decision {
-  if entries[good].state is :present(seen) and seen.written is :after {
-    return :ask(:good_since, good)
-  }
-
-  if entries[good + 1..].any(entry => holds_file(entry) and not holds_damage(entry)) {
-    return :ask(:later_copy, good)
-  }
-
-  :restore(good)
+fn holds_contents(entry: Entry, contents: Contents) -> Bool {
+  entry.state is :present(seen) and seen.version.contents == contents
 }
 
-fn decide_present(entries: [Entry], live: Sighting) -> Decision {
+// An incomplete backup that lacks the file doesn't show that it was deleted, but nor does it show
+// that it was still there for the script to delete.
+fn was_gone_before_accident(entries: [Entry]) -> Bool {
+  entries.find_last_where(holds_file) is some(last_seen)
+    and entries[last_seen + 1..].any(entry => entry.taken is :before)
+}
+
+// Whether this backup may have a better version than an earlier one's. For a missing file, a folder
+// that can't be read counts as a sign of deletion instead.
+fn may_hold_better(entry: Entry, is_missing: Bool) -> Bool {
+  if holds_file(entry) { return not holds_damage(entry) }
+  not is_missing and entry.taken is not :after and entry.state is :unlisted
+}
+
+// Whether someone may have deleted the file before this backup was made. One from during the
+// accident may have been made before the script ran, and the script may have made any damaged file
+// that has had the name since. While a file is there, only a complete backup counts.
+fn may_follow_deletion(entry: Entry, is_missing: Bool) -> Bool {
+  if is_missing { return entry.taken is not :after and not holds_file(entry) }
+  entry is Entry { taken: :during, state: :absent, .. }
+}
+
+// Has every reason to ask before restoring the last good version, which is at `good`. If several
+// apply, the first one wins.
+fn reason_to_ask(past: History, good: Size, accident: Accident) -> Question? {
+  (candidate, later) = (past.entries[good], past.entries[good + 1..])
+  is_missing = past.live is :absent
+
+  // 1. What happened to the file may not be the accident's doing.
+  if past.live is :present(live) {
+    // A file that has its good contents only gets here if there's later work that it lacks.
+    if holds_contents(candidate, live.version.contents) { return :later_copy }
+    if live.health is not :damaged(_) { return :changed_during }
+    if live.written is not :during { return :damaged_outside }
+  } else if not accident.deleted_files or was_gone_before_accident(past.entries) {
+    return :vanished
+  }
+
+  // 2. Another version may be the right one.
+  if candidate.state is :present(seen) and seen.written is :after { return :good_since }
+  if later.any(entry => may_hold_better(entry, is_missing)) { return :later_copy }
+
+  // 3. A later backup suggests that the file was deleted on purpose.
+  if later.any(entry => may_follow_deletion(entry, is_missing)) {
+    return if is_missing { :vanished } else { :made_again }
+  }
+
+  // 4. The backups that the person doesn't trust leave a doubt. A skipped one may lack the file.
+  if candidate.may_be_cut { return :may_be_cut }
+  if is_missing and candidate.may_precede_skipped { return :vanished }
+  none
+}
+
+fn restore_or_ask(past: History, good: Size, accident: Accident) -> Decision {
+  if reason_to_ask(past, good, accident) is some(question) {
+    :ask(question, good)
+  } else {
+    :restore(good)
+  }
+}
+
+fn decide_present(past: History, live: Sighting, accident: Accident) -> Decision {
+  entries = past.entries
   is_sound = live.health is not :damaged(_)
   if is_sound and live.written is :before { return :leave(:unharmed) }
   if is_sound and live.written is :after {
@@ -100,31 +156,18 @@ fn decide_present(entries: [Entry], live: Sighting) -> Decision {
     })
   }
 
-  if entries[good].state is :present(seen) and seen.version.contents == live.version.contents {
-    // The script may have undone later work, as by emptying a file that used to be empty.
-    return if alternative is some(at) and at > good {
-      :ask(:later_copy, good)
-    } else {
-      :leave(:unharmed)
-    }
+  // Even if the file has its good contents, the script may have undone later work, as by emptying a
+  // file that used to be empty.
+  has_later_work = alternative is some(at) and at > good
+  if holds_contents(entries[good], live.version.contents) and not has_later_work {
+    return :leave(:unharmed)
   }
 
-  if is_sound { return :ask(:changed_during, good) }
-  if live.written is not :during { return :ask(:damaged_outside, good) }
-
-  decision = restore_if_clear(entries, good)
-  if decision is not :restore(_) { return decision }
-  later = entries[good + 1..]
-  if later.any(entry => entry.taken is not :after and entry.state is :unlisted) {
-    return :ask(:later_copy, good)
-  }
-
-  // A backup during the accident may have been made before the script ran.
-  was_gone = later.any(entry => entry is Entry { taken: :during, state: :absent, .. })
-  if was_gone { :ask(:made_again, good) } else { decision }
+  restore_or_ask(past, good, accident)
 }
 
-fn decide_missing(entries: [Entry], accident: Accident) -> Decision {
+fn decide_missing(past: History, accident: Accident) -> Decision {
+  entries = past.entries
   last_seen = entries.find_last_where(holds_file) else return :leave(:unharmed)
   if last_seen < first_usable(entries) { return :leave(:deleted_before) }
   alternative = last_alternative(entries, none)
@@ -140,19 +183,7 @@ fn decide_missing(entries: [Entry], accident: Accident) -> Decision {
     return if alternative is some(at) { :ask(:good_during, at) } else { :leave(:no_good_copy) }
   }
 
-  // An incomplete backup that lacks the file doesn't show that it was deleted, but nor does it
-  // show that it was still there for the script to delete.
-  lacking = entries[last_seen + 1..]
-  if not accident.deleted_files or lacking.any(entry => entry.taken is :before) {
-    return :ask(:vanished, good)
-  }
-
-  // Nor does a backup during the accident, which may have been made before the script ran, or a
-  // damaged copy after the gap, which the script may have made. If there's also a doubt about which
-  // version is good, that's the question to ask.
-  decision = restore_if_clear(entries, good)
-  has_gap = entries[good + 1..].any(entry => entry.taken is not :after and not holds_file(entry))
-  if decision is :restore(_) and has_gap { :ask(:vanished, good) } else { decision }
+  restore_or_ask(past, good, accident)
 }
 
 pub fn decide(past: History, accident: Accident) -> Decision {
@@ -202,25 +233,14 @@ pub fn decide(past: History, accident: Accident) -> Decision {
     }
   }
 
-  decision: Decision = match past.live {
-    :present(live) => decide_present(past.entries, live)
+  match past.live {
+    :present(live) => decide_present(past, live, accident)
     :absent => {
-      missing = decide_missing(past.entries, accident)
+      missing = decide_missing(past, accident)
       if past.is_blocked and missing is not :leave(_) { :leave(:blocked) } else { missing }
     }
     :unreadable | :unlisted | :unknown => :leave(:unreadable)
   }
-
-  // These come last, so that they don't take the place of another question.
-  :restore(good) = decision else return decision
-  if past.entries[good].may_be_cut { return :ask(:may_be_cut, good) }
-
-  // A skipped backup isn't read, so it may lack a file that someone deleted before the accident.
-  if past.live is :absent and past.entries[good].may_precede_skipped {
-    return :ask(:vanished, good)
-  }
-
-  decision
 }
 
 // A person's answer: keep what's in the live folder, or use the copy in the backup at a position.
