@@ -25,7 +25,9 @@ spec fn Evidence.is_only_copy(self, at: Int) -> Bool {
   }
 }
 
-// A plan picks just what `source` does, so all that follows holds of a plan's items too.
+// From a plan to its findings
+
+// A plan picks just what `source` does, so each claim in this file holds of a plan's items too.
 pub proof fn a_plan_decides_from_the_findings(plan: Plan, item: Item, evidence: Evidence) {
   require plan.backups == evidence.backups and plan.accident == evidence.accident
   require item.holds(evidence.copies) and item.live == evidence.live
@@ -33,15 +35,18 @@ pub proof fn a_plan_decides_from_the_findings(plan: Plan, item: Item, evidence: 
   claim plan.source(item) == source(evidence.history(), evidence.accident, item.choice)
 }
 
-// Whatever anyone chooses.
+// Healthy work and people's choices are kept
+
+// A healthy file that was written after the accident isn't replaced, whatever anyone chooses.
 pub proof fn healthy_later_work_is_kept(evidence: Evidence, live: Version, choice: Choice?) {
   require evidence.live == :version(live) and live.modified.seconds >= evidence.accident.period.end
   require live.looks_healthy(evidence.copies, evidence.accident)
   claim source(evidence.history(), evidence.accident, choice) is none
 }
 
-// Older work is left too, unless a copy with other contents is no older. Even that doesn't count if
-// a backup that didn't finish may have made it by cutting the file short.
+// A healthy file from before the accident is left, unless a copy with other contents is no older.
+// Such a copy doesn't count if a backup that didn't finish may have made it by cutting the file
+// short.
 pub proof fn healthy_earlier_work_is_kept(evidence: Evidence, live: Version) {
   require evidence.live == :version(live) and live.modified.seconds < evidence.accident.period.start
   require live.looks_healthy(evidence.copies, evidence.accident)
@@ -58,11 +63,7 @@ pub proof fn healthy_earlier_work_is_kept(evidence: Evidence, live: Version) {
   claim decide(evidence.history(), evidence.accident) is :leave(:unharmed)
 }
 
-pub proof fn nothing_is_picked_against_a_choice(evidence: Evidence, choice: Choice) {
-  claim if source(evidence.history(), evidence.accident, choice) is some(at) { choice == :use(at) }
-}
-
-// However damaged it looks.
+// However damaged a file looks, it's only replaced unasked if its time is within the accident.
 pub proof fn only_the_accidents_writes_are_replaced_unasked(evidence: Evidence, live: Version) {
   require evidence.live == :version(live)
   claim if source(evidence.history(), evidence.accident, none) is not none {
@@ -70,6 +71,13 @@ pub proof fn only_the_accidents_writes_are_replaced_unasked(evidence: Evidence, 
   }
 }
 
+pub proof fn nothing_is_picked_against_a_choice(evidence: Evidence, choice: Choice) {
+  claim if source(evidence.history(), evidence.accident, choice) is some(at) { choice == :use(at) }
+}
+
+// Deleted files stay deleted
+
+// If a complete backup from before the accident lacks a file, no choice brings back an older copy.
 pub proof fn nothing_returns_from_before_a_deletion(
   evidence: Evidence,
   deletion: Size,
@@ -90,6 +98,58 @@ pub proof fn only_a_complete_backup_shows_a_deletion(evidence: Evidence) {
   }
 }
 
+// A backup that isn't known to be from after the accident may have been made before it. If no copy
+// is found from that one on, someone may have deleted the file, whatever the script did later.
+pub proof fn a_file_that_may_have_gone_before_a_backup_stays_gone_unasked(
+  evidence: Evidence,
+  backup: Size,
+) {
+  require evidence.live is not :version(_)
+  require backup < evidence.backups.size and evidence.backups[backup].taken is not :after
+  require every at in backup..evidence.copies.size { evidence.copies[at] is not :version(_) }
+  claim source(evidence.history(), evidence.accident, none) is none
+}
+
+// A backup that lacks a file, and may be from before the accident, rules out older copies whatever
+// has had the name since. While a file is there, only a complete backup counts, since one that lost
+// it would otherwise hold up its repair.
+pub proof fn nothing_returns_unasked_from_before_a_gap(evidence: Evidence, gap: Size) {
+  require gap < evidence.backups.size and evidence.backups[gap].taken is not :after
+  require evidence.copies[gap] is :nothing | :obstacle
+  require evidence.backups[gap].is_complete or evidence.live is not :version(_)
+  claim if source(evidence.history(), evidence.accident, none) is some(at) { at > gap }
+}
+
+// Nothing is known of what a skipped backup holds, so it may lack a file that someone deleted.
+pub proof fn nothing_missing_returns_unasked_from_before_a_skipped_backup(evidence: Evidence) {
+  require evidence.live is not :version(_)
+  claim if source(evidence.history(), evidence.accident, none) is some(at) {
+    not evidence.backups[at].may_precede_skipped
+  }
+}
+
+// If a file outlived the accident, it wasn't the script that deleted it. A choice can only bring it
+// back if a still later backup has a copy that doesn't look healthy.
+pub proof fn a_file_deleted_after_the_accident_stays_deleted(
+  evidence: Evidence,
+  backup: Size,
+  choice: Choice?,
+) {
+  require evidence.live is not :version(_) and backup < evidence.backups.size
+  require every at in backup..evidence.backups.size { evidence.backups[at].taken is :after }
+  require evidence.copies[backup] is :version(held)
+    and held.looks_healthy(evidence.copies, evidence.accident)
+  claim source(evidence.history(), evidence.accident, none) is none
+  claim if source(evidence.history(), evidence.accident, choice) is not none {
+    any later in backup + 1..evidence.copies.size {
+      evidence.copies[later] is :version(other)
+        and not other.looks_healthy(evidence.copies, evidence.accident)
+    }
+  }
+}
+
+// Only the last good version is restored unasked
+
 pub proof fn the_last_good_version_is_restored(evidence: Evidence) {
   claim if source(evidence.history(), evidence.accident, none) is some(at) {
     at < evidence.copies.size
@@ -109,7 +169,8 @@ pub proof fn no_healthy_copy_is_passed_over(evidence: Evidence, later: Size) {
   claim if source(evidence.history(), evidence.accident, none) is some(at) { at >= later }
 }
 
-// Nor past any backup that isn't from after the accident, unless the scan saw what it has there.
+// Unasked, a restore only goes back past a backup from before or during the accident if the scan
+// saw what it has there.
 pub proof fn nothing_unseen_is_passed_over(evidence: Evidence) {
   claim if source(evidence.history(), evidence.accident, none) is some(at) {
     every later in at + 1..evidence.copies.size {
@@ -119,21 +180,25 @@ pub proof fn nothing_unseen_is_passed_over(evidence: Evidence) {
   }
 }
 
-// Whatever its size, and whether the live file is damaged or missing.
+// Contents that only an --incomplete backup has aren't restored unasked, whatever their size, and
+// whether the live file is damaged or missing.
 pub proof fn a_copy_that_may_be_cut_is_never_restored_unasked(evidence: Evidence) {
   claim if source(evidence.history(), evidence.accident, none) is some(at) {
     not (evidence.backups[at].is_named_incomplete and evidence.is_only_copy(at))
   }
 }
 
-// So another backup's agreement is enough, and a plan that names no backup never has this question.
+// The question about an incomplete backup isn't asked if another backup has the same contents, or
+// if --incomplete doesn't name that one.
 pub proof fn no_other_copy_is_said_to_be_cut(evidence: Evidence) {
   claim if decide(evidence.history(), evidence.accident) is :ask(:may_be_cut, at) {
     evidence.is_only_copy(at) and evidence.backups[at].is_named_incomplete
   }
 }
 
-// The others would all hold of a program that restored nothing.
+// Some files are restored, which rules out a program that plays safe by restoring nothing
+
+// A file that gained a sign during the accident is restored, if the newest backup has a clean copy.
 pub proof fn plain_damage_is_repaired(evidence: Evidence, good: Version, live: Version) {
   require ends_with_clean_copy(evidence.backups, evidence.copies)
   require evidence.copies.last() == :version(good)
@@ -143,36 +208,7 @@ pub proof fn plain_damage_is_repaired(evidence: Evidence, good: Version, live: V
   claim source(evidence.history(), evidence.accident, none) == evidence.backups.size - 1
 }
 
-// A backup that isn't known to be from after the accident may have been made before it. If no copy
-// is found from that one on, someone may have deleted the file, whatever the script did later.
-pub proof fn a_file_that_may_have_gone_before_a_backup_stays_gone_unasked(
-  evidence: Evidence,
-  backup: Size,
-) {
-  require evidence.live is not :version(_)
-  require backup < evidence.backups.size and evidence.backups[backup].taken is not :after
-  require every at in backup..evidence.copies.size { evidence.copies[at] is not :version(_) }
-  claim source(evidence.history(), evidence.accident, none) is none
-}
-
-// Nor does it matter what has had the name since. While a file is there, only a complete backup
-// counts, since one that lost it would otherwise hold up its repair.
-pub proof fn nothing_returns_unasked_from_before_a_gap(evidence: Evidence, gap: Size) {
-  require gap < evidence.backups.size and evidence.backups[gap].taken is not :after
-  require evidence.copies[gap] is :nothing | :obstacle
-  require evidence.backups[gap].is_complete or evidence.live is not :version(_)
-  claim if source(evidence.history(), evidence.accident, none) is some(at) { at > gap }
-}
-
-// Nothing is known of what a skipped backup holds, so it may be such a gap.
-pub proof fn nothing_missing_returns_unasked_from_before_a_skipped_backup(evidence: Evidence) {
-  require evidence.live is not :version(_)
-  claim if source(evidence.history(), evidence.accident, none) is some(at) {
-    not evidence.backups[at].may_precede_skipped
-  }
-}
-
-// Those would also hold if --missing restored nothing.
+// With --missing, a file is restored if only backups after the accident lack it.
 pub proof fn a_file_that_only_later_backups_lack_is_restored(evidence: Evidence, last: Size) {
   require evidence.accident.deleted_files and evidence.live is :nothing
   require last < evidence.backups.size and evidence.copies[last] is :version(_)
@@ -183,26 +219,6 @@ pub proof fn a_file_that_only_later_backups_lack_is_restored(evidence: Evidence,
   }
 
   claim source(evidence.history(), evidence.accident, none) == last
-}
-
-// The file outlived the accident, so it wasn't the script that deleted it. A choice can only bring
-// it back if a still later backup has a copy that doesn't look healthy.
-pub proof fn a_file_deleted_after_the_accident_stays_deleted(
-  evidence: Evidence,
-  backup: Size,
-  choice: Choice?,
-) {
-  require evidence.live is not :version(_) and backup < evidence.backups.size
-  require every at in backup..evidence.backups.size { evidence.backups[at].taken is :after }
-  require evidence.copies[backup] is :version(held)
-    and held.looks_healthy(evidence.copies, evidence.accident)
-  claim source(evidence.history(), evidence.accident, none) is none
-  claim if source(evidence.history(), evidence.accident, choice) is not none {
-    any later in backup + 1..evidence.copies.size {
-      evidence.copies[later] is :version(other)
-        and not other.looks_healthy(evidence.copies, evidence.accident)
-    }
-  }
 }
 
 // People work during the accident too. If a file changed or went missing then, the healthy copy
