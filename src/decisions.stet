@@ -18,16 +18,16 @@ pub table Reason     | text: Literal                                    | is_not
 }
 
 // Why a person has to choose. A plan prints them in this order.
-pub table Question | text: Str {
-  changed_during   | "it changed during the accident, but shows no sign of damage"
-  damaged_outside  | "it looks damaged, but its time is outside the accident"
-  good_since       | "its last good version is from after the accident"
-  later_copy       | "a copy that's later than its last good version may be better"
-  vanished         | "it's missing, and nothing shows whether it was deleted on purpose"
-  deleted_damaged  | "it was deleted after it was damaged"
-  made_again       | "it's damaged, but may have been deleted on purpose and made again"
-  good_during      | "its only healthy versions were written during the accident"
-  may_be_cut       | "its last good version is only in an incomplete backup, and may be cut short"
+pub table Question   | text: Str {
+  changed_during     | "it changed during the accident, but shows no sign of damage"
+  damaged_outside    | "it looks damaged, but its time is outside the accident"
+  good_since         | "its last good version is from after the accident"
+  later_copy         | "a copy that's later than its last good version may be better"
+  vanished           | "it's missing, and nothing shows whether it was deleted on purpose"
+  deleted_damaged    | "it was deleted after it was damaged"
+  made_again         | "it's damaged, but may have been deleted on purpose and made again"
+  good_during        | "its only healthy versions were written during the accident"
+  only_in_incomplete | "its last good version is only in an incomplete backup, and may be cut short"
 }
 
 // `good` is the position of the backup that has the last good version, or failing that the last
@@ -119,7 +119,7 @@ fn reason_to_ask(past: History, good: Size, accident: Accident) -> Question? {
   }
 
   // 4. The backups that the person doesn't trust leave a doubt. A skipped one may lack the file.
-  if candidate.may_be_cut { return :may_be_cut }
+  if candidate.is_only_in_incomplete { return :only_in_incomplete }
   if is_missing and candidate.may_precede_skipped { return :vanished }
   none
 }
@@ -223,8 +223,8 @@ pub fn decide(past: History, accident: Accident) -> Decision {
         and every later in last + 1..past.entries.size {
           past.entries[later] is Entry { taken: :after, state: :absent | :unlisted | :unknown, .. }
         } {
-      if past.entries[last].may_be_cut {
-        result == :ask(:may_be_cut, last)
+      if past.entries[last].is_only_in_incomplete {
+        result == :ask(:only_in_incomplete, last)
       } else if past.entries[last].may_precede_skipped {
         result == :ask(:vanished, last)
       } else {

@@ -154,11 +154,13 @@ test "a file that outlived the accident was deleted by someone else" {
 test "a person decides about contents that only a backup which died has" {
   live = each(emptied(), :nothing)
   cut = file("second, and th", 3)
-  expect decided([monday(), died(each(:before, :during), cut)], live, true) == :ask(:may_be_cut, 1)
-  expect decided([died(:before, cut)], live, true) == :ask(:may_be_cut, 0)
-  expect decided([monday(), died(:before, file("sequel", 3))], live, true) == :ask(:may_be_cut, 1)
+  expect decided([monday(), died(each(:before, :during), cut)], live, true)
+    == :ask(:only_in_incomplete, 1)
+  expect decided([died(:before, cut)], live, true) == :ask(:only_in_incomplete, 0)
+  expect decided([monday(), died(:before, file("sequel", 3))], live, true)
+    == :ask(:only_in_incomplete, 1)
   expect decided([complete(:before, :unreadable), died(:before, cut)], live, true)
-    == :ask(:may_be_cut, 1)
+    == :ask(:only_in_incomplete, 1)
   expect decided([monday(), partial(:before, cut)], live, true) == :restore(1)
 }
 
@@ -275,7 +277,7 @@ test "a skipped backup changes no other decision" {
   expect decided([older, complete(:during, file("edit", 120))], :nothing, true)
     == :ask(:later_copy, 0)
   expect decided([then_skipped(died(:before, file("first", 1)))], :nothing, true)
-    == :ask(:may_be_cut, 0)
+    == :ask(:only_in_incomplete, 0)
 }
 
 test "what can't be restored is pointed out" {

@@ -191,7 +191,7 @@ pub proof fn a_copy_that_may_be_cut_is_never_restored_unasked(evidence: Evidence
 // The question about an incomplete backup isn't asked if another backup has the same contents, or
 // if --incomplete doesn't name that one.
 pub proof fn no_other_copy_is_said_to_be_cut(evidence: Evidence) {
-  claim if decide(evidence.history(), evidence.accident) is :ask(:may_be_cut, at) {
+  claim if decide(evidence.history(), evidence.accident) is :ask(:only_in_incomplete, at) {
     evidence.is_only_copy(at) and evidence.backups[at].is_named_incomplete
   }
 }

@@ -40,7 +40,7 @@ pub type Found =
 // A link counts as a file.
 pub fn Found.is_file(self) -> Bool { self is :version(_) | :unreadable }
 
-// A `doubtful` copy may have been cut short by a backup that didn't finish.
+// A `doubtful` copy is suspiciously small, and its backup isn't known to be complete.
 pub type Health = sound | damaged(Sign) | doubtful
 
 pub data Sighting { version: Version, written: Era, health: Health }
@@ -49,15 +49,16 @@ pub data Sighting { version: Version, written: Era, health: Health }
 // `unlisted` folder may hide a copy.
 pub type State = present(Sighting) | absent | unreadable | unlisted | unknown
 
-// `may_be_cut` means that the backup is named as incomplete, and no other has its copy's contents.
-pub data Entry { taken: Era, may_be_cut: Bool, may_precede_skipped: Bool, state: State }
+// `is_only_in_incomplete` means that the backup is named as incomplete, and no other has its copy's
+// contents.
+pub data Entry { taken: Era, is_only_in_incomplete: Bool, may_precede_skipped: Bool, state: State }
 
 // There's an entry for each backup, oldest first. `is_blocked` means that the live folder has an
 // obstacle at this path.
 pub data History { entries: List<Entry>, live: State, is_blocked: Bool }
 
 // A sound version from before the accident.
-data Good { version: Version, may_be_cut: Bool }
+data Good { version: Version, is_only_in_incomplete: Bool }
 
 // The earlier versions that a later one is compared with. `goods` goes back to the latest that
 // can't have been cut short, and `previous` is the latest of any kind.
@@ -74,7 +75,7 @@ fn is_backdated(version: Version, base: Version) -> Bool {
 fn Earlier.witness(self, version: Version) -> read Version? {
   for good in reverse @goods {
     if not is_backdated(version, good.version) { return none }
-    if not (good.may_be_cut and good.version.contents.size < version.contents.size) {
+    if not (good.is_only_in_incomplete and good.version.contents.size < version.contents.size) {
       return good.version
     }
   }
@@ -99,8 +100,9 @@ fn new_sign(version: Version, written: Era, earlier: Earlier, accident: Accident
   if written is :before and earlier.witness(version) is not none { :backdated } else { none }
 }
 
-// Two backups are unlikely to stop at the same byte, except that a full disk leaves empty files.
-fn may_be_cut_short(contents: Contents, earlier: Earlier) -> Bool {
+// Whether a copy is smaller than the good one before it, and the previous copy doesn't agree. Two
+// backups are unlikely to stop at the same byte, except that a full disk leaves empty files.
+fn is_suspiciously_small(contents: Contents, earlier: Earlier) -> Bool {
   good = earlier.good() else return false
   contents.size < good.contents.size and (contents.size == 0 or earlier.previous != contents)
 }
@@ -144,7 +146,7 @@ fn judge_copy(
     :damaged(:backdated)
   } else if written is :before
       and not backup.is_complete
-      and may_be_cut_short(version.contents, earlier) {
+      and is_suspiciously_small(version.contents, earlier) {
     :doubtful
   } else {
     :sound
@@ -175,15 +177,18 @@ fn Earlier.add(edit self, entry: Entry) {
   if entry.state is :present(seen) {
     @previous = seen.version.contents
     if seen.written is :before and seen.health is :sound {
-      if not entry.may_be_cut { @goods.clear() }
-      @goods.push(Good { version: seen.version, may_be_cut: entry.may_be_cut })
+      if not entry.is_only_in_incomplete { @goods.clear() }
+      @goods.push(Good {
+        version: seen.version,
+        is_only_in_incomplete: entry.is_only_in_incomplete,
+      })
     }
   }
 }
 
-// A file that grew may have been cut short and still be no smaller than it was. Only another backup
-// with the same contents speaks against that.
-fn may_be_cut(backups: [Backup], copies: [Found], at: Size) -> Bool {
+// A backup that didn't finish may have cut short a file that grew, and left it no smaller than it
+// was. Only another backup with the same contents speaks against that.
+fn is_only_in_incomplete(backups: [Backup], copies: [Found], at: Size) -> Bool {
   backups[at].is_named_incomplete
     and copies[at] is :version(held)
     and copies.count(found => found is :version(other) and other.contents == held.contents) == 1
@@ -244,7 +249,7 @@ pub fn History.of(backups: [Backup], copies: [Found], live: Found, accident: Acc
   claim result.entries.size == backups.size
   claim every at in 0..backups.size { result.entries[at].reports(backups[at], copies[at]) }
   claim every at in 0..backups.size {
-    result.entries[at].may_be_cut == may_be_cut(backups, copies, at)
+    result.entries[at].is_only_in_incomplete == is_only_in_incomplete(backups, copies, at)
   }
 
   claim every at in 0..backups.size { result.entries[at].spares_healthy(copies, accident) }
@@ -267,7 +272,8 @@ pub fn History.of(backups: [Backup], copies: [Found], live: Found, accident: Acc
     any at in 0..copies.size {
       copies[at] is :version(held)
         and is_backdated(seen.version, held)
-        and not (result.entries[at].may_be_cut and held.contents.size < seen.version.contents.size)
+        and not (result.entries[at].is_only_in_incomplete
+          and held.contents.size < seen.version.contents.size)
     }
   }
 
@@ -290,7 +296,8 @@ pub fn History.of(backups: [Backup], copies: [Found], live: Found, accident: Acc
 
     invariant every good in earlier.goods {
       any done in 0..at {
-        copies[done] == :version(good.version) and entries[done].may_be_cut == good.may_be_cut
+        copies[done] == :version(good.version)
+          and entries[done].is_only_in_incomplete == good.is_only_in_incomplete
       }
     }
 
@@ -309,7 +316,7 @@ pub fn History.of(backups: [Backup], copies: [Found], live: Found, accident: Acc
 
     entry = Entry {
       taken: backup.taken,
-      may_be_cut: may_be_cut(backups, copies, at),
+      is_only_in_incomplete: is_only_in_incomplete(backups, copies, at),
       may_precede_skipped: backup.may_precede_skipped,
       state,
     }
