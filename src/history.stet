@@ -66,21 +66,44 @@ type Earlier { goods: List<Good> = [], previous: Contents? = none }
 
 fn Earlier.good(self) -> read Version? { @goods.last()?.version }
 
-fn is_backdated(version: Version, base: Version) -> Bool {
-  version.contents != base.contents and version.modified <= base.modified
+// Some backups stamp each copy with the time of copying. So if a copy is stamped after the accident
+// and the live file has its contents, this returns that file's time, which is the better guide.
+fn time_of_original(version: Version, live: Found, period: Period) -> Stamp? {
+  :version(current) = live else return none
+  if version.modified.seconds >= period.end and current.contents == version.contents {
+    current.modified
+  } else {
+    none
+  }
 }
 
-// Returns the good version that shows `version` to have changed under an old time. A copy that was
-// cut short has other contents than its file, and may have the time at which the backup died.
-fn Earlier.witness(self, version: Version) -> read Version? {
-  for good in reverse @goods {
-    if not is_backdated(version, good.version) { return none }
-    if not (good.is_only_in_incomplete and good.version.contents.size < version.contents.size) {
-      return good.version
-    }
+// A copy is taken to be no newer than its backup, or than its original.
+fn era_written(version: Version, backup: Backup, live: Found, period: Period) -> Era {
+  if backup.taken is :before { return :before }
+  time = time_of_original(version, live, period) else version.modified
+  period.era_of_second(time.seconds)
+}
+
+// Whether a version has "changed under an old time": its contents aren't the last good version's,
+// and yet its time is no later.
+fn is_backdated(version: Version, live: Found, earlier: Earlier, period: Period) -> Bool {
+  // A smaller copy that only an incomplete backup has may be the start of this version, with the
+  // time at which that backup died. So the good version before it has to show the change too.
+  witness = earlier.goods.find_last_where(good => {
+    not (good.is_only_in_incomplete and good.version.contents.size < version.contents.size)
+  }) else return false
+
+  // If the good version is stamped after the accident too, its own time may be that of copying, and
+  // can't be compared with an original's.
+  time = if earlier.goods[witness].version.modified.seconds < period.end {
+    time_of_original(version, live, period) else version.modified
+  } else {
+    version.modified
   }
 
-  none
+  earlier.goods[witness..].all(good => {
+    version.contents != good.version.contents and time <= good.version.modified
+  })
 }
 
 fn has_shrunk(size: Size, from: Size, percent: Percent) -> Bool {
@@ -88,7 +111,13 @@ fn has_shrunk(size: Size, from: Size, percent: Percent) -> Bool {
 }
 
 // A sign only counts if it's new, since a file that has always been empty isn't damaged.
-fn new_sign(version: Version, written: Era, earlier: Earlier, accident: Accident) -> Sign? {
+fn new_sign(
+  version: Version,
+  written: Era,
+  live: Found,
+  earlier: Earlier,
+  accident: Accident,
+) -> Sign? {
   base = earlier.good() else return version.signs.first()
   if version.contents == base.contents { return none }
   if version.signs.first_where(sign => not base.signs.has(sign)) is some(sign) { return sign }
@@ -97,7 +126,11 @@ fn new_sign(version: Version, written: Era, earlier: Earlier, accident: Accident
     return :shrunk
   }
 
-  if written is :before and earlier.witness(version) is not none { :backdated } else { none }
+  if written is :before and is_backdated(version, live, earlier, accident.period) {
+    return :backdated
+  }
+
+  none
 }
 
 // Whether a copy is smaller than the good one before it, and the previous copy doesn't agree. Two
@@ -105,28 +138,6 @@ fn new_sign(version: Version, written: Era, earlier: Earlier, accident: Accident
 fn is_suspiciously_small(contents: Contents, earlier: Earlier) -> Bool {
   good = earlier.good() else return false
   contents.size < good.contents.size and (contents.size == 0 or earlier.previous != contents)
-}
-
-// Some backups stamp each copy with the time of copying. So a copy is taken to be no newer than its
-// backup, or than a live file with the same contents.
-fn era_written(version: Version, backup: Backup, live: Found, period: Period) -> Era {
-  if backup.taken is :before { return :before }
-  stamped = period.era_of_second(version.modified.seconds)
-  if stamped is :after and live is :version(current) and current.contents == version.contents {
-    return period.era_of_second(current.modified.seconds)
-  }
-
-  stamped
-}
-
-// A copy of the live file that's stamped after the accident shares that file's old time. That's no
-// sign against a good version that's stamped after it too, whose own time may be that of copying.
-fn is_backdated_as_live(version: Version, live: Found, earlier: Earlier, period: Period) -> Bool {
-  version.modified.seconds >= period.end
-    and live is :version(current)
-    and current.contents == version.contents
-    and earlier.witness(current) is some(good)
-    and good.modified.seconds < period.end
 }
 
 fn judge_copy(
@@ -137,13 +148,9 @@ fn judge_copy(
   accident: Accident,
 ) -> Sighting {
   written = era_written(version, backup, live, accident.period)
-  sign = new_sign(version, written, earlier, accident)
-  health: Health = if backup.taken is not :before and sign is some(damage) {
+  health: Health = if backup.taken is not :before
+      and new_sign(version, written, live, earlier, accident) is some(damage) {
     :damaged(damage)
-  } else if backup.taken is not :before
-      and written is :before
-      and is_backdated_as_live(version, live, earlier, accident.period) {
-    :damaged(:backdated)
   } else if written is :before
       and not backup.is_complete
       and is_suspiciously_small(version.contents, earlier) {
@@ -159,7 +166,7 @@ fn judge_live(live: Found, earlier: Earlier, accident: Accident) -> State {
   match live {
     :version(version) => {
       written = accident.period.era_of_second(version.modified.seconds)
-      sign = new_sign(version, written, earlier, accident)
+      sign = new_sign(version, written, live, earlier, accident)
       health: Health = if sign is some(damage) { :damaged(damage) } else { :sound }
       :present(Sighting { version, written, health })
     }
@@ -271,7 +278,8 @@ pub fn History.of(backups: [Backup], copies: [Found], live: Found, accident: Acc
       and seen.version.looks_healthy(copies, accident) {
     any at in 0..copies.size {
       copies[at] is :version(held)
-        and is_backdated(seen.version, held)
+        and held.contents != seen.version.contents
+        and held.modified >= seen.version.modified
         and not (result.entries[at].is_only_in_incomplete
           and held.contents.size < seen.version.contents.size)
     }
