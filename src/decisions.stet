@@ -47,6 +47,8 @@ fn is_good(entry: Entry) -> Bool {
 }
 
 fn last_good(entries: [Entry]) -> Size? {
+  claim if result is some(good) { good < entries.size }
+
   at = try entries.find_last_where(is_good)
   if at >= first_usable(entries) { at } else { none }
 }
@@ -96,6 +98,8 @@ fn may_follow_deletion(entry: Entry, is_missing: Bool) -> Bool {
 // Has every reason to ask before restoring the last good version, which is at `good`. If several
 // apply, the first one wins.
 fn reason_to_ask(past: History, good: Size, accident: Accident) -> Question? {
+  require good < past.entries.size
+
   (candidate, later) = (past.entries[good], past.entries[good + 1..])
   is_missing = past.live is :absent
 
