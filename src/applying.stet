@@ -10,6 +10,7 @@ import ./backups
 import ./drafts
 import ./history { Found, Version }
 import ./moves { is_at_or_below }
+import ./notices
 import ./plans { Item, Plan }
 import ./report
 import ./restoring { Site }
@@ -48,46 +49,35 @@ fn place_aside(plan: Plan, path: Str) -> Text {
   "{plan.live_folder}/{plan.workspace}/{restoring.aside(path)}"
 }
 
-// The reason alone would mean that the file was left as it was.
-fn log_failure(site: Site, plan: Plan, path: Str, reason: LogLine) {
-  failure: LogLine = "restore-live: can't restore {path}: {reason}"
-  is_set_aside = site.is_set_aside(path) catch _ {
-    return Log.line("{failure}; the old file may be set aside as {place_aside(plan, path)}")
+// Returns "from" and the backup that an earlier run restored the file from. A backup's name alone
+// is quoted unless it's a plain word, as other names in messages are. With the copy's old name it's
+// a phrase, which is printed as the plan prints it.
+fn earlier_origin(plan: Plan, item: Item, backup: Str) -> LogLine {
+  if plan.backups.find_where(one => one.name == backup) is some(at)
+      and item.old_name_in(at) is not none {
+    return system.unquoted_line("from {report.origin(plan, item, at)}")
   }
 
-  if not is_set_aside { return Log.line(failure) }
-  Log.line("{failure}; the old file is set aside as {place_aside(plan, path)}")
-}
-
-// A file isn't to be restored, but it may be too late to leave it.
-fn check_left(site: Site, plan: Plan, item: Item) {
-  if not site.is_set_aside(item.path) { return }
-  site.check_replaced(item.path, item.live, item.changes.map(change => change.found))
-  place = place_aside(plan, item.path)
-  Log.line("restore-live: {item.path} was restored earlier; the old file is set aside as {place}")
+  "from {backup}"
 }
 
 fn apply_item(site: Site, backups_root: io.Folder, plan: Plan, item: Item) -> Outcome {
   // This comes first, since the choice may have been changed after a run was cut short.
   site.recover(item.path)
   at = plan.source(item) else {
-    check_left(site, plan, item)
+    // If it's still set aside, a run that was killed may have replaced it already.
+    if site.is_set_aside(item.path) {
+      site.check_replaced(item.path, item.live, item.changes.map(change => change.found))
+      notices.log_too_late_to_keep(item.path, place_aside(plan, item.path))
+    }
+
     return :left
   }
 
   backup = plan.backups[at].name
   if site.restored_from(item.path) is some(earlier) {
-    if earlier != backup {
-      first = plan.backups.find_where(one => one.name == earlier)
-      if first is some(position) and item.old_name_in(position) is not none {
-        origin = system.unquoted_line(report.origin(plan, item, position))
-        fail error.other("it has already been restored from {origin}")
-      }
-
-      fail error.other("it has already been restored from {earlier}")
-    }
-
-    return :restored_earlier
+    if earlier == backup { return :restored_earlier }
+    fail error.other("it has already been restored {earlier_origin(plan, item, earlier)}")
   }
 
   :version(wanted) =
@@ -109,7 +99,8 @@ fn apply_items(site: Site, root: io.Folder, plan: Plan, signals: sockets.SignalQ
     tally.stopped_by = signals.next(wait: 0s)
     if tally.stopped_by is not none { break }
     outcome = apply_item(site, root, plan, item) catch e {
-      log_failure(site, plan, item.path, "{e}")
+      is_set_aside: Bool? = site.is_set_aside(item.path) catch _ { none }
+      notices.log_failure(item.path, "{e}", is_set_aside, place_aside(plan, item.path))
       tally.failed += 1
       continue
     }

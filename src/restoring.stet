@@ -14,6 +14,7 @@ import unix { Metadata }
 import ./drafts { Places }
 import ./history { Found, Version }
 import ./moves { Move }
+import ./notices { Ownership }
 import ./survey { folder_above }
 import ./versions { Search }
 
@@ -189,14 +190,14 @@ fn Site.log_lost_ownership(self, backup: io.Folder, source: Str, path: Str) {
   }
 
   had = model else return
-  lost: Literal = match (restored.user == had.user, restored.group == had.group) {
+  lost: Ownership = match (restored.user == had.user, restored.group == had.group) {
     (true, true) => return
-    (false, true) => "owner"
-    (true, false) => "group"
-    (false, false) => "owner and group"
+    (false, true) => :owner
+    (true, false) => :group
+    (false, false) => :both
   }
 
-  Log.line("restore-live: {path}: its {lost} couldn't be kept")
+  notices.log_lost(path, lost)
 }
 
 fn Site.replace(
@@ -244,12 +245,7 @@ fn Site.replace(
   draft = drafts.prepare_version(places, source, path, wanted)
   if planned is :version(_) { @move_aside(path, planned) }
   @workspace.rename_new(drafts.name, path, into: @live)
-  if draft.is_narrowed {
-    Log.line(
-      "restore-live: {path}: its permissions were narrowed, since its backup is more private"
-    )
-  }
-
+  if draft.is_narrowed { notices.log_narrowed(path) }
   @log_lost_ownership(backup_folder, source, path)
 }
 
@@ -292,10 +288,7 @@ pub fn Site.restore(
   }
 
   @replace(backups_root, backup, source, path, planned, wanted) catch failure {
-    @recover(path) catch e {
-      Log.line("{path} may still be set aside, so apply the plan again: {e}")
-    }
-
+    @recover(path) catch e { notices.log_not_put_back(path, "{e}") }
     fail failure
   }
 

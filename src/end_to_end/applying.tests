@@ -1,8 +1,8 @@
 // What `apply` restores, leaves and refuses when nothing goes wrong while it runs.
 import server/scenarios { read_file, remove_file, run_command, write_file }
 import ../main {
-  apply_plan, during, monday, plan_week, put, refusal, run_plan, set_aside, thursday, with_machine,
-  with_week, workspace,
+  apply_plan, during, monday, plan_week, put, refusal, run_plan, set_aside, sunday, thursday,
+  with_machine, with_week, workspace,
 }
 
 // Restoring
@@ -93,6 +93,20 @@ test "a file that's already set aside isn't replaced" with scenarios {
     write_file("live/{workspace()}/files/emptied", "from a run that was killed")
     expect run_command(apply_plan).exit_code == 1
     expect set_aside("emptied") == "from a run that was killed" and read_file("live/emptied") == ""
+  })
+}
+
+test "the backup that a file was already restored from is quoted, unless an old name follows it"
+    with scenarios {
+  (old_name, moved, origin) =
+    each(("a", "", `"2020-03-02 b"`), ("old", "--moved old=a", "2020-03-02 b as old"))
+  with_machine(() => {
+    for backup in ["2020-03-01", "2020-03-02 b"] { put("backups/{backup}/{old_name}", "x", sunday) }
+    put("live/a", "", during)
+    expect run_plan("--emptied {moved}").exit_code == 0 and run_command(apply_plan).exit_code == 0
+    expect run_command("choose plan a --backup 2020-03-01").exit_code == 0
+    expect run_command(apply_plan).stderr
+      == "restore-live: can't restore a: it has already been restored from {origin}\n"
   })
 }
 
