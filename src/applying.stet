@@ -8,12 +8,11 @@ import system { OpenFile }
 import unix { FileControl }
 import ./backups
 import ./drafts
-import ./history { Found, Version }
 import ./moves { is_at_or_below }
 import ./notices
 import ./plans { Item, Plan }
 import ./report
-import ./restoring { Site }
+import ./restoring { Job, Site }
 
 pub data Tally {
   restored: Size = 0,
@@ -24,24 +23,16 @@ pub data Tally {
 
 type Outcome = left | restored(origin: Text) | restored_earlier
 
-// Says that the plan picks this backup for the path, and saw `live` there and `wanted` at
-// `source` in the backup.
-pub spec fn picks(
-  plan: Plan,
-  path: Str,
-  backup: Str,
-  source: Str,
-  live: Found,
-  wanted: Version,
-) -> Bool {
+// Says that the plan picks the job's backup for its path, and saw just what the job says it did.
+pub spec fn picks(plan: Plan, job: Job) -> Bool {
   any item in plan.items {
-    item.path == path
-      and item.live == live
+    item.path == job.path
+      and item.live == job.planned
       and plan.source(item) is some(at)
       and at < plan.backups.size
-      and plan.backups[at].name == backup
-      and item.path_in(at) == source
-      and item.copy_in(at) == :version(wanted)
+      and plan.backups[at].name == job.backup
+      and item.path_in(at) == job.source
+      and item.copy_in(at) == :version(job.wanted)
   }
 }
 
@@ -67,7 +58,7 @@ fn apply_item(site: Site, backups_root: io.Folder, plan: Plan, item: Item) -> Ou
   at = plan.source(item) else {
     // If it's still set aside, a run that was killed may have replaced it already.
     if site.is_set_aside(item.path) {
-      site.check_replaced(item.path, item.live, item.changes.map(change => change.found))
+      site.check_after_killed_run(item.path, item.live, item.changes.map(change => change.found))
       notices.log_too_late_to_keep(item.path, place_aside(plan, item.path))
     }
 
@@ -82,7 +73,8 @@ fn apply_item(site: Site, backups_root: io.Folder, plan: Plan, item: Item) -> Ou
 
   :version(wanted) =
     item.copy_in(at) else panic("a file is only restored from a backup that has it")
-  site.restore(backups_root, backup, item.path_in(at), item.path, item.live, wanted)
+  job = Job { path: item.path, planned: item.live, backup, source: item.path_in(at), wanted }
+  site.restore(backups_root, job)
   :restored(report.origin(plan, item, at))
 }
 
@@ -276,11 +268,10 @@ pub fn apply(plan: Plan, live: Path, backups_root: Path) -> Tally {
   claim never uses io.Folder.create_new except [drafts.prepare_version]
   claim never uses FileControl.any_link_in except [drafts.prepare_version]
   claim never uses drafts.prepare_version except [Site.restore]
-  claim before Site.restore(_, from, backup, source, path, planned, wanted) {
-    picks(plan, path, backup, source, planned, wanted)
-      and any io.Folder.open_to_read(opened) returned folder {
-        opened == backups_root and from.name == folder.name
-      }
+  claim before Site.restore(_, from, job) {
+    picks(plan, job) and any io.Folder.open_to_read(opened) returned folder {
+      opened == backups_root and from.name == folder.name
+    }
   }
 
   root = io.Folder.open_to_read(backups_root)

@@ -5,13 +5,19 @@
 // which can't swap two files. If a run ends between the two, `recover` undoes the first.
 // A write between them makes a new file, which keeps the old one out, so nothing slow happens
 // there.
+//
+// The steps, each with the check that guards it:
+// 1. `check_before_drafting`, and then the backup's copy is drafted in the workspace.
+// 2. `check_just_before_move`, and then the old file is moved aside.
+// 3. `check_just_after_move`, and then the draft is moved in.
+// 4. `check_before_recording`, and then a receipt is saved.
 import codec
 import error
 import file_details
 import io
 import sha256
 import unix { Metadata }
-import ./drafts { Places }
+import ./drafts { Places, Prepared }
 import ./history { Found, Version }
 import ./moves { Move }
 import ./notices { Ownership }
@@ -23,6 +29,10 @@ pub const workspace_prefix = ".set-aside-"
 
 // In the workspace, files/ has what was displaced, and done/ a receipt for each restored path.
 pub type Site { live: io.Folder, workspace: io.Folder, moves: List<Move> }
+
+// One file to restore. `source` is its copy's path in the backup, and `planned` is what the live
+// folder held at `path` when the plan was made.
+pub data Job { path: Text, planned: Found, backup: Text, source: Text, wanted: Version }
 
 pub fn Site.open(take live: io.Folder, workspace_name: Str, made: [Move]) -> Site {
   live.make_folders(workspace_name, mode: 0o700)
@@ -44,6 +54,13 @@ pub fn Site.restored_from(self, path: Str) -> Text? {
 pub fn Site.is_set_aside(self, path: Str) -> Bool {
   @workspace.exists(aside(path)) and @restored_from(path) is none
 }
+
+pub fn Site.discard_draft(self) {
+  @workspace.remove(drafts.stencil_name, durable: false)
+  @workspace.remove(drafts.name)
+}
+
+// Looking at a file
 
 fn changed() -> error.Error { error.other("it has changed since the plan") }
 
@@ -84,15 +101,38 @@ fn check_closed(folder: io.Folder, path: Str) {
 }
 
 // Fails if the file shows any sign of a write since `seen`. It takes no longer for a large file.
-fn check_unwritten(folder: io.Folder, path: Str, seen: Metadata) -> Metadata {
+fn metadata_if_unwritten(folder: io.Folder, path: Str, seen: Metadata) -> Metadata {
   check_closed(folder, path)
   now = file_details.metadata_in(folder, path) else fail changed()
   if now.size != seen.size or now.modified != seen.modified { fail changed() }
   now
 }
 
+// The checks, in the order of the moments that they guard
+
+// `found` is what has just been read at the path.
+fn Site.check_before_drafting(self, job: Job, found: Found) {
+  check_closed(@live, job.path)
+  if not is_same(found, job.planned) { fail changed() }
+}
+
+// Drafting takes time, so the file is read again. `seen` is from before that, so that a write
+// during the reading shows too.
+fn Site.check_just_before_move(self, job: Job, seen: Metadata) {
+  if not is_same(look(@live, job.path), job.planned) { fail changed() }
+
+  // Nobody can put back the time of a file's last change, but a rename counts as one.
+  now = metadata_if_unwritten(@live, job.path, seen)
+  if now.changed != seen.changed or not now.is_same_file(seen) { fail changed() }
+}
+
+// Someone may have saved the file since the last check. Where it is now, nobody else can open it.
+fn Site.check_just_after_move(self, job: Job, seen: Metadata) {
+  _ = metadata_if_unwritten(@workspace, aside(job.path), seen)
+}
+
 // Only its contents show a write that kept a file's size and time, and came just as it was moved.
-fn Site.check_displaced(self, path: Str, planned: Found) {
+fn Site.check_before_recording(self, path: Str, planned: Found) {
   if @workspace.exists(aside(path)) and not is_same(look(@workspace, aside(path)), planned) {
     fail error.other("it was written to just as it was replaced")
   }
@@ -100,24 +140,13 @@ fn Site.check_displaced(self, path: Str, planned: Found) {
 
 // Fails unless a file that's set aside was replaced by one of `copies`, in a run that was killed
 // before it could record that.
-pub fn Site.check_replaced(self, path: Str, planned: Found, copies: [Found]) {
+pub fn Site.check_after_killed_run(self, path: Str, planned: Found, copies: [Found]) {
   found = look(@live, path)
   if not copies.any(one => is_same(found, one)) { fail error.other("another file has its name") }
-  @check_displaced(path, planned)
+  @check_before_recording(path, planned)
 }
 
-// Puts back a file that was set aside and never replaced.
-pub fn Site.recover(self, path: Str) {
-  displaced = @workspace.stat(aside(path)) else return
-  if @restored_from(path) is not none { return }
-  current = @live.stat(path) else return @workspace.rename_new(aside(path), path, into: @live)
-
-  // Whatever has the name now may not have reached the disk, and a power cut would leave a gap.
-  @live.sync(folder_above(path) else "")
-
-  // A crash in the middle of a rename can leave the file with both names.
-  if current.is_same_file(displaced) { @workspace.remove(aside(path)) }
-}
+// Making the folders above a missing file
 
 // Returns the backup's folder that `folder` takes after, when it's made for the copy at `source`.
 fn Site.counterpart(self, backup: io.Folder, source: Str, folder: Str) -> Text {
@@ -156,37 +185,46 @@ fn Site.make_folders_above(self, places: Places, source: Str, path: Str) {
   }
 }
 
+// The steps of a restore
+
 // A plain rename takes whatever has the name at that moment, so a save can't slip through.
-fn Site.move_aside(self, path: Str, planned: Found) {
+fn Site.move_aside(self, job: Job) {
+  path = job.path
   if folder_above(path) is some(folder) { @workspace.make_folders(aside(folder)) }
   if @workspace.exists(aside(path)) { fail @workspace.error(aside(path), :exists) }
   seen = file_details.metadata_in(@live, path) else fail changed()
 
   // A durable rename would do this after the last check, and it can take long for a large file.
   if seen.kind is :file { @live.sync(path) }
-  if not is_same(look(@live, path), planned) { fail changed() }
-
-  // Nobody can put back the time of a file's last change, but a rename counts as one.
-  now = check_unwritten(@live, path, seen)
-  if now.changed != seen.changed or not now.is_same_file(seen) { fail changed() }
+  @check_just_before_move(job, seen)
   @live.rename(path, aside(path), durable: false, into: @workspace)
   @workspace.sync(folder_above(aside(path)) else "")
   @live.sync(folder_above(path) else "")
+  @check_just_after_move(job, seen)
+}
 
-  // Someone may have saved the file since that check. Here, nobody else can open it.
-  _ = check_unwritten(@workspace, aside(path), seen)
+// Drafts the wanted version, moves any old file aside and moves the draft in.
+fn Site.replace(self, backups_root: io.Folder, job: Job) -> Prepared {
+  if job.planned is :nothing { @sync_nearest_folder(job.path) }
+  backup = backups_root.subfolder(job.backup)
+  places = Places { backup, live: @live, workspace: @workspace }
+  @make_folders_above(places, job.source, job.path)
+  draft = drafts.prepare_version(places, job.source, job.path, job.wanted)
+  if job.planned is :version(_) { @move_aside(job) }
+  @workspace.rename_new(drafts.name, job.path, into: @live)
+  draft
 }
 
 // Only root can give a file away, and others only to a group of theirs. A restored file should have
-// the owner and group of the regular file that it displaced, or else of its copy at `source`.
-fn Site.log_lost_ownership(self, backup: io.Folder, source: Str, path: Str) {
-  restored = file_details.metadata_in(@live, path) else return
+// the owner and group of the regular file that it displaced, or else of its copy in the backup.
+fn Site.log_lost_ownership(self, backups_root: io.Folder, job: Job) {
+  restored = file_details.metadata_in(@live, job.path) else return
   if restored.kind is not :file { return }
-  displaced = file_details.metadata_in(@workspace, aside(path))
+  displaced = file_details.metadata_in(@workspace, aside(job.path))
   model = if displaced?.kind == :file {
     displaced
   } else {
-    file_details.metadata_in(backup, source)
+    file_details.metadata_in(backups_root, "{job.backup}/{job.source}")
   }
 
   had = model else return
@@ -197,27 +235,29 @@ fn Site.log_lost_ownership(self, backup: io.Folder, source: Str, path: Str) {
     (false, false) => :both
   }
 
-  notices.log_lost(path, lost)
+  notices.log_lost(job.path, lost)
 }
 
-fn Site.replace(
-  self,
-  backups_root: io.Folder,
-  backup: Str,
-  source: Str,
-  path: Str,
-  planned: Found,
-  wanted: Version,
-) {
-  claim before io.Folder.rename(_, _, _, _, _) { was_as_planned(@live, path, planned) }
-  claim before io.Folder.rename_new(_, _, _, _, _) { was_as_planned(@live, path, planned) }
+// The live file, `now`, has the wanted contents already. A run that was killed may have put it
+// there, and not yet synced it or said that it lost its owner.
+fn Site.finish_killed_run(self, backups_root: io.Folder, job: Job, now: Version) {
+  @live.sync(folder_above(job.path) else "")
+  if now.modified == job.wanted.modified and (job.planned is :nothing or @is_set_aside(job.path)) {
+    @log_lost_ownership(backups_root, job)
+  }
+}
+
+// Sees that the path has the wanted contents, whether or not an earlier run got that far.
+fn Site.put_in_place(self, backups_root: io.Folder, job: Job) {
+  claim before io.Folder.rename(_, _, _, _, _) { was_as_planned(@live, job.path, job.planned) }
+  claim before io.Folder.rename_new(_, _, _, _, _) { was_as_planned(@live, job.path, job.planned) }
 
   // The draft only takes a file's place once it's ready, and the file was checked after it moved.
   claim before io.Folder.rename_new(_, _, to, _, _) {
-    if to == path {
+    if to == job.path {
       drafts.prepare_version returned _
-        and (planned is :nothing or any check_unwritten(folder, name, _) returned _ {
-          identical(folder, @workspace) and name == aside(path)
+        and (job.planned is :nothing or any metadata_if_unwritten(folder, name, _) returned _ {
+          identical(folder, @workspace) and name == aside(job.path)
         })
     }
   }
@@ -225,54 +265,45 @@ fn Site.replace(
   // While the file is out of its place, no time goes on reading it or any other.
   claim before versions.read_file(_, _, _) { io.Folder.rename never called }
 
-  found = look(@live, path)
-  if found is :version(now) and now.contents == wanted.contents {
-    // The run that put it there may have been killed.
-    @live.sync(folder_above(path) else "")
-    if now.modified == wanted.modified and (planned is :nothing or @is_set_aside(path)) {
-      @log_lost_ownership(backups_root, "{backup}/{source}", path)
-    }
-
-    return
+  found = look(@live, job.path)
+  if found is :version(now) and now.contents == job.wanted.contents {
+    return @finish_killed_run(backups_root, job, now)
   }
 
-  check_closed(@live, path)
-  if not is_same(found, planned) { fail changed() }
-  if planned is :nothing { @sync_nearest_folder(path) }
-  backup_folder = backups_root.subfolder(backup)
-  places = Places { backup: backup_folder, live: @live, workspace: @workspace }
-  @make_folders_above(places, source, path)
-  draft = drafts.prepare_version(places, source, path, wanted)
-  if planned is :version(_) { @move_aside(path, planned) }
-  @workspace.rename_new(drafts.name, path, into: @live)
-  if draft.is_narrowed { notices.log_narrowed(path) }
-  @log_lost_ownership(backup_folder, source, path)
+  @check_before_drafting(job, found)
+  draft = @replace(backups_root, job)
+  if draft.is_narrowed { notices.log_narrowed(job.path) }
+  @log_lost_ownership(backups_root, job)
 }
 
-// `planned` is what the live folder held when the plan was made. If it holds anything else, this
-// fails, and leaves it unless `is_set_aside` says otherwise. The receipt keeps a later run from
-// undoing what people do next.
-pub fn Site.restore(
-  self,
-  backups_root: io.Folder,
-  backup: Str,
-  source: Str,
-  path: Str,
-  planned: Found,
-  wanted: Version,
-) {
-  // The draft is made from `source` in that backup.
+// Puts back a file that was set aside and never replaced.
+pub fn Site.recover(self, path: Str) {
+  displaced = @workspace.stat(aside(path)) else return
+  if @restored_from(path) is not none { return }
+  current = @live.stat(path) else return @workspace.rename_new(aside(path), path, into: @live)
+
+  // Whatever has the name now may not have reached the disk, and a power cut would leave a gap.
+  @live.sync(folder_above(path) else "")
+
+  // A crash in the middle of a rename can leave the file with both names.
+  if current.is_same_file(displaced) { @workspace.remove(aside(path)) }
+}
+
+// If the live folder holds anything but what was planned, this fails, and leaves it unless
+// `is_set_aside` says otherwise. The receipt keeps a later run from undoing what people do next.
+pub fn Site.restore(self, backups_root: io.Folder, job: Job) {
+  // The draft is made from the job's source in its backup.
   claim before drafts.prepare_version(places, from, to, version) {
-    places.backup.name == backups_root.name_of(backup)
-      and from == source
-      and to == path
-      and version == wanted
+    places.backup.name == backups_root.name_of(job.backup)
+      and from == job.source
+      and to == job.path
+      and version == job.wanted
   }
 
   // The old file only leaves its place once the new one is ready, and for a name that's free.
   claim io.Folder.rename.calls.size <= 1
   claim before io.Folder.rename(_, from, to, _, into) {
-    from == path
+    from == job.path
       and drafts.prepare_version returned _
       and any io.Folder.exists(folder, name) returned false {
         into is some(other) and identical(folder, other) and name == to
@@ -281,22 +312,17 @@ pub fn Site.restore(
 
   // A restore is only recorded once what it displaced has been read, and found to be as planned.
   claim before io.Folder.save(_, _, _, _, _) {
-    was_as_planned(@workspace, aside(path), planned)
+    was_as_planned(@workspace, aside(job.path), job.planned)
       or (last io.Folder.exists(folder, name) returned false
         and identical(folder, @workspace)
-        and name == aside(path))
+        and name == aside(job.path))
   }
 
-  @replace(backups_root, backup, source, path, planned, wanted) catch failure {
-    @recover(path) catch e { notices.log_not_put_back(path, "{e}") }
+  @put_in_place(backups_root, job) catch failure {
+    @recover(job.path) catch e { notices.log_not_put_back(job.path, "{e}") }
     fail failure
   }
 
-  @check_displaced(path, planned)
-  @workspace.save(receipt(path), backup)
-}
-
-pub fn Site.discard_draft(self) {
-  @workspace.remove(drafts.stencil_name, durable: false)
-  @workspace.remove(drafts.name)
+  @check_before_recording(job.path, job.planned)
+  @workspace.save(receipt(job.path), job.backup)
 }

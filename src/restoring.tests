@@ -14,7 +14,7 @@ fn restore_missing(given: Str, source: Str, path: Str) {
   root = io.Folder.open_to_read("backups")
   :version(wanted) = look(root, "Monday/{source}") else panic("the test made it")
   site = Site.open(io.Folder.open_to_edit("live"), "aside", given.words().map(moves.parse))
-  site.restore(root, "Monday", source, path, :nothing, wanted)
+  site.restore(root, Job { path, planned: :nothing, backup: "Monday", source, wanted })
   expect look(site.live, path) == :version(wanted)
   expect source == path or not site.live.exists(source)
 }
