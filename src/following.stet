@@ -2,6 +2,7 @@
 import ./history { Found }
 import ./moves { Move, is_at_or_below }
 import ./plans { Item, NotFollowed }
+import ./survey { Unlisted }
 
 fn is_same_contents(found: Found, other: Found) -> Bool {
   found is :version(one) and other is :version(two) and one.contents == two.contents
@@ -34,26 +35,46 @@ spec fn is_made_of(file: Item, names: [Item], backups: Size) -> Bool {
     and every at in 0..backups { stands_for(file.copy_in(at), file.path_in(at), names, at) }
 }
 
-// `names` has an item for each path that ends up as `new_name`, in order. `is_hidden` says for each
-// backup, and then the live folder, whether it can't be read at an old name. Returns none if they
-// may be different files.
-fn join(new_name: Str, names: [Item], is_hidden: [Bool]) -> Item? {
-  require not is_hidden.is_empty()
+// Whether each backup, and the live folder, can't be read at one of a file's old names.
+data Hidden { in_backups: List<Bool>, in_live: Bool }
+
+fn all_destinations(folders: [Text], made: [Move]) -> List<Text> {
+  folders.flat_map(folder => moves.destinations(folder, made))
+}
+
+// A folder that can't be read may hide a file under a name that no scan saw, as between two moves.
+// Returns the places that the moves take such files to.
+fn after_moves(unlisted: Unlisted, made: [Move]) -> Unlisted {
+  Unlisted {
+    backups: unlisted.backups.map(folders => all_destinations(folders, made)),
+    live: all_destinations(unlisted.live, made),
+  }
+}
+
+fn hidden_at(new_name: Str, places: Unlisted) -> Hidden {
+  Hidden {
+    in_backups: places.backups.map(folders => folders.any(one => is_at_or_below(new_name, one))),
+    in_live: places.live.any(one => is_at_or_below(new_name, one)),
+  }
+}
+
+// `names` has an item for each path that ends up as `new_name`, in order. Returns none if they may
+// be different files.
+fn join(new_name: Str, names: [Item], hidden: Hidden) -> Item? {
   claim if result is some(file) {
-    file.path == new_name and is_made_of(file, names, is_hidden.size - 1)
+    file.path == new_name and is_made_of(file, names, hidden.in_backups.size)
   }
 
   own = try names.first_where(name => name.path == new_name)  // Or else the moves rename it too.
-  backups = is_hidden.size - 1
   if names.any(name => name.path != new_name and (name.live.is_file() or name.live is :unlisted)) {
     return none
   }
 
   // If the new name can't be read, that may be all that's hidden, and the file is left anyway.
-  if is_hidden[backups] and own.live is not :unlisted { return none }
+  if hidden.in_live and own.live is not :unlisted { return none }
 
   var copies = List<Found>(), old_names = List<Text?>()
-  for at in 0..backups {
+  for at, is_hidden in hidden.in_backups {
     invariant copies.size == at and old_names.size == at
     invariant every done in 0..at {
       stands_for(copies[done], old_names[done] else new_name, names, done)
@@ -68,7 +89,7 @@ fn join(new_name: Str, names: [Item], is_hidden: [Bool]) -> Item? {
       }
     }
 
-    copies.push(if is_hidden[at] and not found.is_file() { :unlisted } else { found })
+    copies.push(if is_hidden and not found.is_file() { :unlisted } else { found })
     old_names.push(if counted.path == new_name { none } else { counted.path })
   }
 
@@ -149,15 +170,13 @@ proof fn adding_a_group(
 pub data Followed { items: List<Item> = [], not_followed: List<NotFollowed> = [] }
 
 // `found` has an item for each path at which a file was seen, and for its new name, in order.
-// `unlisted` has the folders that couldn't be read in each backup, and then in the live folder.
 pub fn follow(
   take found: List<Item>,
   made: [Move],
-  unlisted: [List<Text>],
+  unlisted: Unlisted,
   nested_backups: Text?,
 ) -> Followed {
-  require not unlisted.is_empty()
-  spec backups = unlisted.size - 1
+  spec backups = unlisted.backups.size
   claim if made.is_empty() { result.items == old found }
 
   // No file has what was found at a path that the moves don't lead to it from.
@@ -175,8 +194,7 @@ pub fn follow(
 
   if made.is_empty() { return Followed { items: found } }
 
-  // Such a folder may hide a file under a name that no scan saw, as between two moves.
-  hidden = unlisted.map(folders => folders.flat_map(folder => moves.destinations(folder, made)))
+  hiding_places = after_moves(unlisted, made)
   seen_paths = Set.of(found.filter_map(item => if was_seen(item) { item.path } else { none }))
   groups = found.group_by(item => moves.new_name(item.path, made))
   var followed = Followed {}
@@ -202,8 +220,7 @@ pub fn follow(
 
     seen = names.filter(was_seen)
     if seen.is_empty() { continue }
-    is_hidden = hidden.map(places => places.any(place => is_at_or_below(new_name, place)))
-    added: List<Item> = match join(new_name, names, is_hidden) {
+    added: List<Item> = match join(new_name, names, hidden_at(new_name, hiding_places)) {
       // Scans would have ignored it if it had always been among the backups.
       some(file) => if is_among(new_name, nested_backups) { [] } else { [file] }
       none => {

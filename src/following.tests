@@ -1,7 +1,18 @@
 import ./samples { file }
 
-fn follow_given(given: Str, found: [Item], unlisted: [List<Text>] = [[], [], []]) -> Followed {
-  follow(found, given.words().map(moves.parse), unlisted, none)
+// `in_backups` and `in_live` have the folders that couldn't be read.
+fn follow_given(
+  given: Str,
+  found: [Item],
+  in_backups: [List<Text>] = [[], []],
+  in_live: [Text] = [],
+) -> Followed {
+  follow(
+    found,
+    given.words().map(moves.parse),
+    Unlisted { backups: in_backups, live: in_live },
+    none,
+  )
 }
 
 fn lacking(path: Str, live: Found = :nothing) -> Item { Item.of(path, [:nothing, :nothing], live) }
@@ -40,14 +51,14 @@ test "a backup doesn't lack a file if it can't be read at one of its names" {
     Item.of("e/b", [:unlisted, :nothing], :nothing),
   ]
 
-  expect follow_given("d/a=e/b", found, [["e"], ["d"], []]).items
+  expect follow_given("d/a=e/b", found, [["e"], ["d"]]).items
     == [Item.of("e/b", [:unreadable, :unlisted], :nothing, ["d/a", none])]
 }
 
 test "a file isn't followed if the live folder may have one at an old name" {
   live = each(file("1", 250), :unreadable, :unlisted)
   found = [Item.of("a/x", [file("1", 1), :nothing], live), lacking("b/x", file("", 150))]
-  followed = follow_given("a=b", found, [[], [], if live is :unlisted { ["a"] } else { [] }])
+  followed = follow_given("a=b", found, in_live: if live is :unlisted { ["a"] } else { [] })
   expect followed.items == found and listed(followed) == ["a/x to b/x"]
 }
 
@@ -76,11 +87,11 @@ test "a live file that was never seen under another name isn't listed" {
   expect follow_given("a=b", [stayed, lacking("b/x")]) == Followed { items: [stayed] }
 
   hidden = Item { ..stayed, live: :unlisted }
-  expect listed(follow_given("a=b", [hidden, lacking("b/x")], [[], [], ["a"]])) == ["a/x to b/x"]
+  expect listed(follow_given("a=b", [hidden, lacking("b/x")], in_live: ["a"])) == ["a/x to b/x"]
 }
 
 test "a folder that was renamed and back is followed, even if it can't be read now" {
   found = [lacking("a/x", :unlisted), Item.of("b/x", [file("1", 1), :nothing], :nothing)]
-  expect follow_given("a=b b=a", found, [[], [], ["a"]])
+  expect follow_given("a=b b=a", found, in_live: ["a"])
     == Followed { items: [Item.of("a/x", [file("1", 1), :nothing], :unlisted, ["b/x", none])] }
 }

@@ -10,7 +10,7 @@ import ./moves { Move }
 import ./periods { Period }
 import ./plans { Item, Plan }
 import ./restoring { workspace_prefix }
-import ./survey { Survey }
+import ./survey { Scan, Survey }
 import ./versions { Search }
 
 // `problems` says what couldn't be read.
@@ -44,7 +44,7 @@ spec fn is_listed(
 
 // Lists a backup's files, and says how it counts as evidence.
 fn add_backup(
-  edit trees: Survey,
+  edit scan: Scan,
   root: io.Folder,
   backup: Dated,
   period: Period,
@@ -54,19 +54,19 @@ fn add_backup(
 ) -> Backup {
   claim if succeeds { is_listed(result, backup, period, completeness, skipped) }
   claim if succeeds {
-    trees.names() == (old trees).names() + [root.name_of(backup.name)]
+    scan.backup_names() == (old scan).backup_names() + [root.name_of(backup.name)]
   }
 
   claim if succeeds {
-    any Survey.add_tree(_, folder, accident, _) returned was_modified {
-      folder.name == root.name_of(backup.name)
+    any Scan.add_backup(folder: scanned, period: accident) returned was_modified {
+      scanned.name == root.name_of(backup.name)
         and accident == period
         and (result.taken is :before) == (backup.taken.end <= period.start and not was_modified)
     }
   }
 
   ran_into_accident =
-    trees.add_tree(root.subfolder(backup.name), period, path => is_ignored(path, nested_backups))
+    scan.add_backup(root.subfolder(backup.name), period, path => is_ignored(path, nested_backups))
 
   // A name only says when the backup began, and it may have been running when the accident did.
   named = period.era_of(backup.taken)
@@ -79,15 +79,15 @@ fn add_backup(
   }
 }
 
-// Says that the item holds what was found at its path. The live folder is the last of the trees.
+// Says that the item holds what was found at its path.
 spec fn is_as_found(item: Item, search: Search) -> Bool {
   item.choice is none
     and any Survey.examine(_, path, sought) returned findings {
       path == item.path
         and sought == search
-        and findings.found.last() == item.live
-        and item.holds(findings.found[..findings.found.size - 1])
-        and every at in 0..findings.found.size - 1 { item.old_name_in(at) is none }
+        and findings.live == item.live
+        and item.holds(findings.copies)
+        and every at in 0..findings.copies.size { item.old_name_in(at) is none }
     }
 }
 
@@ -95,8 +95,7 @@ fn examine_path(trees: Survey, path: Str, search: Search) -> (Item, List<io.Erro
   claim result.0.path == path and is_as_found(result.0, search)
 
   findings = trees.examine(path, search)
-  last = findings.found.size - 1
-  (Item.of(path, findings.found[..last], findings.found[last]), findings.problems)
+  (Item.of(path, findings.copies, findings.live), findings.problems)
 }
 
 // Returns an item for each of the paths, and adds what couldn't be read to `problems`.
@@ -124,12 +123,12 @@ fn examine_all(
 }
 
 // A mistyped move would otherwise restore files to the wrong place. One slip can spoil several
-// moves, so each is named. `live` is the live folder's position, which is after the backups'.
-fn check_moves(trees: Survey, live: Size, made: [Move], nested_backups: Text?) {
+// moves, so each is named.
+fn check_moves(trees: Survey, made: [Move], nested_backups: Text?) {
   if made.is_empty() { return }
 
   var faults = List<(Text, Text)>()
-  for move in moves.without_effect(made, trees.paths_in_first(live)) {
+  for move in moves.without_effect(made, trees.paths_in_backups()) {
     faults.push((move.given, "renames no backup's file"))
   }
 
@@ -137,7 +136,7 @@ fn check_moves(trees: Survey, live: Size, made: [Move], nested_backups: Text?) {
     end = moves.new_name(move.to, made[at + 1..])
     if is_ignored(end, nested_backups) {
       faults.push((move.given, "leads to {end}, which scans ignore"))
-    } else if trees.lacks(end, live) {
+    } else if trees.live_lacks(end) {
       faults.push((move.given, "leads to {end}, which isn't in the live folder"))
     }
   }
@@ -204,13 +203,13 @@ pub fn make_plan(
     }
   }
 
-  // The trees that are examined are the backups' folders, in that order, and then the live folder.
+  // The trees that are examined are the backups' folders, in that order, and the live folder.
   claim before examine_all(survey, _, _, _) {
     any backups.list(top, _, _) returned found {
-      survey.names().size == found.used.size + 1
-        and every at, backup in found.used { survey.names()[at] == top.name_of(backup.name) }
+      survey.backup_names().size == found.used.size
+        and every at, backup in found.used { survey.backup_names()[at] == top.name_of(backup.name) }
         and any io.Folder.open_to_read(path) returned opened {
-          path == live and survey.names().last() == opened.name
+          path == live and survey.live_name() == opened.name
         }
     }
   }
@@ -220,7 +219,7 @@ pub fn make_plan(
     result.plan.moves == made
       and any following.follow(found, given, unlisted, _) returned followed {
         given == made
-          and unlisted.size == result.plan.backups.size + 1
+          and unlisted.backups.size == result.plan.backups.size
           and result.plan.items == followed.items
           and every item in found { is_as_found(item, search) }
           and any Survey.paths(_) returned listed {
@@ -248,10 +247,10 @@ pub fn make_plan(
   nested_backups = backups.path_below(live, backups_root)
   backups.check_outside(live, "the live folder", backups_root)
 
-  var trees = Survey.new(), described = List<Backup>()
+  var scan = Scan.new(), described = List<Backup>()
   for at, backup in used {
-    invariant described.size == at and trees.names().size == at
-    invariant every done in 0..at { trees.names()[done] == root.name_of(used[done].name) }
+    invariant described.size == at and scan.backup_names().size == at
+    invariant every done in 0..at { scan.backup_names()[done] == root.name_of(used[done].name) }
     invariant every done in 0..at {
       is_listed(described[done], used[done], accident.period, completeness, skipped)
     }
@@ -263,12 +262,12 @@ pub fn make_plan(
     }
 
     described.push(
-      add_backup(edit trees, root, backup, accident.period, completeness, skipped, nested_backups)
+      add_backup(edit scan, root, backup, accident.period, completeness, skipped, nested_backups)
     )
   }
 
-  _ = trees.add_tree(live_folder, accident.period, path => is_ignored(path, nested_backups))
-  check_moves(trees, described.size, made, nested_backups)
+  trees = scan.finish(live_folder, accident.period, path => is_ignored(path, nested_backups))
+  check_moves(trees, made, nested_backups)
   var problems = copy trees.problems
   examined = examine_all(trees, paths_to_examine(trees, made), search, edit problems)
   followed = following.follow(examined, made, trees.unlisted(), nested_backups)
