@@ -12,7 +12,7 @@ import ./choosing { Answer }
 import ./history { Accident, Percent }
 import ./moves
 import ./periods { Period }
-import ./planning
+import ./planning { Request }
 import ./plans
 import ./report
 import ./versions { Marker, Search }
@@ -86,28 +86,26 @@ fn parse_time(text: Str, local: zone.Zone) -> Period {
 
 fn plan(plan_file: Path, live: Path, backups_root: Path, options: PlanOptions) -> u8 {
   // The accident lasts from the start of --from to the end of --to, and no option is mixed up.
-  claim before planning.make_plan(
-    folder, root, accident, search, completeness, skip, made, time_zone,
-  ) {
+  claim before planning.make_plan(folder, root, request) {
     folder == live
       and root == backups_root
-      and periods.parse(options.from, time_zone)?.start == accident.period.start
-      and periods.parse(options.to else options.from, time_zone)?.end == accident.period.end
-      and accident.shrunk_by == options.shrunk
-      and accident.deleted_files == options.missing
-      and search.emptied == options.emptied
-      and search.zeroed == options.zeroed
-      and search.markers == options.contains
-      and completeness.complete == options.complete
-      and completeness.incomplete == options.incomplete
-      and skip == options.skip
-      and made.size == options.moved.size
-      and every at, move in made { moves.parse(options.moved[at]) == move }
+      and periods.parse(options.from, request.local)?.start == request.accident.period.start
+      and periods.parse(options.to else options.from, request.local)?.end
+        == request.accident.period.end
+      and request.accident.shrunk_by == options.shrunk
+      and request.accident.deleted_files == options.missing
+      and request.search.emptied == options.emptied
+      and request.search.zeroed == options.zeroed
+      and request.search.markers == options.contains
+      and request.completeness.complete == options.complete
+      and request.completeness.incomplete == options.incomplete
+      and request.skip == options.skip
+      and request.moves.size == options.moved.size
+      and every at, move in request.moves { moves.parse(options.moved[at]) == move }
   }
 
   claim before plans.Plan.save_new(saved, to) {
-    to == plan_file
-      and any planning.make_plan(_, _, _, _, _, _, _, _) returned made { saved == made.plan }
+    to == plan_file and any planning.make_plan returned made { saved == made.plan }
   }
 
   claim before plans.Plan.save_new(_, to) {
@@ -120,27 +118,24 @@ fn plan(plan_file: Path, live: Path, backups_root: Path, options: PlanOptions) -
   start = parse_time(options.from, local).start
   end = parse_time(options.to else options.from, local).end
   if end <= start { fail error.other("--to is before --from") }
-  moved = options.moved.map(given => moves.parse(given))
+  request = Request {
+    accident: Accident {
+      period: Period { start, end },
+      shrunk_by: options.shrunk,
+      deleted_files: options.missing,
+    },
+    search: Search { emptied: options.emptied, zeroed: options.zeroed, markers: options.contains },
+    completeness: Completeness { complete: options.complete, incomplete: options.incomplete },
+    skip: options.skip,
+    moves: options.moved.map(given => moves.parse(given)),
+    local,
+  }
 
   // An earlier plan may hold someone's choices. This is found out now, and not after a long scan.
   if io.exists(plan_file) { fail io.error(plan_file, :exists) }
   backups.check_outside(plan_file, "the plan's file", backups_root)
 
-  planned = planning.make_plan(
-    live,
-    backups_root,
-    Accident {
-      period: Period { start, end },
-      shrunk_by: options.shrunk,
-      deleted_files: options.missing,
-    },
-    Search { emptied: options.emptied, zeroed: options.zeroed, markers: options.contains },
-    Completeness { complete: options.complete, incomplete: options.incomplete },
-    options.skip,
-    moved,
-    local,
-  )
-
+  planned = planning.make_plan(live, backups_root, request)
   planned.plan.save_new(plan_file)
   for problem in planned.problems { Log.line("restore-live: can't read {problem}") }
   io.with_stdout(add => add(report.summary(planned.plan)))

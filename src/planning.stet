@@ -13,6 +13,20 @@ import ./restoring { workspace_prefix }
 import ./survey { Scan, Survey }
 import ./versions { Search }
 
+// What the options ask for. `skip` has patterns for the names of backups, and `local` is the zone
+// that those names are in.
+pub data Request {
+  accident: Accident,
+  search: Search,
+  completeness: Completeness,
+  skip: List<Text>,
+  moves: List<Move>,
+  local: zone.Zone,
+}
+
+// The folder of backups. `nested_at` is its path in the live folder, if it's there.
+data Root { folder: read io.Folder, skipped: [Dated], nested_at: Text? }
+
 // `problems` says what couldn't be read.
 pub data Planned { plan: Plan, problems: List<io.Error> }
 
@@ -25,13 +39,8 @@ fn new_workspace_name(local: zone.Zone) -> Text {
 }
 
 // Says what the name and the options alone settle about how a backup is listed.
-spec fn is_listed(
-  backup: Backup,
-  dated: Dated,
-  period: Period,
-  completeness: Completeness,
-  skipped: [Dated],
-) -> Bool {
+spec fn is_listed(backup: Backup, dated: Dated, request: Request, skipped: [Dated]) -> Bool {
+  (period, completeness) = (request.accident.period, request.completeness)
   backup.name == dated.name
     and (backup.taken is :after) == (dated.taken.start >= period.end)
     and (backup.taken is not :before or dated.taken.end <= period.start)
@@ -43,39 +52,39 @@ spec fn is_listed(
 }
 
 // Lists a backup's files, and says how it counts as evidence.
-fn add_backup(
-  edit scan: Scan,
-  root: io.Folder,
-  backup: Dated,
-  period: Period,
-  completeness: Completeness,
-  skipped: [Dated],
-  nested_backups: Text?,
-) -> Backup {
-  claim if succeeds { is_listed(result, backup, period, completeness, skipped) }
+fn add_backup(edit scan: Scan, root: Root, backup: Dated, request: Request) -> Backup {
+  claim if succeeds { is_listed(result, backup, request, root.skipped) }
   claim if succeeds {
-    scan.backup_names() == (old scan).backup_names() + [root.name_of(backup.name)]
+    scan.backup_names() == (old scan).backup_names() + [root.folder.name_of(backup.name)]
   }
 
   claim if succeeds {
     any Scan.add_backup(folder: scanned, period: accident) returned was_modified {
-      scanned.name == root.name_of(backup.name)
-        and accident == period
-        and (result.taken is :before) == (backup.taken.end <= period.start and not was_modified)
+      scanned.name == root.folder.name_of(backup.name)
+        and accident == request.accident.period
+        and (result.taken is :before) == (backup.taken.end <= accident.start and not was_modified)
     }
   }
 
-  ran_into_accident =
-    scan.add_backup(root.subfolder(backup.name), period, path => is_ignored(path, nested_backups))
+  period = request.accident.period
+  folder = root.folder.subfolder(backup.name)
+  ran_into_accident = scan.add_backup(folder, period, path => is_ignored(path, root.nested_at))
 
   // A name only says when the backup began, and it may have been running when the accident did.
   named = period.era_of(backup.taken)
   Backup {
     name: backup.name,
     taken: if named is :before and ran_into_accident { :during } else { named },
-    is_complete: completeness.is_complete(backup.name),
-    is_named_incomplete: completeness.is_named_incomplete(backup.name),
-    may_precede_skipped: backups.may_precede(backup, skipped, period),
+    is_complete: request.completeness.is_complete(backup.name),
+    is_named_incomplete: request.completeness.is_named_incomplete(backup.name),
+    may_precede_skipped: backups.may_precede(backup, root.skipped, period),
+  }
+}
+
+// Says that `add_backup` described the backup so, for this accident.
+spec fn was_added(described: Backup, dated: Dated, period: Period) -> Bool {
+  any add_backup(backup: scanned, request: given) returned listed {
+    scanned == dated and given.accident.period == period and listed == described
   }
 }
 
@@ -159,39 +168,28 @@ fn paths_to_examine(trees: Survey, made: [Move]) -> List<Text> {
   paths
 }
 
-pub fn make_plan(
-  live: Path,
-  backups_root: Path,
-  accident: Accident,
-  search: Search,
-  completeness: Completeness,
-  skip: [Text],
-  made: [Move],
-  local: zone.Zone,
-) -> Planned {
+pub fn make_plan(live: Path, backups_root: Path, request: Request) -> Planned {
   claim never uses files except [files.read, io.Folder.lock]
-  claim if succeeds { result.plan.accident == accident }
+  claim if succeeds { result.plan.accident == request.accident }
 
   // The plan has the dated folders that aren't skipped in order, each as `add_backup` described it.
   claim if succeeds {
-    any backups.list(_, patterns, zone_used) returned found {
-      patterns == skip
-        and zone_used == local
+    any backups.list(skip: patterns, local: zone_used) returned found {
+      patterns == request.skip
+        and zone_used == request.local
         and result.plan.skipped == found.skipped.map(backup => backup.name)
         and result.plan.backups.size == found.used.size
         and every at, backup in found.used {
-          is_listed(result.plan.backups[at], backup, accident.period, completeness, found.skipped)
-            and any add_backup(_, _, scanned, period, _, _, _) returned listed {
-              scanned == backup and period == accident.period and listed == result.plan.backups[at]
-            }
+          is_listed(result.plan.backups[at], backup, request, found.skipped)
+            and was_added(result.plan.backups[at], backup, request.accident.period)
         }
     }
   }
 
   // A skipped backup isn't scanned. Nor is it among the plan's, which are all that `apply` can use.
-  claim before io.Folder.subfolder(_, name) { not is_named(name, skip) }
+  claim before io.Folder.subfolder(_, name) { not is_named(name, request.skip) }
   claim if succeeds {
-    every backup in result.plan.backups { not is_named(backup.name, skip) }
+    every backup in result.plan.backups { not is_named(backup.name, request.skip) }
   }
 
   // Once a backup is listed as after the accident, so is every later one.
@@ -204,24 +202,26 @@ pub fn make_plan(
   }
 
   // The trees that are examined are the backups' folders, in that order, and the live folder.
-  claim before examine_all(survey, _, _, _) {
-    any backups.list(top, _, _) returned found {
-      survey.backup_names().size == found.used.size
-        and every at, backup in found.used { survey.backup_names()[at] == top.name_of(backup.name) }
+  claim before examine_all(trees: examined) {
+    any backups.list(root: top) returned found {
+      examined.backup_names().size == found.used.size
+        and every at, backup in found.used {
+          examined.backup_names()[at] == top.name_of(backup.name)
+        }
         and any io.Folder.open_to_read(path) returned opened {
-          path == live and survey.live_name() == opened.name
+          path == live and examined.live_name() == opened.name
         }
     }
   }
 
   // Each path is examined, and the plan has what following these moves makes of the findings.
   claim if succeeds {
-    result.plan.moves == made
+    result.plan.moves == request.moves
       and any following.follow(found, given, unlisted, _) returned followed {
-        given == made
+        given == request.moves
           and unlisted.backups.size == result.plan.backups.size
           and result.plan.items == followed.items
-          and every item in found { is_as_found(item, search) }
+          and every item in found { is_as_found(item, request.search) }
           and any Survey.paths(_) returned listed {
             every path in listed {
               any item in found { item.path == path }
@@ -231,54 +231,46 @@ pub fn make_plan(
   }
 
   // With no moves, there's an item for each path, and it holds what was found there in each tree.
-  claim if succeeds and made.is_empty() {
+  claim if succeeds and request.moves.is_empty() {
     any Survey.paths(_) returned listed {
       result.plan.items.size == listed.size and every at, item in result.plan.items {
-        item.path == listed[at] and is_as_found(item, search)
+        item.path == listed[at] and is_as_found(item, request.search)
       }
     }
   }
 
+  (period, completeness) = (request.accident.period, request.completeness)
   live_folder = io.Folder.open_to_read(live)
   _lock = live_folder.lock(shared: true)  // While a plan is applied, files are briefly missing.
-  root = io.Folder.open_to_read(backups_root)
-  Listing { used, skipped } = backups.list(root, skip, local)
+  folder = io.Folder.open_to_read(backups_root)
+  Listing { used, skipped } = backups.list(folder, request.skip, request.local)
   backups.check_matches(completeness.complete + completeness.incomplete, used + skipped)
-  nested_backups = backups.path_below(live, backups_root)
+  root = Root { folder, skipped, nested_at: backups.path_below(live, backups_root) }
   backups.check_outside(live, "the live folder", backups_root)
 
   var scan = Scan.new(), described = List<Backup>()
   for at, backup in used {
     invariant described.size == at and scan.backup_names().size == at
-    invariant every done in 0..at { scan.backup_names()[done] == root.name_of(used[done].name) }
-    invariant every done in 0..at {
-      is_listed(described[done], used[done], accident.period, completeness, skipped)
-    }
+    invariant every done in 0..at { scan.backup_names()[done] == folder.name_of(used[done].name) }
+    invariant every done in 0..at { is_listed(described[done], used[done], request, skipped) }
+    invariant every done in 0..at { was_added(described[done], used[done], period) }
 
-    invariant every done in 0..at {
-      any add_backup(_, _, scanned, period, _, _, _) returned listed {
-        scanned == used[done] and period == accident.period and listed == described[done]
-      }
-    }
-
-    described.push(
-      add_backup(edit scan, root, backup, accident.period, completeness, skipped, nested_backups)
-    )
+    described.push(add_backup(edit scan, root, backup, request))
   }
 
-  trees = scan.finish(live_folder, accident.period, path => is_ignored(path, nested_backups))
-  check_moves(trees, made, nested_backups)
+  trees = scan.finish(live_folder, period, path => is_ignored(path, root.nested_at))
+  check_moves(trees, request.moves, root.nested_at)
   var problems = copy trees.problems
-  examined = examine_all(trees, paths_to_examine(trees, made), search, edit problems)
-  followed = following.follow(examined, made, trees.unlisted(), nested_backups)
+  found = examine_all(trees, paths_to_examine(trees, request.moves), request.search, edit problems)
+  followed = following.follow(found, request.moves, trees.unlisted(), root.nested_at)
   Planned {
     plan: Plan {
       live_folder: io.real_path(live),
-      workspace: new_workspace_name(local),
-      accident,
+      workspace: new_workspace_name(request.local),
+      accident: request.accident,
       backups: described,
       items: followed.items,
-      moves: made,
+      moves: request.moves,
       not_followed: followed.not_followed,
       skipped: skipped.map(backup => backup.name),
     },
