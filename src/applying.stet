@@ -8,8 +8,8 @@ import system { OpenFile }
 import unix { FileControl }
 import ./backups
 import ./drafts
-import ./moves { is_at_or_below }
 import ./notices
+import ./paths { is_at_or_below }
 import ./plans { Item, Plan }
 import ./report
 import ./restoring { Job, Site }

@@ -1,6 +1,7 @@
 // Joins the paths that the moves give one name into one file, with one history.
 import ./history { Found }
-import ./moves { Move, is_at_or_below }
+import ./moves { Move }
+import ./paths { is_among, is_at_or_below }
 import ./plans { Item, NotFollowed }
 import ./survey { Unlisted }
 
@@ -104,10 +105,6 @@ fn was_seen(item: Item) -> Bool {
 fn to_list(seen: [Item], new_name: Str, was_new_name_seen: Bool) -> List<NotFollowed> {
   if seen is [only] and only.live.is_file() and not was_new_name_seen { return [] }
   seen.filter(item => item.path != new_name).map(item => NotFollowed { path: item.path, new_name })
-}
-
-pub fn is_among(path: Str, nested_backups: Text?) -> Bool {
-  nested_backups is some(folder) and is_at_or_below(path, folder)
 }
 
 // Says that the file is made of all the paths that the moves lead to its name, and of no others.

@@ -1,6 +1,7 @@
 // The moves that a person says were made, and the names that they give to paths.
 import error
 import system
+import ./paths { is_at_or_below }
 
 // `given` is the move as it was typed, for messages.
 pub data Move { from: Text, to: Text, given: Text }
@@ -29,10 +30,6 @@ pub fn parse(given: Str) -> Move {
     given.split('=').list() else fail refusal([(given, "needs exactly one =, as in OLD=NEW")])
 
   Move { from: parse_side(from, given), to: parse_side(to, given), given }
-}
-
-pub fn is_at_or_below(path: Str, folder: Str) -> Bool {
-  path.starts_with(folder) and (path.size == folder.size or path[folder.size] == '/')
 }
 
 // If a folder's contents went into a folder inside it, what was in that one already has stayed.

@@ -7,6 +7,7 @@ import ./backups { Completeness, Dated, Listing, is_named }
 import ./following
 import ./history { Accident, Backup }
 import ./moves { Move }
+import ./paths { is_among }
 import ./periods { Period }
 import ./plans { Item, Plan }
 import ./restoring { workspace_prefix }
@@ -31,7 +32,7 @@ data Root { folder: read io.Folder, skipped: [Dated], nested_at: Text? }
 pub data Planned { plan: Plan, problems: List<io.Error> }
 
 fn is_ignored(path: Str, nested_backups: Text?) -> Bool {
-  path.starts_with(workspace_prefix) or following.is_among(path, nested_backups)
+  path.starts_with(workspace_prefix) or is_among(path, nested_backups)
 }
 
 fn new_workspace_name(local: zone.Zone) -> Text {

@@ -21,7 +21,7 @@ import ./drafts { Places, Prepared }
 import ./history { Found, Version }
 import ./moves { Move }
 import ./notices { Ownership }
-import ./survey { folder_above }
+import ./paths { folder_above, folder_or_top, folders_above }
 import ./versions { Search }
 
 // Each plan has a private workspace at the top of the live folder, whose name begins with this.
@@ -150,23 +150,19 @@ pub fn Site.check_after_killed_run(self, path: Str, planned: Found, copies: [Fou
 
 // Returns the backup's folder that `folder` takes after, when it's made for the copy at `source`.
 fn Site.counterpart(self, backup: io.Folder, source: Str, folder: Str) -> Text {
-  var below = source
-  while folder_above(below) is some(above) {
+  for above in folders_above(source) {
     if moves.new_name(above, @moves) == folder { return above }
-    below = above
   }
 
   // The file was moved into this folder, which has been removed since the plan.
-  if backup.stat(folder)?.kind == :folder { folder } else { folder_above(source) else "" }
+  if backup.stat(folder)?.kind == :folder { folder } else { folder_or_top(source) }
 }
 
 // A run that was killed may have made the nearest folder above the path. If its name hasn't reached
 // the disk, a power cut would take with it whatever is restored below.
 fn Site.sync_nearest_folder(self, path: Str) {
-  var below = path
-  while folder_above(below) is some(above) {
-    if @live.exists(above) { return @live.sync(folder_above(above) else "") }
-    below = above
+  for above in folders_above(path) {
+    if @live.exists(above) { return @live.sync(folder_or_top(above)) }
   }
 }
 
@@ -198,8 +194,8 @@ fn Site.move_aside(self, job: Job) {
   if seen.kind is :file { @live.sync(path) }
   @check_just_before_move(job, seen)
   @live.rename(path, aside(path), durable: false, into: @workspace)
-  @workspace.sync(folder_above(aside(path)) else "")
-  @live.sync(folder_above(path) else "")
+  @workspace.sync(folder_or_top(aside(path)))
+  @live.sync(folder_or_top(path))
   @check_just_after_move(job, seen)
 }
 
@@ -241,7 +237,7 @@ fn Site.log_lost_ownership(self, backups_root: io.Folder, job: Job) {
 // The live file, `now`, has the wanted contents already. A run that was killed may have put it
 // there, and not yet synced it or said that it lost its owner.
 fn Site.finish_killed_run(self, backups_root: io.Folder, job: Job, now: Version) {
-  @live.sync(folder_above(job.path) else "")
+  @live.sync(folder_or_top(job.path))
   if now.modified == job.wanted.modified and (job.planned is :nothing or @is_set_aside(job.path)) {
     @log_lost_ownership(backups_root, job)
   }
@@ -283,7 +279,7 @@ pub fn Site.recover(self, path: Str) {
   current = @live.stat(path) else return @workspace.rename_new(aside(path), path, into: @live)
 
   // Whatever has the name now may not have reached the disk, and a power cut would leave a gap.
-  @live.sync(folder_above(path) else "")
+  @live.sync(folder_or_top(path))
 
   // A crash in the middle of a rename can leave the file with both names.
   if current.is_same_file(displaced) { @workspace.remove(aside(path)) }

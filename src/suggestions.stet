@@ -1,7 +1,7 @@
 // Guesses at moves, from missing files whose contents have turned up under other names.
 import ./history { Contents, Found }
+import ./paths { folders_above }
 import ./plans { Item, Plan }
-import ./survey { folder_above }
 
 // `option` is what to give --moved.
 pub data Suggestion { option: Text, files: Size }
@@ -53,10 +53,9 @@ fn folders_in_use(plan: Plan) -> Set<Text> {
   var folders = Set<Text>()
   for item in plan.items {
     if not item.live.is_file() { continue }
-    var below = item.path[..]
-    while folder_above(below) is some(above) and not folders.has(above) {
+    for above in folders_above(item.path) {
+      if folders.has(above) { break }
       folders.add(above)
-      below = above
     }
   }
 

@@ -2,6 +2,7 @@
 import io
 import system
 import ./history { Found }
+import ./paths { folders_above }
 import ./periods { Period }
 import ./versions { Search }
 
@@ -29,12 +30,6 @@ pub fn Scan.new() -> Scan { Scan {} }
 pub spec fn Scan.backup_names(self) -> [Text] { @backups.map(tree => tree.folder.name) }
 pub spec fn Survey.backup_names(self) -> [Text] { @backups.map(tree => tree.folder.name) }
 pub spec fn Survey.live_name(self) -> Text { @live.folder.name }
-
-// Returns "a" for "a/b", and none for "a".
-pub fn folder_above(path: Str) -> Str? {
-  (folder, name) = path.cut_last('/')
-  if name is none { none } else { folder }
-}
 
 spec fn is_within(stat: system.Stat, period: Period) -> Bool {
   period.start <= stat.modified.seconds < period.end
@@ -146,14 +141,11 @@ fn Survey.stat(self, path: Str, column: Size) -> system.Stat? {
 
 // Says why a tree's listing lacks the path, going by the nearest name above it that's listed.
 fn Survey.explain_absence(self, path: Str, tree: Tree) -> Found {
-  var below = path
-  while folder_above(below) is some(above) {
+  for above in folders_above(path) {
     if tree.unlisted.has(above) { return :unlisted }
     if @stat(above, tree.column) is some(stat) {
       return if stat.kind is :folder { :nothing } else { :obstacle }
     }
-
-    below = above
   }
 
   :nothing
