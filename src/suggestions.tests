@@ -48,7 +48,8 @@ fn Held.found(self) -> Found {
   }
 }
 
-// The ticket's rule. Only the first backup can show a deletion, and no copy comes before it.
+// A missing file matches a live one that has its last copy's contents, if that backup lacks the
+// live one. Only the first backup can show a deletion, and no copy comes before it.
 fn is_match(missing: Sketch, live: Sketch) -> Bool {
   (held, there) = if missing.second is :red | :blue {
     (missing.second, live.second)
