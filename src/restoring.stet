@@ -116,8 +116,8 @@ fn Site.check_before_drafting(self, job: Job, found: Found) {
   if not is_same(found, job.planned) { fail changed() }
 }
 
-// Drafting takes time, so the file is read again. `seen` is from before that, so that a write
-// during the reading shows too.
+// Drafting takes time, so the file is read again. `seen` is from just before this reading, so that
+// a write in the middle of it shows too.
 fn Site.check_just_before_move(self, job: Job, seen: Metadata) {
   if not is_same(look(@live, job.path), job.planned) { fail changed() }
 
